@@ -1,0 +1,143 @@
+// One sliding window: how much was used lately, and when there will be room for more.
+//
+// A grant takes two steps. Its cost is *held* while the grant is saved and sent, and is *charged*
+// once it has been sent. So its time in the window starts no earlier than the script could hear of
+// it, however slow the disk is.
+
+// Microseconds on a clock that never goes back.
+pub type Time = Int where 0 <= it <= 1 << 60
+
+// A length of time, in microseconds.
+pub type Span = Int where 1 <= it <= max_span
+pub type Cost = Int where 1 <= it <= max_cost
+
+pub const max_span = 3650 * 86_400 * 1_000_000  // ten years
+pub const max_cost = 1_000_000_000_000_000
+
+// Uses that fall in the same thousandth of the span are kept as one, at the later time. That bounds
+// a window's memory, and delays a call by less than a thousandth of the span.
+const slots = 1000
+
+pub data Use { at: Time, cost: Size }
+
+pub type Window {
+  pub readonly capacity: Cost,
+  pub readonly span: Span,
+  pub readonly now: Time,
+  pub readonly uses: List<Use> = [],  // oldest first
+  pub readonly used: Size = 0,
+  pub readonly held: Size = 0,
+  // Every charge since this window was made, with its exact time.
+  pub readonly charges: ProofOnly<List<Use>> = proof_only([]),
+}
+  // No stretch of time as long as the span has charges that add up to more than the capacity.
+  claim every end: Int { cost_between(@charges, end - @span, end) <= @capacity }
+
+  // The rest is why that stays true.
+  claim @held + cost_after(@charges, @now - @span) <= @capacity
+  claim every start: Int {
+    if start >= @now - @span { cost_after(@charges, start) <= cost_after(@uses, start) }
+  }
+  claim @used == @uses.sum(use => use.cost)
+  claim every use in @uses { @now - @span < use.at <= @now }
+  claim is_in_order(@uses)
+  claim every charge in @charges { charge.at <= @now }
+
+pub spec fn cost_between(uses: [Use], start: Int, end: Int) -> Int {
+  uses.sum(use => if start < use.at <= end { use.cost } else { 0 })
+}
+
+pub spec fn cost_after(uses: [Use], start: Int) -> Int {
+  uses.sum(use => if start < use.at { use.cost } else { 0 })
+}
+
+spec fn is_in_order(uses: [Use]) -> Bool {
+  every later in 0..uses.size {
+    every earlier in 0..later { uses[earlier].at <= uses[later].at }
+  }
+}
+
+// `earlier` is what an earlier run used. It may be more than the capacity, if that has been lowered
+// since.
+pub fn Window.new(capacity: Cost, span: Span, now: Time, earlier: [Use] = []) -> Window {
+  require earlier.all(use => use.at <= now)
+
+  var uses = List<Use>()
+  for use in earlier {
+    invariant every each in uses { now - span < each.at <= now }
+
+    if use.at + span > now { add_use(edit uses, use, span) }
+  }
+
+  uses.sort_by(use => use.at)
+
+  Window { capacity, span, now, used: uses.sum(use => use.cost), uses }
+}
+
+fn add_use(edit uses: List<Use>, use: Use, span: Span) {
+  claim uses.sum(each => each.cost) == (old uses).sum(each => each.cost) + use.cost
+  claim every start: Int {
+    cost_after(uses, start) >= cost_after(old uses + [use], start)
+  }
+
+  slot_size = span.ceil_div(slots)
+  if uses.last() is some(last) and last.at <= use.at and last.at / slot_size == use.at / slot_size {
+    uses[uses.size - 1] = Use { at: use.at, cost: last.cost + use.cost }
+  } else {
+    uses.push(use)
+  }
+}
+
+// Moves the window forward, and forgets what has left it.
+pub fn Window.advance(edit self, now: Time) {
+  require now >= @now
+
+  expired = @uses.find_where(use => use.at + @span > now) else @uses.size
+  @used -= @uses[..expired].sum(use => use.cost)
+  @uses.remove_range(0, expired)
+  @now = now
+}
+
+pub fn Window.has_room(self, cost: Cost) -> Bool { @used + @held + cost <= @capacity }
+
+// Returns when there will be room for the cost, if nothing else is granted and what's held is
+// charged now.
+pub fn Window.room_at(self, cost: Cost) -> Int {
+  require cost <= @capacity
+  claim @now <= result <= @now + @span
+  claim (result == @now) == @has_room(cost)
+
+  var excess = @used + @held + cost - @capacity
+  if excess <= 0 { return @now }
+  for use in @uses {
+    excess -= use.cost
+    if excess <= 0 { return use.at + @span }
+  }
+
+  @now + @span
+}
+
+pub fn Window.hold(edit self, cost: Cost) {
+  require @has_room(cost)
+
+  @held += cost
+}
+
+// Gives back a cost that was held for a grant that was never sent.
+pub fn Window.release(edit self, cost: Cost) {
+  require cost <= @held
+
+  @held -= cost
+}
+
+// Turns a cost that was held into a use at the present time.
+pub fn Window.charge(edit self, cost: Cost) {
+  require cost <= @held
+  claim @charges == old @charges + [Use { at: @now, cost }]
+
+  use = Use { at: @now, cost }
+  add_use(edit @uses, use, @span)
+  @used += cost
+  @held -= cost
+  @charges = proof_only(@charges + [use])
+}
