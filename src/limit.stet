@@ -1,0 +1,48 @@
+// A named limit, which is a window together with any slowdown that's in force on it.
+import ./slowdown { Percent, Slowdown }
+import ./window { Cost, Span, Window }
+
+pub data Limit { name: Text, window: Window, recovery: Span, slowdown: Slowdown = Slowdown {} }
+
+// Returns when the limit will let the cost through, if nothing else is granted.
+pub fn Limit.ready_at(self, cost: Cost) -> Int {
+  claim result >= @window.now and result >= @slowdown.paused_until
+  claim result <= max(@window.now + @window.span, @slowdown.open_at())
+  claim if result == @window.now { @window.has_room(cost) }
+
+  max(@window.room_at(cost), @slowdown.open_at())
+}
+
+// Returns when a grant at `time` would stop being in anyone's way.
+pub fn Limit.clear_at(self, cost: Cost, time: Int) -> Int {
+  max(time + @window.span, @next_grant_after(cost, time))
+}
+
+fn Limit.next_grant_after(self, cost: Cost, time: Int) -> Int {
+  even_gap = @window.span.mul_div(cost, @window.capacity, :ceiling)
+    else panic("a cost is at most the capacity")
+  @slowdown.next_after(time, even_gap, @recovery)
+}
+
+pub fn Limit.percent(self) -> Percent { @slowdown.percent_at(@window.now, @recovery) }
+
+pub fn Limit.hold(edit self, cost: Cost) {
+  @slowdown.next_grant_at = @next_grant_after(cost, @window.now)
+  @window.hold(cost)
+}
+
+pub fn Limit.slow_down(edit self, pause: Size, halves_pace: Bool) {
+  @slowdown = @slowdown.after_refusal(@window.now, pause, halves_pace, @recovery)
+}
+
+test "a slowed limit spaces grants out in proportion to their cost" {
+  second = 1_000_000
+  var limit = Limit { name: "api", window: Window(10, second, 0), recovery: 100 * second }
+  limit.slow_down(0, true)
+  expect limit.ready_at(1) == second
+
+  limit.window.advance(second)
+  expect limit.clear_at(10, second) == 3 * second
+  limit.hold(2)
+  expect limit.ready_at(1) == second + 400_000
+}

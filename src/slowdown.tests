@@ -1,0 +1,35 @@
+const second = 1_000_000
+const recovery = 100 * second
+
+fn Slowdown.refused(self, at: Time, pause: Size = 0) -> Slowdown {
+  @after_refusal(at, pause, true, recovery)
+}
+
+test "the pace is halved, and climbs back from the end of the pause" {
+  slowdown = Slowdown {}.refused(0, pause: 10 * second)
+  expect slowdown.open_at() == 10 * second
+  expect [0, 10, 20, 59, 60, 999].map(at => Int(slowdown.percent_at(at * second, recovery)))
+    == [50, 50, 60, 99, 100, 100]
+}
+
+test "reports during a pause halve the pace only once, and can't shorten the pause" {
+  slowdown = Slowdown {}.refused(0, pause: 10 * second).refused(second).refused(2 * second)
+  expect slowdown == Slowdown { paused_until: 10 * second, percent: 50 }
+}
+
+test "a refusal during the recovery halves the pace that had been reached" {
+  expect Slowdown {}.refused(0).refused(11 * second).percent == 30
+}
+
+test "the pace never falls to nothing" {
+  var slowdown = Slowdown {}
+  for at in 0..20 { slowdown = slowdown.refused(at * second) }
+  expect slowdown.percent == 1
+}
+
+test "grants are spaced out, but not beyond the end of the recovery" {
+  slowdown = Slowdown {}.refused(0)
+  expect slowdown.next_after(second, second, recovery) == 3 * second
+  expect slowdown.next_after(second, 3600 * second, recovery) == 51 * second
+  expect slowdown.next_after(51 * second, second, recovery) == 51 * second
+}
