@@ -1,0 +1,197 @@
+// Decides who goes next. It uses no ports: the caller says what time it is.
+//
+// Calls that share a limit go in the order that they arrived, with one exception. A later call may
+// go first if its cost will have left the shared windows before the earlier one could go anyway.
+import ./limit { Limit }
+import ./window { Cost, Time }
+
+pub const max_waiting = 2000
+
+// Tickets are given out in the order of arrival.
+pub type Ticket = Size
+
+pub data Waiter { ticket: Ticket, cost: Cost }
+
+// The calls that wait for the very same limits. Only the first of them competes with other lines,
+// so choosing a call takes no longer when the lines are long.
+pub data Line { limits: List<Size>, first: Waiter, rest: List<Waiter> = [] }
+
+// A call whose cost is held in its limits, until it's settled.
+pub data Grant { ticket: Ticket, cost: Cost, limits: List<Size> }
+
+pub type Refusal = unknown_limit(Text) | never_fits(name: Text, capacity: Cost) | too_many_waiting
+
+pub type Pacer {
+  pub readonly now: Time,
+  pub readonly limits: List<Limit>,
+  pub readonly lines: List<Line> = [],
+  next_ticket: Ticket = 0,
+}
+  claim every limit in @limits { limit.window.now == @now }
+
+  // The first call of the first line is the oldest of all.
+  claim is_by_age(@lines)
+  claim every line in @lines { is_in_order(line, @next_ticket) }
+
+spec fn is_by_age(lines: [Line]) -> Bool {
+  every later in 0..lines.size {
+    every earlier in 0..later { lines[earlier].first.ticket <= lines[later].first.ticket }
+  }
+}
+
+spec fn is_in_order(line: Line, next_ticket: Int) -> Bool {
+  line.first.ticket < next_ticket and every later in 0..line.rest.size {
+    line.first.ticket < line.rest[later].ticket < next_ticket
+      and every earlier in 0..later { line.rest[earlier].ticket < line.rest[later].ticket }
+  }
+}
+
+pub fn Pacer.new(take limits: List<Limit>, now: Time) -> Pacer {
+  require limits.all(limit => limit.window.now == now)
+
+  Pacer { now, limits }
+}
+
+pub fn Pacer.advance(edit self, now: Time) {
+  require now >= @now
+
+  for edit limit in @limits { limit.window.advance(now) }
+  @now = now
+}
+
+pub fn Pacer.waiting_count(self) -> Int { @lines.sum(line => 1 + line.rest.size) }
+
+// Returns the positions of the named limits, in order and without repeats.
+fn Pacer.positions_of(self, names: [Text]) -> List<Size> {
+  claim fails == names.any(name => not @limits.any(limit => limit.name == name))
+  claim if succeeds {
+    every position: Size {
+      result.has(position) == (position < @limits.size and names.has(@limits[position].name))
+    }
+  }
+
+  for name in names {
+    if not @limits.any(limit => limit.name == name) { fail Refusal.unknown_limit(name) }
+  }
+
+  var positions = List<Size>()
+  for position, limit in @limits {
+    if names.has(limit.name) { positions.push(position) }
+  }
+
+  positions
+}
+
+// Puts a call at the end of its line.
+pub fn Pacer.join(edit self, cost: Cost, names: [Text]) -> Ticket {
+  // A call that could never fit is refused, and no other is without a reason.
+  claim fails
+    == ((old self).waiting_count() >= max_waiting
+      or names.any(name => not (old @limits).any(limit => limit.name == name))
+      or (old @limits).any(limit => names.has(limit.name) and cost > limit.window.capacity))
+  claim if fails { identical(self, old self) }
+  claim identical(@limits, old @limits)
+
+  limits = @positions_of(names)
+  for limit in @limits {
+    if names.has(limit.name) and cost > limit.window.capacity {
+      fail Refusal.never_fits(limit.name, limit.window.capacity)
+    }
+  }
+
+  if @waiting_count() >= max_waiting { fail Refusal.too_many_waiting }
+
+  waiter = Waiter { ticket: @next_ticket, cost }
+  @next_ticket += 1
+  if @lines.find_where(line => line.limits == limits) is some(position) {
+    @lines[position].rest.push(waiter)
+  } else {
+    @lines.push(Line { limits, first: waiter })
+  }
+
+  waiter.ticket
+}
+
+// Takes a call out of its line, if it's still waiting.
+pub fn Pacer.withdraw(edit self, ticket: Ticket) {
+  claim identical(@limits, old @limits)
+
+  if @lines.find_where(line => line.first.ticket == ticket) is some(position) {
+    @remove_first(position)
+  } else {
+    for edit line in @lines { line.rest.retain(waiter => waiter.ticket != ticket) }
+  }
+}
+
+fn Pacer.remove_first(edit self, position: Size) {
+  var line = @lines.remove(position)
+  if line.rest.is_empty() { return }
+  line.first = line.rest.remove(0)
+  place = @lines.find_where(other => other.first.ticket > line.first.ticket) else @lines.size
+  @lines.insert(place, line)
+}
+
+// Returns when a line's first call could go if nobody else were waiting.
+pub fn ready_at(limits: [Limit], line: Line, now: Time) -> Int {
+  claim result >= now
+  claim every position in line.limits { limits[position].ready_at(line.first.cost) <= result }
+  claim result == now
+    or any position in line.limits { limits[position].ready_at(line.first.cost) == result }
+
+  var ready: Int = now
+  for position in line.limits {
+    ready = max(ready, limits[position].ready_at(line.first.cost))
+  }
+
+  ready
+}
+
+pub data Turn { line: Size, at: Int }
+
+// Returns which line goes next and when, if nothing changes meanwhile.
+pub fn Pacer.next_turn(self) -> Turn? {
+  // For each limit, the earliest time that one of the lines so far could need it.
+  var needed_at = List.filled(@limits.size, Int.max_value())
+  var next: Turn? = none
+  for index, line in @lines {
+    ready = ready_at(@limits, line, @now)
+    var start = ready
+    for position in line.limits {
+      is_in_the_way = @limits[position].clear_at(line.first.cost, ready) >= needed_at[position]
+      if is_in_the_way { start = max(start, needed_at[position]) }
+    }
+
+    if start == @now { return Turn { line: index, at: start } }
+    if next is none or (next is some(turn) and start < turn.at) {
+      next = Turn { line: index, at: start }
+    }
+
+    for position in line.limits { needed_at[position] = min(needed_at[position], start) }
+  }
+
+  next
+}
+
+// If it's some call's turn now, holds its cost in all of its limits.
+pub fn Pacer.grant_next(edit self) -> Grant? {
+  turn = try @next_turn()
+  if turn.at > @now { return none }
+
+  line = @lines[turn.line]
+  grant = Grant { ticket: line.first.ticket, cost: line.first.cost, limits: line.limits }
+  @remove_first(turn.line)
+  for position, edit limit in @limits {
+    if grant.limits.has(position) { limit.hold(grant.cost) }
+  }
+
+  grant
+}
+
+// Charges a grant that may have been sent, or gives back the cost of one that never was.
+pub fn Pacer.settle(edit self, grant: Grant, was_sent: Bool) {
+  for position, edit limit in @limits {
+    if grant.limits.has(position) {
+      if was_sent { limit.window.charge(grant.cost) } else { limit.window.release(grant.cost) }
+    }
+  }
+}

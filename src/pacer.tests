@@ -1,0 +1,127 @@
+import ./window { Span, Window }
+
+// Times in these tests are small numbers, so that no two uses share a slot.
+fn pacer_with(rules: [(Str, Cost, Span)]) -> Pacer {
+  limits = rules.map(((name, capacity, span)) => {
+    Limit { name, window: Window(capacity, span, 0), recovery: 100_000_000 }
+  })
+
+  Pacer(limits, 0)
+}
+
+// Grants and charges every call whose turn comes by `end`, and returns the tickets and their times.
+fn Pacer.run_until(edit self, end: Time) -> List<(Int, Int)> {
+  var granted = List<(Int, Int)>()
+  while @next_turn() is some(turn) and turn.at <= end {
+    @advance(turn.at)
+    grant = @grant_next() else panic("a turn that was announced has come")
+    @settle(grant, true)
+    granted.push((grant.ticket, @now))
+  }
+
+  @advance(end)
+  granted
+}
+
+test "a call waits for all of its limits, and takes nothing from any meanwhile" {
+  var pacer = pacer_with([("short", 2, 10), ("long", 3, 100)])
+  for _ in 0..4 { _ = pacer.join(1, ["short", "long"]) }
+  expect pacer.run_until(99) == [(0, 0), (1, 0), (2, 10)]
+  expect pacer.limits[0].window.used == 0
+  expect pacer.run_until(200) == [(3, 100)]
+}
+
+test "a call that could never fit is refused, and one that just fits isn't" {
+  var pacer = pacer_with([("short", 2, 10), ("long", 3, 100)])
+  expect pacer.join(3, ["long", "short"]) fails :never_fits("short", 2)
+  expect pacer.join(1, ["short", "wide"]) fails :unknown_limit("wide")
+  _ = pacer.join(3, ["long", "long"])
+  expect pacer.run_until(0) == [(0, 0)] and pacer.limits[1].window.used == 3
+}
+
+test "a full queue refuses a call until someone leaves" {
+  var pacer = pacer_with([("api", 1, 10)])
+  for _ in 0..max_waiting { _ = pacer.join(1, ["api"]) }
+  expect pacer.join(1, ["api"]) fails :too_many_waiting
+  pacer.withdraw(7)
+  expect pacer.join(1, ["api"]) == max_waiting
+}
+
+test "cheap calls that keep coming don't hold back an expensive one" {
+  var pacer = pacer_with([("a", 10, 10), ("b", 10, 25)])
+  _ = (pacer.join(1, ["a"]), pacer.join(1, ["b"]))
+  _ = pacer.run_until(1)
+  expensive = pacer.join(10, ["a", "b"])
+
+  var granted = List<(Int, Int)>()
+  for time in 2..50 {
+    _ = (pacer.join(1, ["a"]), pacer.join(1, ["b"]))
+    granted.append(pacer.run_until(time))
+  }
+
+  expect granted.has((expensive, 25))
+}
+
+test "calls that wait for a long limit don't block a short one that they share" {
+  var pacer = pacer_with([("short", 2, 10), ("long", 4, 1000)])
+  _ = pacer.join(3, ["long"])
+  _ = pacer.join(4, ["long"])
+  _ = pacer.join(1, ["long", "short"])  // It would fit, but it's behind the one before.
+  _ = pacer.join(2, ["short"])
+  expect pacer.run_until(5000) == [(0, 0), (3, 0), (1, 1000), (2, 2000)]
+}
+
+test "those behind a call that withdraws move up" {
+  var pacer = pacer_with([("api", 10, 100)])
+  for cost in [5, 10, 1, 2, 3] { _ = pacer.join(cost, ["api"]) }
+  expect pacer.run_until(5) == [(0, 0)]
+  pacer.withdraw(3)
+  pacer.withdraw(1)
+  expect pacer.run_until(5) == [(2, 5), (4, 5)]
+}
+
+test "a grant that was never sent is charged to none of its limits" {
+  var pacer = pacer_with([("a", 1, 10), ("b", 1, 100)])
+  _ = pacer.join(1, ["a", "b"])
+  pacer.settle(pacer.grant_next() else panic("there's room"), false)
+  expect pacer.limits.all(limit => limit.window.has_room(1))
+}
+
+type SmallCost = Int where 1 <= it <= 4
+type LimitMask = Int where 1 <= it <= 7
+type Delay = Int where 0 <= it <= 20
+data Call { delay: Delay, cost: SmallCost, mask: LimitMask }
+
+const three_limits: [(Str, Cost, Span)] = [("a", 4, 10), ("b", 6, 35), ("c", 9, 200)]
+
+fn Call.uses(self, position: Int) -> Bool { ((@mask >> position) & 1) == 1 }
+
+fn Call.names(self) -> List<Text> {
+  var names = List<Text>()
+  for position, rule in three_limits {
+    if @uses(position) { names.push(rule.0) }
+  }
+
+  names
+}
+
+test "every call is granted once, and no window is exceeded" (calls: List<Call>) {
+  var pacer = pacer_with(three_limits), granted = List<(Int, Int)>()
+  for call in calls {
+    granted.append(pacer.run_until(pacer.now + call.delay))
+    _ = pacer.join(call.cost, call.names())
+  }
+
+  granted.append(pacer.run_until(pacer.now + 200 * calls.size))
+  expect granted.map(grant => grant.0).sorted() == List.filled_by(calls.size, ticket => Int(ticket))
+  for position, rule in three_limits {
+    (_, capacity, span) = rule
+    for last in granted {
+      inside = granted.filter(((ticket, at)) => {
+        calls[ticket].uses(position) and last.1 - span < at <= last.1
+      })
+
+      expect inside.sum(grant => calls[grant.0].cost) <= capacity
+    }
+  }
+}
