@@ -26,7 +26,17 @@ fn Limit.next_grant_after(self, cost: Cost, time: Int) -> Int {
 
 pub fn Limit.percent(self) -> Percent { @slowdown.percent_at(@window.now, @recovery) }
 
+pub spec fn Limit.is_after_holding(self, before: Limit, cost: Cost) -> Bool {
+  window = before.window
+  @window.held == window.held + cost
+    and (@window.now, @window.span, @window.capacity) == (window.now, window.span, window.capacity)
+    and @slowdown.paused_until == before.slowdown.paused_until
+    and @slowdown.next_grant_at <= before.clear_at(cost, window.now)
+}
+
 pub fn Limit.hold(edit self, cost: Cost) {
+  claim self.is_after_holding(old self, cost)
+
   @slowdown.next_grant_at = @next_grant_after(cost, @window.now)
   @window.hold(cost)
 }

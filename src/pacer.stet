@@ -3,7 +3,7 @@
 // Calls that share a limit go in the order that they arrived, with one exception. A later call may
 // go first if its cost will have left the shared windows before the earlier one could go anyway.
 import ./limit { Limit }
-import ./window { Cost, Time }
+import ./window { Cost, Time, Use }
 
 pub const max_waiting = 2000
 
@@ -19,6 +19,10 @@ pub data Line { limits: List<Size>, first: Waiter, rest: List<Waiter> = [] }
 // A call whose cost is held in its limits, until it's settled.
 pub data Grant { ticket: Ticket, cost: Cost, limits: List<Size> }
 
+spec fn Grant.cost_in(self, position: Size) -> Int {
+  if @limits.has(position) { @cost } else { 0 }
+}
+
 pub type Refusal = unknown_limit(Text) | never_fits(name: Text, capacity: Cost) | too_many_waiting
 
 pub type Pacer {
@@ -29,9 +33,21 @@ pub type Pacer {
 }
   claim every limit in @limits { limit.window.now == @now }
 
+  // No call waits for a limit that it could never fit.
+  claim every line in @lines {
+    fits(@limits, line.limits, line.first.cost)
+      and every waiter in line.rest { fits(@limits, line.limits, waiter.cost) }
+  }
+
   // The first call of the first line is the oldest of all.
   claim is_by_age(@lines)
   claim every line in @lines { is_in_order(line, @next_ticket) }
+
+spec fn fits(limits: [Limit], positions: [Size], cost: Int) -> Bool {
+  every position in positions {
+    position < limits.size and cost <= limits[position].window.capacity
+  }
+}
 
 spec fn is_by_age(lines: [Line]) -> Bool {
   every later in 0..lines.size {
@@ -43,6 +59,14 @@ spec fn is_in_order(line: Line, next_ticket: Int) -> Bool {
   line.first.ticket < next_ticket and every later in 0..line.rest.size {
     line.first.ticket < line.rest[later].ticket < next_ticket
       and every earlier in 0..later { line.rest[earlier].ticket < line.rest[later].ticket }
+  }
+}
+
+spec fn Line.has(self, waiter: Waiter) -> Bool { @first == waiter or @rest.has(waiter) }
+
+spec fn are_named(limits: [Limit], positions: [Size], names: [Text]) -> Bool {
+  every position: Size {
+    positions.has(position) == (position < limits.size and names.has(limits[position].name))
   }
 }
 
@@ -64,11 +88,7 @@ pub fn Pacer.waiting_count(self) -> Int { @lines.sum(line => 1 + line.rest.size)
 // Returns the positions of the named limits, in order and without repeats.
 fn Pacer.positions_of(self, names: [Text]) -> List<Size> {
   claim fails == names.any(name => not @limits.any(limit => limit.name == name))
-  claim if succeeds {
-    every position: Size {
-      result.has(position) == (position < @limits.size and names.has(@limits[position].name))
-    }
-  }
+  claim if succeeds { are_named(@limits, result, names) }
 
   for name in names {
     if not @limits.any(limit => limit.name == name) { fail Refusal.unknown_limit(name) }
@@ -91,6 +111,13 @@ pub fn Pacer.join(edit self, cost: Cost, names: [Text]) -> Ticket {
       or (old @limits).any(limit => names.has(limit.name) and cost > limit.window.capacity))
   claim if fails { identical(self, old self) }
   claim identical(@limits, old @limits)
+
+  // It waits with the cost that it stated, for just the limits that it named.
+  claim if succeeds {
+    any line in @lines {
+      line.has(Waiter { ticket: result, cost }) and are_named(@limits, line.limits, names)
+    }
+  }
 
   limits = @positions_of(names)
   for limit in @limits {
@@ -133,6 +160,8 @@ fn Pacer.remove_first(edit self, position: Size) {
 
 // Returns when a line's first call could go if nobody else were waiting.
 pub fn ready_at(limits: [Limit], line: Line, now: Time) -> Int {
+  proved require fits(limits, line.limits, line.first.cost)
+  claim never panics
   claim result >= now
   claim every position in line.limits { limits[position].ready_at(line.first.cost) <= result }
   claim result == now
@@ -150,45 +179,152 @@ pub data Turn { line: Size, at: Int }
 
 // Returns which line goes next and when, if nothing changes meanwhile.
 pub fn Pacer.next_turn(self) -> Turn? {
+  claim (result is none) == @lines.is_empty()
+  claim if result is some(turn) {
+    turn.line < @lines.size
+      and ready_at(@limits, @lines[turn.line], @now) <= turn.at
+      and turn.at <= ready_at(@limits, @lines[0], @now)
+  }
+
+  claim if result is some(turn) and turn.at == @now and turn.line > 0 {
+    oldest_ready = ready_at(@limits, @lines[0], @now)
+    line = @lines[turn.line]
+    oldest_ready > @now and every position in line.limits {
+      if @lines[0].limits.has(position) {
+        @limits[position].clear_at(line.first.cost, @now) < oldest_ready
+      }
+    }
+  }
+
   // For each limit, the earliest time that one of the lines so far could need it.
-  var needed_at = List.filled(@limits.size, Int.max_value())
+  var needed_at: List<Int?> = List.filled(@limits.size, none)
   var next: Turn? = none
   for index, line in @lines {
-    ready = ready_at(@limits, line, @now)
-    var start = ready
-    for position in line.limits {
-      is_in_the_way = @limits[position].clear_at(line.first.cost, ready) >= needed_at[position]
-      if is_in_the_way { start = max(start, needed_at[position]) }
+    invariant needed_at.size == @limits.size
+    invariant every time in needed_at {
+      if time is some(needed) { needed > @now }
     }
 
+    invariant if index == 0 {
+      next is none and every time in needed_at { time is none }
+    }
+
+    invariant if index > 0 {
+      oldest_ready = ready_at(@limits, @lines[0], @now)
+      next is some(turn)
+        and turn.line < @lines.size
+        and @now < turn.at <= oldest_ready
+        and ready_at(@limits, @lines[turn.line], @now) <= turn.at
+        and every position in @lines[0].limits {
+          needed_at[position] is some(needed) and needed <= oldest_ready
+        }
+    }
+
+    start = start_of(@limits, line, @now, needed_at)
     if start == @now { return Turn { line: index, at: start } }
     if next is none or (next is some(turn) and start < turn.at) {
       next = Turn { line: index, at: start }
     }
 
-    for position in line.limits { needed_at[position] = min(needed_at[position], start) }
+    for position in line.limits {
+      needed_at[position] = min(needed_at[position] else start, start)
+    }
   }
 
   next
 }
 
+// Returns the earliest that a line's first call could go, behind any older call that it would
+// delay.
+fn start_of(limits: [Limit], line: Line, now: Time, needed_at: [Int?]) -> Int {
+  proved require fits(limits, line.limits, line.first.cost) and needed_at.size == limits.size
+  claim result >= ready_at(limits, line, now)
+  claim if every time in needed_at { time is none } { result == ready_at(limits, line, now) }
+  claim every position in line.limits {
+    if needed_at[position] is some(needed) and result < needed {
+      limits[position].clear_at(line.first.cost, ready_at(limits, line, now)) < needed
+    }
+  }
+
+  ready = ready_at(limits, line, now)
+  var start = ready
+  for position in line.limits {
+    needed = needed_at[position] else continue
+    if limits[position].clear_at(line.first.cost, ready) >= needed { start = max(start, needed) }
+  }
+
+  start
+}
+
 // If it's some call's turn now, holds its cost in all of its limits.
 pub fn Pacer.grant_next(edit self) -> Grant? {
+  claim if result is none { identical(self, old self) }
+  claim @limits.size == (old @limits).size
+
+  // The whole cost of a waiting call is held in each of its limits, and nothing in any other.
+  claim if result is some(grant) {
+    any line in old @lines {
+      line.first == Waiter { ticket: grant.ticket, cost: grant.cost }
+        and line.limits == grant.limits
+    }
+  }
+
+  claim if result is some(grant) {
+    every position, limit in old @limits {
+      @limits[position].window.held == limit.window.held + grant.cost_in(position)
+    }
+  }
+
+  // None of its limits is paused.
+  claim if result is some(grant) {
+    every position in grant.limits { (old @limits)[position].slowdown.paused_until <= @now }
+  }
+
+  // The oldest call goes as soon as its limits allow, and no other grant makes that any later.
+  claim if (old @lines).first() is some(oldest) {
+    ready = ready_at(old @limits, oldest, @now)
+    is_granted = result is some(grant) and grant.ticket == oldest.first.ticket
+    is_granted or (ready > @now and ready_at(@limits, oldest, @now) <= ready)
+  }
+
   turn = try @next_turn()
   if turn.at > @now { return none }
 
   line = @lines[turn.line]
   grant = Grant { ticket: line.first.ticket, cost: line.first.cost, limits: line.limits }
   @remove_first(turn.line)
-  for position, edit limit in @limits {
-    if grant.limits.has(position) { limit.hold(grant.cost) }
+  hold(edit @limits, grant)
+  grant
+}
+
+fn hold(edit limits: List<Limit>, grant: Grant) {
+  claim limits.size == (old limits).size
+  claim every position, before in old limits {
+    if grant.limits.has(position) {
+      limits[position].is_after_holding(before, grant.cost)
+    } else {
+      limits[position] == before
+    }
   }
 
-  grant
+  for position, edit limit in limits {
+    if grant.limits.has(position) { limit.hold(grant.cost) }
+  }
 }
 
 // Charges a grant that may have been sent, or gives back the cost of one that never was.
 pub fn Pacer.settle(edit self, grant: Grant, was_sent: Bool) {
+  claim @limits.size == (old @limits).size
+  claim every position, limit in old @limits {
+    window = @limits[position].window
+    is_charged = was_sent and grant.limits.has(position)
+    window.held == limit.window.held - grant.cost_in(position)
+      and window.used == limit.window.used + (if is_charged { grant.cost } else { 0 })
+      and window.charges
+        == limit.window.charges
+          + (if is_charged { [Use { at: @now, cost: grant.cost }] } else { [] })
+  }
+
   for position, edit limit in @limits {
     if grant.limits.has(position) {
       if was_sent { limit.window.charge(grant.cost) } else { limit.window.release(grant.cost) }
