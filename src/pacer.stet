@@ -3,6 +3,7 @@
 // Calls that share a limit go in the order that they arrived, with one exception. A later call may
 // go first if its cost will have left the shared windows before the earlier one could go anyway.
 import ./limit { Limit }
+import ./slowdown { Slowdown }
 import ./window { Cost, Time, Use }
 
 pub const max_waiting = 2000
@@ -330,4 +331,30 @@ pub fn Pacer.settle(edit self, grant: Grant, was_sent: Bool) {
       if was_sent { limit.window.charge(grant.cost) } else { limit.window.release(grant.cost) }
     }
   }
+}
+
+// Pauses the named limits after a refusal, and returns their positions. Only those with the
+// shortest window have their pace halved, since half of a day's average pace is nearly a stop.
+pub fn Pacer.slow_down(edit self, names: [Text], pause: Size) -> List<Size> {
+  claim @limits.size == (old @limits).size
+  claim if succeeds {
+    every limit in @limits {
+      if names.has(limit.name) { limit.slowdown.paused_until >= @now + pause }
+    }
+  }
+
+  positions = @positions_of(names)
+  shortest = positions.map(position => @limits[position].window.span).min()
+  for edit limit in @limits {
+    if names.has(limit.name) { limit.slow_down(pause, limit.window.span == shortest) }
+  }
+
+  positions
+}
+
+// Lifts any slowdown from the named limits, and returns their positions.
+pub fn Pacer.resume(edit self, names: [Text]) -> List<Size> {
+  positions = @positions_of(names)
+  for position in positions { @limits[position].slowdown = Slowdown {} }
+  positions
 }

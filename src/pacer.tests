@@ -87,6 +87,43 @@ test "a grant that was never sent is charged to none of its limits" {
   expect pacer.limits.all(limit => limit.window.has_room(1))
 }
 
+const second = 1_000_000
+
+test "a refusal pauses all of its limits, and slows the shortest" {
+  var pacer = pacer_with([("second", 1, second), ("day", 1000, 86_400 * second), ("other", 1, 10)])
+  _ = pacer.slow_down(["day", "second"], 5 * second)
+  expect pacer.limits.map(limit => Int(limit.percent())) == [50, 100, 100]
+
+  _ = (pacer.join(1, ["day"]), pacer.join(1, ["other"]))
+  expect pacer.run_until(5 * second) == [(1, 0), (0, 5 * second)]
+}
+
+test "after a refusal, the gaps between grants shrink back to the limit's own" {
+  var pacer = pacer_with([("api", 1, second)])
+  _ = pacer.slow_down(["api"], 0)
+  for _ in 0..50 { _ = pacer.join(1, ["api"]) }
+
+  times = pacer.run_until(100 * second).map(grant => grant.1)
+  gaps = List.filled_by(49, index => times[index + 1] - times[index])
+  expect times[0] == second and gaps[0] == 2 * second and gaps[48] == second
+  expect gaps.reversed().is_sorted() and Set.of(gaps).size > 20
+}
+
+test "a call that's paused by one limit doesn't block another, and goes when that's resumed" {
+  var pacer = pacer_with([("shared", 1, 10), ("paused", 1, 10)])
+  _ = pacer.slow_down(["paused"], 60 * second)
+  _ = (pacer.join(1, ["shared", "paused"]), pacer.join(1, ["shared"]))
+  expect pacer.run_until(50) == [(1, 0)]
+  _ = pacer.resume(["paused"])
+  expect pacer.run_until(50) == [(0, 50)]
+}
+
+test "a refusal that names an unknown limit slows none" {
+  var pacer = pacer_with([("api", 1, 10)])
+  expect pacer.slow_down(["api", "apu"], 0) fails :unknown_limit("apu")
+  expect pacer.limits[0].slowdown == Slowdown {}
+}
+
 type SmallCost = Int where 1 <= it <= 4
 type LimitMask = Int where 1 <= it <= 7
 type Delay = Int where 0 <= it <= 20
