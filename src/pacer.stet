@@ -358,3 +358,34 @@ pub fn Pacer.resume(edit self, names: [Text]) -> List<Size> {
   for position in positions { @limits[position].slowdown = Slowdown {} }
   positions
 }
+
+// Returns when a waiting call will be granted if nobody arrives, leaves or is refused meanwhile, or
+// none if it isn't waiting. It plays the queue forward on a copy.
+pub fn Pacer.forecast(self, ticket: Ticket) -> Time? {
+  // Most calls are next, and need no copy.
+  first_turn = try @next_turn()
+  if @lines[first_turn.line].first.ticket == ticket { return first_turn.at }
+
+  var future = copy self
+  future.charge_all_held()
+  while future.next_turn() is some(turn) {
+    if future.lines[turn.line].first.ticket == ticket { return turn.at }
+    future.advance(turn.at)
+    if future.grant_next() is some(grant) { future.settle(grant, true) }
+  }
+
+  none
+}
+
+// Returns when a call would be granted if it joined now.
+pub fn Pacer.forecast_new(self, cost: Cost, names: [Text]) -> Time {
+  var trial = copy self
+  ticket = trial.join(cost, names)
+  trial.forecast(ticket) else panic("a call that has just joined is waiting")
+}
+
+fn Pacer.charge_all_held(edit self) {
+  for edit limit in @limits {
+    if limit.window.held > 0 { limit.window.charge(limit.window.held) }
+  }
+}

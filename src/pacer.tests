@@ -162,3 +162,48 @@ test "every call is granted once, and no window is exceeded" (calls: List<Call>)
     }
   }
 }
+
+test "a forecast counts the calls ahead, the grants on their way and a pause" {
+  var pacer = pacer_with([("api", 2, 10)])
+  for _ in 0..4 { _ = pacer.join(1, ["api"]) }
+  _ = pacer.grant_next()
+  expect pacer.forecast(0) is none and pacer.forecast(3) == 10
+  expect pacer.forecast_new(2, ["api"]) == 20
+  expect pacer.waiting_count() == 3
+
+  _ = pacer.slow_down(["api"], 5 * second)
+  expect pacer.forecast(1) == 5 * second
+}
+
+test "a forecast comes true if nothing else happens" (calls: List<Call>, is_slowed: Bool) {
+  var pacer = pacer_with(three_limits)
+  if is_slowed { _ = pacer.slow_down(["a", "b"], 0) }
+  for call in calls {
+    _ = pacer.run_until(pacer.now + call.delay)
+    _ = pacer.join(call.cost, call.names())
+  }
+
+  before = copy pacer
+  for grant in pacer.run_until(100 * second) { expect before.forecast(grant.0) == grant.1 }
+}
+
+test "later calls never delay the oldest beyond its forecast" (
+  earlier: List<Call>,
+  oldest: Call,
+  later: List<Call>,
+) {
+  var pacer = pacer_with(three_limits)
+  for call in earlier { _ = pacer.join(call.cost, call.names()) }
+  while pacer.next_turn() is some(turn) { _ = pacer.run_until(turn.at) }
+
+  due = pacer.forecast_new(oldest.cost, oldest.names())
+  ticket = pacer.join(oldest.cost, oldest.names())
+  var granted = List<(Int, Int)>()
+  for call in later {
+    _ = pacer.join(call.cost, call.names())
+    granted.append(pacer.run_until(pacer.now + call.delay))
+  }
+
+  granted.append(pacer.run_until(max(due, pacer.now)))
+  expect granted.has((ticket, due))
+}
