@@ -35,7 +35,7 @@ pub spec fn Limit.is_after_holding(self, before: Limit, cost: Cost) -> Bool {
 }
 
 pub fn Limit.hold(edit self, cost: Cost) {
-  claim self.is_after_holding(old self, cost)
+  claim @is_after_holding(old self, cost)
 
   @slowdown.next_grant_at = @next_grant_after(cost, @window.now)
   @window.hold(cost)

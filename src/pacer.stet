@@ -86,6 +86,10 @@ pub fn Pacer.advance(edit self, now: Time) {
 
 pub fn Pacer.waiting_count(self) -> Int { @lines.sum(line => 1 + line.rest.size) }
 
+pub fn Pacer.waiting_for(self, position: Size) -> Int {
+  @lines.sum(line => if line.limits.has(position) { 1 + line.rest.size } else { 0 })
+}
+
 // Returns the positions of the named limits, in order and without repeats.
 fn Pacer.positions_of(self, names: [Text]) -> List<Size> {
   claim fails == names.any(name => not @limits.any(limit => limit.name == name))

@@ -1,0 +1,101 @@
+// The daemon's side of one connection.
+import net
+import server/listener { Connection, EndReason }
+import ./desk { Desk }
+import ./pacer { Refusal, Ticket }
+import ./protocol { Reply, Request }
+import ./window { Cost }
+
+// A caller that's still waiting this long after its estimate gets a new one.
+const estimate_slack = 1s
+
+pub const options = listener.Options {
+  files_per_connection: 0,
+  memory_per_connection: 96 << 10,  // A waiting connection buffers up to 64 KB of stray input.
+  shutdown_timeout: 4s,
+}
+
+pub fn handle(edit connection: Connection) fails EndReason {
+  connection.mark_idle()
+  line = connection.read_line(protocol.max_line_bytes)
+  request = protocol.parse_request(line) else {
+    reason = "expected acquire, estimate, refused, resume or status, with its arguments"
+    return send(edit connection, :invalid(reason))
+  }
+
+  answer(edit connection, request) catch Refusal(refusal) {
+    send(edit connection, explain(refusal))
+  }
+}
+
+fn answer(edit connection: Connection, request: Request) {
+  match request {
+    :acquire(cost, names) => acquire(edit connection, cost, names)
+    :estimate(cost, names) => send(edit connection, wait_reply(Desk.estimate(cost, names)))
+    :refused(pause, names) => {
+      Desk.slow_down(names, pause)
+      send(edit connection, :ok)
+    }
+    :resume(names) => {
+      Desk.resume(names)
+      send(edit connection, :ok)
+    }
+    :status => {
+      for line in Desk.status() { send(edit connection, :limit(line)) }
+      send(edit connection, :ok)
+    }
+  }
+}
+
+// However a connection ends, its call leaves. If it had a grant, that may have been sent.
+unique type Place { ticket: Ticket } cleanup Desk.leave(ticket, true)
+
+fn acquire(edit connection: Connection, cost: Cost, names: [Text]) {
+  place = Place { ticket: Desk.join(cost, names) }
+  wait_for_turn(edit connection, place.ticket) catch e {
+    Desk.leave(place.ticket, false)
+    fail e
+  }
+
+  send(edit connection, :go)
+  Desk.leave(place.ticket, true)
+}
+
+fn wait_for_turn(edit connection: Connection, ticket: Ticket) fails EndReason {
+  while Desk.wait_of(ticket) is some(wait) {
+    if wait > 0s { send(edit connection, wait_reply(wait)) }
+    connection.mark_idle()  // A shutdown doesn't wait for this caller's turn.
+    end = connection.wait_for(
+      desk.turn_came.derive(ticket),
+      wait + estimate_slack,
+      () => not Desk.is_waiting(ticket),
+    )
+    if end is :peer_closed { fail EndReason.closed }
+  }
+}
+
+fn wait_reply(wait: Duration) -> Reply { :wait(wait.round_up(1ms).ms()) }
+
+fn explain(refusal: Refusal) -> Reply {
+  match refusal {
+    :unknown_limit(name) => :invalid("there is no limit named {name}")
+    :never_fits(name, capacity) => :impossible("{name} allows a cost of at most {capacity}")
+    :too_many_waiting => :unavailable("{pacer.max_waiting} calls are waiting already")
+  }
+}
+
+fn send(edit connection: Connection, reply: Reply) {
+  connection.send(reply.line())
+  connection.flush()
+}
+
+pub fn send_goodbye(socket: net.Conn, reason: EndReason) {
+  reply: Reply = match reason {
+    :full => :unavailable("the daemon has too many connections")
+    :draining => :unavailable("the daemon is stopping")
+    :too_long => :invalid("a request is at most {protocol.max_line_bytes} bytes")
+    :idle | :stopped(_) | :closed | :aborted => return
+  }
+
+  _ = Net.write(socket, reply.line())
+}
