@@ -13,11 +13,13 @@ import ./window { Cost, Span, Time, Window }
 const longest_sleep = 10s
 
 const changed = tasks.Notify.new()
-pub const turn_came = tasks.Notify.new()
+pub const wait_ended = tasks.Notify.new()
 
 pub shared port Desk = State {
   join,
   is_waiting,
+  is_closing,
+  close,
   wait_of,
   estimate,
   leave,
@@ -27,7 +29,7 @@ pub shared port Desk = State {
   grant_all_due,
 }
 
-pub type State { pacer: Pacer, grants: Map<Ticket, Grant> = Map() }
+pub type State { pacer: Pacer, grants: Map<Ticket, Grant> = Map(), was_closed: Bool = false }
 
 // This clock ignores changes to the date, and goes on while the machine sleeps.
 fn now() -> Time { Process.read_clock(:since_boot) / 1000 }
@@ -51,6 +53,15 @@ fn State.join(edit self, cost: Cost, names: [Text]) -> Ticket fails Refusal {
 }
 
 fn State.is_waiting(self, ticket: Ticket) -> Bool { not @grants.has(ticket) }
+
+fn State.is_closing(self) -> Bool { @was_closed }
+
+fn State.close(edit self) {
+  @was_closed = true
+  for line in @pacer.lines {
+    for waiter in [line.first] + line.rest { wait_ended.derive(waiter.ticket).wake_all() }
+  }
+}
 
 // Returns the estimated wait, or none if the call's turn has come.
 fn State.wait_of(edit self, ticket: Ticket) -> Duration? {
@@ -108,7 +119,7 @@ fn State.status(edit self) -> List<Text> {
 fn State.grant_all_due(edit self) -> Duration {
   @catch_up()
   while @pacer.grant_next() is some(grant) {
-    turn_came.derive(grant.ticket).wake_all()
+    wait_ended.derive(grant.ticket).wake_all()
     @grants[grant.ticket] = grant
   }
 
@@ -116,7 +127,10 @@ fn State.grant_all_due(edit self) -> Duration {
   min(@time_until(turn.at), longest_sleep)
 }
 
-// Hands out turns until the task is canceled.
-pub fn run_turns() {
-  while not tasks.is_canceled() { _ = changed.wait(Desk.grant_all_due()) }
+// Hands out turns until the task is canceled, and wakes those who wait when a shutdown begins.
+pub fn run() {
+  _ = tasks.all(
+    () => while not tasks.is_canceled() { _ = changed.wait(Desk.grant_all_due()) },
+    () => if Signal.wait_for_term() is :stop { Desk.close() },
+  )
 }

@@ -3,10 +3,12 @@ import cli
 import net
 import settings
 import server/listener
+import ./client
 import ./desk { Desk }
+import ./protocol { Names }
 import ./rule { Rule }
 import ./session
-import ./window { max_span }
+import ./window { Cost, max_span }
 
 // Tells scripts when they may call a service, so that together they keep to its rate limits.
 data Options {
@@ -15,11 +17,29 @@ data Options {
 }
 
 type Command =
-  | serve(Serve)  // run the daemon
+  | serve(Serve)                       // run the daemon
+  | acquire(limits: Names, Acquire)    // wait until a call may be made
+  | estimate(limits: Names, Estimate)  // print how many seconds a call would wait
+  | refused(limits: Names, Refused)    // report that the service refused a call
+  | resume(limits: Names)              // lift a pause and a slowdown
+  | status                             // print each limit's use
 
 data Serve {
   limits: Rules,            // a limit, such as api.hour=1000/1h
   recovery: Recovery = 2m,  // how long a slowed pace takes to climb from nothing to full
+}
+
+data Acquire {
+  cost: Cost = 1,  // how much the call takes from each limit
+  quiet: Bool,     // don't print the estimated wait
+}
+
+data Estimate {
+  cost: Cost = 1,  // how much the call would take from each limit
+}
+
+data Refused {
+  retry_after: Pause = 0s,  // how long the service said to stay away
 }
 
 type Rules = List<Rule>
@@ -27,9 +47,12 @@ type Rules = List<Rule>
     Set.of(it.map(rule => rule.name)).size == it.size, "has the same name twice"
 
 type Recovery = Duration where 1 <= it.micros() <= max_span, "must be from 1us to ten years"
+type Pause = Duration where 0 <= it.micros() <= max_span, "must be from 0s to ten years"
 
 Options is cli.Cli { socket as "--socket PATH", command as "COMMAND" }
 Serve is cli.Cli { limits as "--limit NAME=AMOUNT/WINDOW" }
+Acquire is cli.Cli { cost as "-c --cost N", quiet as "-q --quiet" }
+Estimate is cli.Cli { cost as "-c --cost N" }
 
 fn serve(socket: Path, options: Serve) -> u8 {
   with Desk = desk.State(options.limits, options.recovery.micros()) {
@@ -40,7 +63,7 @@ fn serve(socket: Path, options: Serve) -> u8 {
       _ => Console.line("listening on {socket.display()}"),
       connection => session.handle(edit connection),
       session.send_goodbye,
-      background: desk.run_turns,
+      background: desk.run,
     )
     if has_listened { 0 } else { 1 }
   }
@@ -53,5 +76,12 @@ fn main() -> u8 {
     else return cli.report(cli.invalid("pacer", "give --socket, or set PACER_SOCKET"))
   match options.command {
     :serve(daemon) => serve(socket, daemon)
+    :acquire(limits, call) => client.run(socket, :acquire(call.cost, limits), call.quiet)
+    :estimate(limits, call) => client.run(socket, :estimate(call.cost, limits))
+    :refused(limits, report) => {
+      client.run(socket, :refused(report.retry_after.round_up(1ms).ms(), limits))
+    }
+    :resume(limits) => client.run(socket, :resume(limits))
+    :status => client.run(socket, :status)
   }
 }

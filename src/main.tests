@@ -1,6 +1,8 @@
 // These tests run the real main on a simulated machine.
 import tasks
-import server/scenarios { main_host, run_command, send_sigterm, start, wait }
+import server/scenarios {
+  CommandResult, main_host, run_command, send_sigterm, start, start_command, wait,
+}
 
 const daemon: [Str] = [
   "PACER_SOCKET=pacer.sock",
@@ -72,5 +74,100 @@ test "a caller that a pause holds up gets a new estimate" with scenarios {
       },
     )
     expect replies == ("wait 1000\nwait 8500\ngo\n", "ok\n")
+  })
+}
+
+fn pacer(arguments: Str) -> CommandResult { run_command(arguments) }
+
+// Runs a command that has to succeed, and returns when it ended.
+fn time_of(arguments: Str) -> MonotonicTime {
+  expect pacer(arguments).exit_code == 0
+  Clock.monotonic()
+}
+
+fn seconds_to_wait(arguments: Str) -> Int {
+  seconds = pacer("estimate {arguments}").stdout.trim().to_float() else panic("it isn't a number")
+  seconds.round().to_int() else panic("it's out of range")
+}
+
+test "acquire returns when the call may be made" with scenarios {
+  with_daemon(() => {
+    expect pacer("acquire --cost 5 minute") == CommandResult {}
+    began = Clock.monotonic()
+    expect seconds_to_wait("minute") == 60
+
+    result = pacer("acquire minute second")
+    expect result.exit_code == 0 and result.stderr.starts_with("pacer: waiting about 59.9")
+    expect 59.9s < Clock.monotonic() - began < 60.1s
+    expect pacer("acquire -q -c 2 second") == CommandResult {}
+  })
+}
+
+test "each kind of failure has its exit code" with scenarios {
+  with_daemon(() => {
+    expect pacer("acquire -c 6 minute")
+      == CommandResult { exit_code: 1, stderr: "pacer: minute allows a cost of at most 5\n" }
+    expect pacer("acquire hour")
+      == CommandResult { exit_code: 2, stderr: "pacer: there is no limit named hour\n" }
+    for wrong in ["acquire", "acquire -c 0 minute", "refused --retry-after=-1s minute", "serve"] {
+      expect pacer(wrong).exit_code == 2
+    }
+
+    expect pacer("serve --limit a=1/1s --limit a=2/1h").stderr.contains("has the same name twice")
+    expect run_command("--socket other.sock acquire minute").exit_code == 3
+  })
+}
+
+test "scripts that ask at the same time keep to both limits together" with scenarios {
+  with_daemon(() => {
+    times = simulate(only: [], () => tasks.map_index(6, _ => time_of("acquire second minute")))
+    began = times.min() else panic("there are six")
+    expect times.sorted().map(at => (at - began + 500ms).seconds()) == [0, 0, 1, 1, 2, 60]
+  })
+}
+
+test "a script that's killed as it waits is charged nothing, and holds nobody up" with scenarios {
+  with_daemon(() => {
+    _ = time_of("acquire minute")
+    expensive = start_command("acquire -c 5 minute")
+    wait(1s)
+    cheap = start_command("acquire minute")
+    expect cheap.wait_for_exit(5s) is none
+
+    expensive.signal(:kill)
+    expect cheap.wait_for_exit(100ms) == 0
+    expect pacer("status").stdout.contains("minute used=2/5 window=1m0s waiting=0")
+  })
+}
+
+test "a refusal pauses and slows a limit, until it recovers or is resumed" with scenarios {
+  with_daemon(() => {
+    expect pacer("refused --retry-after 30s second minute") == CommandResult {}
+    expect seconds_to_wait("second") == 30 and seconds_to_wait("minute") == 30
+    expect pacer("status").stdout.contains("second used=0/2 window=1s waiting=0 pace=50%")
+    first = time_of("acquire second")
+    expect 0.95s < time_of("acquire second") - first < 1.05s
+
+    wait(1m)
+    expect pacer("status").stdout.count("pace=100%") == 2
+    _ = time_of("refused --retry-after 1h second")
+    waiting = start_command("acquire second")
+    wait(1s)
+    _ = time_of("resume second")
+    expect waiting.wait_for_exit(100ms) == 0
+  })
+}
+
+test "a shutdown sends waiting scripts away without permission" with scenarios {
+  scenarios.run(main, autostart: false, settings: daemon, () => {
+    server = start_command(daemon[1..].join(" "))
+    wait(1s)
+    _ = time_of("acquire -c 5 minute")
+    waiting = start_command("acquire minute")
+    wait(1s)
+
+    server.signal(:term)
+    expect waiting.wait_for_exit(1s) == 3 and server.wait_for_exit(1s) == 0
+    expect waiting.stderr().ends_with("pacer: the daemon is stopping\n")
   })
 }

@@ -63,12 +63,16 @@ fn acquire(edit connection: Connection, cost: Cost, names: [Text]) {
 
 fn wait_for_turn(edit connection: Connection, ticket: Ticket) fails EndReason {
   while Desk.wait_of(ticket) is some(wait) {
-    if wait > 0s { send(edit connection, wait_reply(wait)) }
-    connection.mark_idle()  // A shutdown doesn't wait for this caller's turn.
+    if Desk.is_closing() { fail EndReason.draining }
+    if wait > 0s {
+      send(edit connection, wait_reply(wait))
+      connection.mark_idle()  // Otherwise a shutdown resets the connection without saying why.
+    }
+
     end = connection.wait_for(
-      desk.turn_came.derive(ticket),
+      desk.wait_ended.derive(ticket),
       wait + estimate_slack,
-      () => not Desk.is_waiting(ticket),
+      () => not Desk.is_waiting(ticket) or Desk.is_closing(),
     )
     if end is :peer_closed { fail EndReason.closed }
   }

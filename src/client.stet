@@ -1,0 +1,58 @@
+// The commands that scripts run. Each sends one request, and turns the replies into an exit code.
+import error
+import io
+import net
+import streams
+import system
+import tasks
+import ./protocol { Reply, Request }
+
+// How long the daemon may be silent, beyond any wait that it has announced.
+const patience = 1m
+
+const exit_impossible: u8 = 1
+const exit_invalid: u8 = 2
+const exit_unavailable: u8 = 3
+
+pub fn run(socket: Path, request: Request, is_quiet: Bool = false) -> u8 {
+  converse(socket, request, is_quiet) catch e {
+    io.report(exit_unavailable, "pacer: no answer from the daemon at {socket.display()}: {e}")
+  }
+}
+
+fn converse(socket: Path, request: Request, is_quiet: Bool) -> u8 {
+  connection = net.connect_at(socket)
+  tasks.limit_waits(patience, () => connection.add(request.line()))
+
+  var lines = streams.LineReader.new_fail_fast(protocol.max_line_bytes), announced = 0s
+  loop {
+    reply = tasks.limit_waits(announced + patience, () => next_reply(connection, edit lines))
+    match (request, reply) {
+      (:acquire(_, _), :wait(ms)) => {
+        announced = Duration.from_ms(ms)
+        if not is_quiet { io.print_error("pacer: waiting about {in_seconds(ms)}s") }
+      }
+      (:estimate(_, _), :wait(ms)) => {
+        Console.print(in_seconds(ms))
+        return 0
+      }
+      (:status, :limit(line)) => Console.print(line)
+      (:acquire(_, _), :go) | (:refused(_, _) | :resume(_) | :status, :ok) => return 0
+      (_, :impossible(reason)) => return report(exit_impossible, reason)
+      (_, :invalid(reason)) => return report(exit_invalid, reason)
+      (_, :unavailable(reason)) => return report(exit_unavailable, reason)
+      else => fail error.other("its reply doesn't fit the request")
+    }
+  }
+}
+
+fn next_reply(connection: net.Conn, edit lines: streams.LineReader) -> Reply {
+  if not connection.next_line(edit lines) { fail error.other("it closed the connection") }
+  protocol.parse_reply(lines.line()) else fail error.other("its reply can't be read")
+}
+
+fn in_seconds(ms: Size) -> Text { "{ms / 1000}.{(ms % 1000).zero_pad(3)}" }
+
+fn report(exit_code: u8, reason: Str) -> u8 {
+  io.report(exit_code, "pacer: {system.unquoted_line(reason)}")
+}
