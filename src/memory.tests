@@ -1,0 +1,52 @@
+import ./timeline { Reading }
+
+const api = Rule { name: "api", capacity: 10, span: 100 }
+
+fn stamp_at(time: Time) -> Stamp {
+  Stamp { time, reading: Reading { boot: none, since_boot: 0, date: Moment.epoch() } }
+}
+
+fn Memory.record(edit self, time: Time, held: Int, uses: [Use] = []) {
+  change = Change { name: "api", span: 100, slowdown: Slowdown {}, held, uses }
+  @apply(Entry { stamp: stamp_at(time), changes: [change] })
+}
+
+fn Memory.reopen(edit self, now: Time) -> Limit {
+  @apply(@opening_entry(stamp_at(now)))
+  @restore(api, 1000, now)
+}
+
+test "a settled grant keeps its time, and one that was given back is gone" {
+  var memory = Memory()
+  memory.record(10, 7)
+  memory.record(11, -3, [Use { at: 11, cost: 3 }])
+  memory.record(12, -4)
+  expect memory.reopen(50).window.uses == [Use { at: 11, cost: 3 }]
+}
+
+test "a grant that wasn't settled is charged at the next start, and not again at later ones" {
+  var memory = Memory()
+  memory.record(10, 7)
+  expect memory.reopen(500).window.uses == [Use { at: 500, cost: 7 }]
+  expect memory.reopen(550).window.uses == [Use { at: 500, cost: 7 }]
+}
+
+test "a limit's whole state rebuilds it" {
+  var limit = Memory().restore(api, 1000, 5)
+  limit.hold(6)
+  limit.window.charge(4)
+  limit.slow_down(0, true)
+
+  var memory = Memory()
+  memory.apply(Entry { stamp: stamp_at(5), changes: [whole_state_of(limit)] })
+  restored = memory.reopen(6)
+  expect restored.window.uses == [Use { at: 5, cost: 4 }, Use { at: 6, cost: 2 }]
+  expect restored.slowdown == limit.slowdown
+}
+
+test "a limit that's left out is kept until its uses have expired" {
+  var memory = Memory()
+  memory.record(10, 0, [Use { at: 10, cost: 3 }])
+  expect memory.left_out_of([], 109).size == 1
+  expect memory.left_out_of([], 110).is_empty() and memory.left_out_of([api], 109).is_empty()
+}
