@@ -1,13 +1,15 @@
-// The state that all connections share. It joins the pacer to the clock, and wakes each connection
-// when its turn comes.
+// The state that all connections share. It joins the pacer to the clock and the log, and wakes each
+// connection when its turn comes.
+import bytes
 import tasks
 import time
-import unix { Process }
-import ./limit { Limit }
+import server/wal
+import ./memory { Change, Entry, Memory }
 import ./pacer { Grant, Pacer, Refusal, Ticket }
 import ./protocol { PauseMs }
 import ./rule { Rule }
-import ./window { Cost, Span, Time, Window }
+import ./timeline { Timeline }
+import ./window { Cost, Span, Use }
 
 // Timers stand still while the machine sleeps, so no wait for a turn is trusted for longer.
 const longest_sleep = 10s
@@ -27,23 +29,61 @@ pub shared port Desk = State {
   resume,
   status,
   grant_all_due,
+  entry_of,
+  snapshot,
 }
 
-pub type State { pacer: Pacer, grants: Map<Ticket, Grant> = Map(), was_closed: Bool = false }
+// An entry's number in the log, or none if the log refused it.
+pub type EntryNumber = Int?
 
-// This clock ignores changes to the date, and goes on while the machine sleeps.
-fn now() -> Time { Process.read_clock(:since_boot) / 1000 }
+// How a call's wait ended. A grant that the log refused has been given back already.
+type Outcome = held(Grant, entry: Int) | unsaved
 
-pub fn State.new(rules: [Rule], recovery: Span) -> State {
-  start = now()
-  limits = rules.map(rule => {
-    Limit { name: rule.name, window: Window(rule.capacity, rule.span, start), recovery }
-  })
-
-  State { pacer: Pacer(limits, start) }
+pub type State {
+  pacer: Pacer,
+  timeline: Timeline,
+  left_out: List<Change>,         // limits that an earlier run had, and this one doesn't
+  unrecorded: List<Change> = [],  // settlements that the log refused, for its next entry
+  outcomes: Map<Ticket, Outcome> = Map(),
+  was_closed: Bool = false,
 }
 
-fn State.catch_up(edit self) { @pacer.advance(now()) }
+// Carries on from what the log remembers. It fails if the log can't be added to.
+pub fn State.new(take remembered: Memory, rules: [Rule], recovery: Span) -> State {
+  timeline = Timeline.resume(remembered.last_stamp)
+  opening = remembered.opening_entry(timeline.stamp())
+  _ = wal.write(bytes.encode(opening))
+  remembered.apply(opening)
+
+  now = opening.stamp.time
+  limits = rules.map(rule => remembered.restore(rule, recovery, now))
+  State { pacer: Pacer(limits, now), timeline, left_out: remembered.left_out_of(rules, now) }
+}
+
+fn State.catch_up(edit self) { @pacer.advance(@timeline.now()) }
+
+// Describes a change that has just been made to each of these limits.
+fn State.changes(self, positions: [Size], held: Int = 0, uses: [Use] = []) -> List<Change> {
+  positions.map(position => memory.change_to(@pacer.limits[position], held, uses))
+}
+
+fn State.record(edit self, changes: [Change]) -> EntryNumber {
+  entry = Entry { stamp: @timeline.stamp(), changes: @unrecorded + changes }
+  number = wal.write(bytes.encode(entry)) catch e {
+    Log.line("the log refused an entry: {e}")
+    return none
+  }
+
+  @unrecorded.clear()
+  number
+}
+
+// Returns one entry that can take the place of all those so far.
+fn State.snapshot(edit self) -> Entry {
+  @unrecorded.clear()  // The snapshot has their effect, so they mustn't follow it.
+  changes = @pacer.limits.map(limit => memory.whole_state_of(limit)) + @left_out
+  Entry { stamp: @timeline.stamp(), changes }
+}
 
 fn State.time_until(self, at: Int) -> Duration { (at - @pacer.now) * 1us }
 
@@ -52,7 +92,11 @@ fn State.join(edit self, cost: Cost, names: [Text]) -> Ticket fails Refusal {
   @pacer.join(cost, names)
 }
 
-fn State.is_waiting(self, ticket: Ticket) -> Bool { not @grants.has(ticket) }
+fn State.is_waiting(self, ticket: Ticket) -> Bool { not @outcomes.has(ticket) }
+
+fn State.entry_of(self, ticket: Ticket) -> EntryNumber {
+  if @outcomes[ticket] is :held(_, entry) { entry } else { none }
+}
 
 fn State.is_closing(self) -> Bool { @was_closed }
 
@@ -66,7 +110,7 @@ fn State.close(edit self) {
 // Returns the estimated wait, or none if the call's turn has come.
 fn State.wait_of(edit self, ticket: Ticket) -> Duration? {
   @catch_up()
-  if @grants.has(ticket) { return none }
+  if @outcomes.has(ticket) { return none }
   @time_until(@pacer.forecast(ticket) else panic("a ticket is waiting or granted until it leaves"))
 }
 
@@ -78,24 +122,35 @@ fn State.estimate(edit self, cost: Cost, names: [Text]) -> Duration fails Refusa
 // Ends a call's stay. It's safe to repeat.
 fn State.leave(edit self, ticket: Ticket, was_sent: Bool) {
   @catch_up()
-  if @grants.swap_remove(ticket) is some(grant) {
-    @pacer.settle(grant, was_sent)
-  } else {
-    @pacer.withdraw(ticket)
+  match @outcomes.swap_remove(ticket) {
+    some(:held(grant, _)) => @settle(grant, was_sent)
+    some(:unsaved) => {}
+    none => @pacer.withdraw(ticket)
   }
 
   changed.wake_all()
 }
 
-fn State.slow_down(edit self, names: [Text], pause: PauseMs) fails Refusal {
-  @catch_up()
-  _ = @pacer.slow_down(names, pause * 1000)
-  changed.wake_all()
+fn State.settle(edit self, grant: Grant, was_sent: Bool) {
+  @pacer.settle(grant, was_sent)
+
+  // Nobody waits for this entry. If it's lost, the next run charges the grant as it starts.
+  uses: List<Use> = if was_sent { [Use { at: @pacer.now, cost: grant.cost }] } else { [] }
+  changes = @changes(grant.limits, -grant.cost, uses)
+  if @record(changes) is none { @unrecorded.append(changes) }
 }
 
-fn State.resume(edit self, names: [Text]) fails Refusal {
-  _ = @pacer.resume(names)
+fn State.slow_down(edit self, names: [Text], pause: PauseMs) -> EntryNumber fails Refusal {
+  @catch_up()
   changed.wake_all()
+  positions = @pacer.slow_down(names, pause * 1000)
+  @record(@changes(positions))
+}
+
+fn State.resume(edit self, names: [Text]) -> EntryNumber fails Refusal {
+  changed.wake_all()
+  positions = @pacer.resume(names)
+  @record(@changes(positions))
 }
 
 fn State.status(edit self) -> List<Text> {
@@ -120,7 +175,12 @@ fn State.grant_all_due(edit self) -> Duration {
   @catch_up()
   while @pacer.grant_next() is some(grant) {
     wait_ended.derive(grant.ticket).wake_all()
-    @grants[grant.ticket] = grant
+    if @record(@changes(grant.limits, grant.cost)) is some(entry) {
+      @outcomes[grant.ticket] = :held(grant, entry)
+    } else {
+      @pacer.settle(grant, false)
+      @outcomes[grant.ticket] = :unsaved
+    }
   }
 
   turn = @pacer.next_turn() else return forever

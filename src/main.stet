@@ -1,13 +1,10 @@
 // pacer --socket PATH COMMAND
 import cli
-import net
 import settings
-import server/listener
 import ./client
-import ./desk { Desk }
+import ./daemon
 import ./protocol { Names }
 import ./rule { Rule }
-import ./session
 import ./window { Cost, max_span }
 
 // Tells scripts when they may call a service, so that together they keep to its rate limits.
@@ -25,6 +22,7 @@ type Command =
   | status                             // print each limit's use
 
 data Serve {
+  state: cli.File,          // the folder where use is remembered
   limits: Rules,            // a limit, such as api.hour=1000/1h
   recovery: Recovery = 2m,  // how long a slowed pace takes to climb from nothing to full
 }
@@ -50,24 +48,14 @@ type Recovery = Duration where 1 <= it.micros() <= max_span, "must be from 1us t
 type Pause = Duration where 0 <= it.micros() <= max_span, "must be from 0s to ten years"
 
 Options is cli.Cli { socket as "--socket PATH", command as "COMMAND" }
-Serve is cli.Cli { limits as "--limit NAME=AMOUNT/WINDOW" }
+
+Serve is cli.Cli {
+  state as "--state FOLDER"
+  limits as "--limit NAME=AMOUNT/WINDOW"
+}
+
 Acquire is cli.Cli { cost as "-c --cost N", quiet as "-q --quiet" }
 Estimate is cli.Cli { cost as "-c --cost N" }
-
-fn serve(socket: Path, options: Serve) -> u8 {
-  with Desk = desk.State(options.limits, options.recovery.micros()) {
-    has_listened = listener.serve(
-      net.socket_at(socket),
-      0,
-      session.options,
-      _ => Console.line("listening on {socket.display()}"),
-      connection => session.handle(edit connection),
-      session.send_goodbye,
-      background: desk.run,
-    )
-    if has_listened { 0 } else { 1 }
-  }
-}
 
 fn main() -> u8 {
   options = cli.read<Options>("pacer") catch e { return cli.report(e) }
@@ -75,7 +63,7 @@ fn main() -> u8 {
     else settings.path("PACER_SOCKET")
     else return cli.report(cli.invalid("pacer", "give --socket, or set PACER_SOCKET"))
   match options.command {
-    :serve(daemon) => serve(socket, daemon)
+    :serve(serve) => daemon.run(socket, serve.state.path(), serve.limits, serve.recovery.micros())
     :acquire(limits, call) => client.run(socket, :acquire(call.cost, limits), call.quiet)
     :estimate(limits, call) => client.run(socket, :estimate(call.cost, limits))
     :refused(limits, report) => {

@@ -1,18 +1,23 @@
 // These tests run the real main on a simulated machine.
+import net
+import sim
 import tasks
 import server/scenarios {
-  CommandResult, main_host, run_command, send_sigterm, start, start_command, wait,
+  CommandResult, kill, main_host, move_clock, power_loss, run_command, send_sigterm, set_disk_fault,
+  start, start_command, wait,
 }
 
-const daemon: [Str] = [
+const serving: [Str] = [
   "PACER_SOCKET=pacer.sock",
   "serve",
+  "--state=state",
   "--limit=second=2/1s",
   "--limit=minute=5/1m",
+  "--limit=day=100/1d",
 ]
 
 fn with_daemon(scene: fn()) {
-  scenarios.run(main, autostart: false, settings: daemon, () => {
+  scenarios.run(main, autostart: false, settings: serving, () => {
     start([])
     scene()
   })
@@ -48,6 +53,7 @@ test "a call goes at once, or is told how long it will wait" with scenarios {
     expect exchange("status\n") == """
       limit second used=1/2 window=1s waiting=0 pace=100% paused_ms=0
       limit minute used=3/5 window=1m0s waiting=0 pace=100% paused_ms=0
+      limit day used=0/100 window=24h0m0s waiting=0 pace=100% paused_ms=0
       ok
 
       """
@@ -90,6 +96,12 @@ fn seconds_to_wait(arguments: Str) -> Int {
   seconds.round().to_int() else panic("it's out of range")
 }
 
+fn used(name: Str) -> Int {
+  status = pacer("status").stdout
+  (_, after) = status.cut_text("{name} used=")
+  after?.cut('/').0.to_int() else panic("the status lacks {name}")
+}
+
 test "acquire returns when the call may be made" with scenarios {
   with_daemon(() => {
     expect pacer("acquire --cost 5 minute") == CommandResult {}
@@ -113,13 +125,15 @@ test "each kind of failure has its exit code" with scenarios {
       expect pacer(wrong).exit_code == 2
     }
 
-    expect pacer("serve --limit a=1/1s --limit a=2/1h").stderr.contains("has the same name twice")
+    expect pacer("serve --state s --limit a=1/1s --limit a=2/1h").stderr
+      .contains("has the same name twice")
     expect run_command("--socket other.sock acquire minute").exit_code == 3
   })
 }
 
 test "scripts that ask at the same time keep to both limits together" with scenarios {
   with_daemon(() => {
+    sim.set_max_delay(5ms)
     times = simulate(only: [], () => tasks.map_index(6, _ => time_of("acquire second minute")))
     began = times.min() else panic("there are six")
     expect times.sorted().map(at => (at - began + 500ms).seconds()) == [0, 0, 1, 1, 2, 60]
@@ -149,7 +163,7 @@ test "a refusal pauses and slows a limit, until it recovers or is resumed" with 
     expect 0.95s < time_of("acquire second") - first < 1.05s
 
     wait(1m)
-    expect pacer("status").stdout.count("pace=100%") == 2
+    expect pacer("status").stdout.count("pace=100%") == 3
     _ = time_of("refused --retry-after 1h second")
     waiting = start_command("acquire second")
     wait(1s)
@@ -159,8 +173,8 @@ test "a refusal pauses and slows a limit, until it recovers or is resumed" with 
 }
 
 test "a shutdown sends waiting scripts away without permission" with scenarios {
-  scenarios.run(main, autostart: false, settings: daemon, () => {
-    server = start_command(daemon[1..].join(" "))
+  scenarios.run(main, autostart: false, settings: serving, () => {
+    server = start_command(serving[1..].join(" "))
     wait(1s)
     _ = time_of("acquire -c 5 minute")
     waiting = start_command("acquire minute")
@@ -169,5 +183,97 @@ test "a shutdown sends waiting scripts away without permission" with scenarios {
     server.signal(:term)
     expect waiting.wait_for_exit(1s) == 3 and server.wait_for_exit(1s) == 0
     expect waiting.stderr().ends_with("pacer: the daemon is stopping\n")
+  })
+}
+
+test "use and pauses outlast a shutdown, a kill and a power cut" with scenarios {
+  with_daemon(() => {
+    _ = time_of("acquire -c 5 minute")
+    wait(10s)
+    _ = time_of("refused --retry-after 30s second")
+    match each(0..3) {
+      0 => send_sigterm()
+      1 => kill()
+      else => power_loss()
+    }
+
+    wait(10s)
+    start([])
+    expect seconds_to_wait("minute") == 40 and seconds_to_wait("second") == 20
+    expect pacer("status").stdout.contains("pace=50%")
+  })
+}
+
+test "changing the date neither frees a window nor holds it up" with scenarios {
+  with_daemon(() => {
+    _ = time_of("acquire -c 5 minute")
+    move_clock(each(24h, -24h))
+    expect seconds_to_wait("minute") == 60
+  })
+}
+
+test "whatever fails, a grant that was heard is remembered, in both limits or neither"
+    with scenarios {
+  with_daemon(() => {
+    start(["serve", "--state=state", "--limit=day=100/1d", "--limit=week=500/7d"])
+    _ = time_of("acquire week day")
+    results = simulate(() => tasks.map_index(2, _ => pacer("acquire week day")))
+    power_loss()
+    start([])
+
+    heard = 1 + results.count(result => result.exit_code == 0)
+    expect heard <= used("day") <= 3 and used("week") == used("day")
+  })
+}
+
+test "nothing is granted or charged while the disk fails" with scenarios {
+  with_daemon(() => {
+    set_disk_fault(each(:full, :error))
+    expect pacer("acquire day")
+      == CommandResult { exit_code: 3, stderr: "pacer: the grant couldn't be saved\n" }
+    expect pacer("refused second").exit_code == 3 and used("day") == 0
+
+    set_disk_fault(:ok)
+    wait(5s)
+    _ = time_of("acquire day")
+    power_loss()
+    start([])
+    expect used("day") == 1
+  })
+}
+
+test "a slow disk doesn't bring two grants closer than their window" with scenarios {
+  with_daemon(() => {
+    set_disk_fault(:slow(5s))
+    slow = start_command("acquire -c 2 second")
+    wait(1s)
+    set_disk_fault(:ok)
+    (first, next) = tasks.all(
+      () => {
+        expect slow.wait_for_exit(1m) == 0
+        Clock.monotonic()
+      },
+      () => time_of("acquire second"),
+    )
+    expect next - first >= 1s
+  })
+}
+
+test "a limit that's left out for a while, and then lowered, keeps its use" with scenarios {
+  with_daemon(() => {
+    _ = time_of("acquire -c 60 day")
+    start(["serve", "--state=state", "--limit=other=1/1s"])
+    _ = time_of("acquire other")
+    wait(2h)  // The log is compacted meanwhile.
+    start(["serve", "--state=state", "--limit=day=50/1d"])
+    expect used("day") == 60 and seconds_to_wait("day") / 60 is 1319 | 1320
+  })
+}
+
+test "a second daemon can't share the state or take the socket" with scenarios {
+  with_daemon(() => {
+    expect pacer("--socket other.sock serve --state state --limit a=1/1s").exit_code == 3
+    expect pacer("serve --state other --limit a=1/1s").exit_code == 1
+    _ = time_of("acquire second")
   })
 }

@@ -1,7 +1,8 @@
 // The daemon's side of one connection.
 import net
 import server/listener { Connection, EndReason }
-import ./desk { Desk }
+import server/wal
+import ./desk { Desk, EntryNumber }
 import ./pacer { Refusal, Ticket }
 import ./protocol { Reply, Request }
 import ./window { Cost }
@@ -32,14 +33,8 @@ fn answer(edit connection: Connection, request: Request) {
   match request {
     :acquire(cost, names) => acquire(edit connection, cost, names)
     :estimate(cost, names) => send(edit connection, wait_reply(Desk.estimate(cost, names)))
-    :refused(pause, names) => {
-      Desk.slow_down(names, pause)
-      send(edit connection, :ok)
-    }
-    :resume(names) => {
-      Desk.resume(names)
-      send(edit connection, :ok)
-    }
+    :refused(pause, names) => confirm(edit connection, Desk.slow_down(names, pause))
+    :resume(names) => confirm(edit connection, Desk.resume(names))
     :status => {
       for line in Desk.status() { send(edit connection, :limit(line)) }
       send(edit connection, :ok)
@@ -47,14 +42,28 @@ fn answer(edit connection: Connection, request: Request) {
   }
 }
 
+fn is_saved(entry: EntryNumber) -> Bool { entry is some(number) and wal.wait_synced(number) }
+
+fn confirm(edit connection: Connection, entry: EntryNumber) {
+  reason = "the change is in force, but it couldn't be saved"
+  send(edit connection, if is_saved(entry) { :ok } else { :unavailable(reason) })
+}
+
 // However a connection ends, its call leaves. If it had a grant, that may have been sent.
 unique type Place { ticket: Ticket } cleanup Desk.leave(ticket, true)
 
 fn acquire(edit connection: Connection, cost: Cost, names: [Text]) {
+  claim before send(_, reply) { reply is not :go or wal.wait_synced returned true }
+
   place = Place { ticket: Desk.join(cost, names) }
   wait_for_turn(edit connection, place.ticket) catch e {
     Desk.leave(place.ticket, false)
     fail e
+  }
+
+  if not is_saved(Desk.entry_of(place.ticket)) {
+    Desk.leave(place.ticket, false)
+    return send(edit connection, :unavailable("the grant couldn't be saved"))
   }
 
   send(edit connection, :go)
