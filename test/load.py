@@ -1,0 +1,83 @@
+#!/usr/bin/env python3
+"""Runs the built daemon, $PROGRAM, with busy scripts and with the longest queue that it allows."""
+import contextlib
+import os
+import resource
+import socket
+import subprocess
+import time
+from concurrent.futures import ThreadPoolExecutor
+
+MAX_WAITING = 2000
+
+
+@contextlib.contextmanager
+def daemon(state, limits):
+    command = [os.environ["PROGRAM"], "--socket", "pacer.sock", "serve", "--state", state]
+    command += [f"--limit={limit}" for limit in limits]
+    with subprocess.Popen(command, stdout=subprocess.PIPE) as process:
+        try:
+            assert process.stdout.readline().startswith(b"listening")
+            yield
+        finally:
+            process.terminate()
+        assert process.wait(30) == 0
+
+
+def ask(request):
+    """Sends a request, and returns a file of its replies. Closing that withdraws the request."""
+    with socket.socket(socket.AF_UNIX) as connection:
+        connection.connect("pacer.sock")
+        connection.settimeout(60)
+        connection.sendall(f"{request}\n".encode())
+        return connection.makefile()
+
+
+def replies(request):
+    with ask(request) as lines:
+        return lines.read().splitlines()
+
+
+def busy_scripts():
+    """Cheap and expensive calls all get through, and never faster than the limit allows."""
+    def script(cost):
+        grants = []
+        for _ in range(200 if cost == 1 else 5):
+            assert replies(f"acquire {cost} fast day")[-1] == "go"
+            grants.append((time.monotonic(), cost))
+        return grants
+
+    with daemon("busy", ["fast=100/100ms", "day=1000000/1d"]), ThreadPoolExecutor(18) as pool:
+        began = time.monotonic()
+        grants = sorted(sum(pool.map(script, [1] * 16 + [100] * 2), []))
+        total = 0
+        for heard_at, cost in grants:
+            total += cost
+            assert total <= 100 * (int((heard_at - began) / 0.1) + 1)
+        assert f" used={total}/1000000 " in replies("status")[1]
+        print(f"{len(grants)} grants in {time.monotonic() - began:.1f} s")
+
+
+def full_queue():
+    """Every waiter gets its estimate, one more is turned away, and reports still get in."""
+    with daemon("full", ["hour=1/1h", "second=10/1s"]):
+        assert replies("acquire 1 hour") == ["go"]
+        began = time.monotonic()
+        waiters = []
+        for place in range(1, MAX_WAITING + 1):
+            waiters.append(ask("acquire 1 hour second"))
+            word, ms = waiters[-1].readline().split()
+            assert word == "wait" and round(int(ms) / 3_600_000) == place
+        print(f"{MAX_WAITING} estimates in {time.monotonic() - began:.1f} s")
+
+        assert replies("acquire 1 hour") == [f"unavailable {MAX_WAITING} calls are waiting already"]
+        assert replies("refused 0 second") == ["ok"]
+    for waiter in waiters:
+        with waiter:
+            assert waiter.read() == "unavailable the daemon is stopping\n"
+
+
+_, max_files = resource.getrlimit(resource.RLIMIT_NOFILE)
+resource.setrlimit(resource.RLIMIT_NOFILE, (max_files, max_files))
+busy_scripts()
+full_queue()
