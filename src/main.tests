@@ -24,12 +24,13 @@ fn with_daemon(scene: fn()) {
 }
 
 // Sends bytes over the socket, and returns all that the daemon sends until it closes.
-fn exchange(request: [u8]) -> Text {
+fn exchange(request: [u8], closes_early: Bool = false) -> Text {
   main_host().run_function(() => {
     var replies = List<u8>()
     {
       connection = net.connect_at("pacer.sock")
       connection.add(request)
+      if closes_early { Net.shutdown(connection) }
       while connection.next() is some(chunk) { replies.append(chunk) }
     } catch _ {
       replies.extend("(broken)")
@@ -66,6 +67,14 @@ test "a wrong or impossible request is refused at once" with scenarios {
     expect exchange("acquire 1 hour\n") == "invalid there is no limit named hour\n"
     expect exchange("hello\n").starts_with("invalid expected acquire")
     expect exchange("x".repeat(20_000)) == "invalid a request is at most 16384 bytes\n"
+  })
+}
+
+test "a waiting caller that closes its sending side is told why it gets no turn" with scenarios {
+  with_daemon(() => {
+    expect exchange("acquire 5 minute\n") == "go\n"
+    expect exchange("acquire 1 minute\n", closes_early: true)
+      == "wait 60000\ninvalid keep the connection open until the last reply\n"
   })
 }
 

@@ -107,7 +107,9 @@ pub fn send_goodbye(socket: net.Conn, reason: EndReason) {
     :full => :unavailable("the daemon has too many connections")
     :draining => :unavailable("the daemon is stopping")
     :too_long => :invalid("a request is at most {protocol.max_line_bytes} bytes")
-    :idle | :stopped(_) | :closed | :aborted => return
+    // A caller that only closed its sending side can't be told from one that left, but may read.
+    :closed => :invalid("keep the connection open until the last reply")
+    :idle | :stopped(_) | :aborted => return
   }
 
   _ = Net.write(socket, reply.line())
