@@ -214,10 +214,19 @@ test "use and pauses outlast a shutdown, a kill and a power cut" with scenarios 
 }
 
 test "changing the date neither frees a window nor holds it up" with scenarios {
-  with_daemon(() => {
+  boot_id: [(Str, [u8])] = [("/proc/sys/kernel/random/boot_id", "first\n")]
+  scenarios.run(main, autostart: false, settings: serving, files: boot_id, () => {
+    start([])
     _ = time_of("acquire -c 5 minute")
     move_clock(each(24h, -24h))
     expect seconds_to_wait("minute") == 60
+
+    // Nor does it while the daemon is down, as long as the machine stays up.
+    kill()
+    move_clock(each(24h, -24h))
+    wait(10s)
+    start([])
+    expect seconds_to_wait("minute") == 50
   })
 }
 
