@@ -7,12 +7,37 @@
 - **May a later call ever go first?** Yes, if its cost will have left the window before the earlier
   call could go anyway. Otherwise one call that waits for tomorrow's quota would stop every script
   that shares its per-second limit.
+- **Can the date be trusted over a reboot?** It has to be, since no other clock bridges one. If it
+  jumps forward then, old use expires early. If it goes back, the downtime counts as nothing. Within
+  one boot the date is ignored.
 
 ## Rules that always hold
 1. The costs granted in any sliding window never add up to more than that window's limit.
 2. A call is charged to all of its limits, or to none.
 3. Cheap calls can't starve an expensive one: nobody who goes first delays the oldest waiting call.
 4. A call that could never fit is refused at once.
-5. Nobody is let through a limit during a pause that was ordered for it.
+5. No grant is made on a limit during a pause that was ordered for it.
 6. A restart, a kill or a power cut never makes the daemon forget a grant or a pause that a script
    was told about.
+
+## Other rules
+- Calls that name the very same limits go in the order that they arrived.
+- A call that waits for a limit holds back later calls on that limit, even cheap ones that would
+  fit, apart from the exception in the open questions.
+- A grant's time in its windows starts once it has been sent, so a slow disk delays later calls.
+- Use may stay in a window for up to a thousandth of the window's length too long.
+- An estimate supposes that nobody arrives, leaves or is refused. A caller that's still waiting a
+  second after it runs out gets a new one.
+- A grant that may have been sent is charged, and is never refunded. After a crash, one whose time
+  wasn't saved counts from the next start.
+- A grant that's already being saved when a refusal is reported is still sent.
+- Reports that arrive during a pause can lengthen it, but don't halve the pace again. The pace never
+  falls below 1%.
+- While the disk fails, a call whose turn comes is turned away and isn't charged. A refusal still
+  takes effect, though its reporter is told that it wasn't saved.
+- Waiting calls don't outlast the daemon. They fail, and have to ask again.
+- Use is remembered by a limit's name, even if the limit is lowered or left out for a while. If a
+  window is lengthened, use that had already left it may be gone.
+- A limit that a request names twice counts once.
+- At most 2,000 calls wait at once. A cost or an amount is from 1 to 10^15, a window or a pause is at
+  most ten years, a name has at most 64 characters, and a request at most 16,384 bytes.
