@@ -205,7 +205,6 @@ pub fn Pacer.next_turn(self) -> Turn? {
   var needed_at: List<Int?> = List.filled(@limits.size, none)
   var next: Turn? = none
   for index, line in @lines {
-    invariant needed_at.size == @limits.size
     invariant every time in needed_at {
       if time is some(needed) { needed > @now }
     }

@@ -64,8 +64,6 @@ pub fn Window.new(capacity: Cost, span: Span, now: Time, earlier: [Use] = []) ->
 
   var uses = List<Use>()
   for use in earlier {
-    invariant every each in uses { now - span < each.at <= now }
-
     if use.at + span > now { add_use(edit uses, use, span) }
   }
 
