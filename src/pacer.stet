@@ -65,6 +65,20 @@ spec fn is_in_order(line: Line, next_ticket: Int) -> Bool {
 
 spec fn Line.has(self, waiter: Waiter) -> Bool { @first == waiter or @rest.has(waiter) }
 
+spec fn waits_in(lines: [Line], waiter: Waiter, limits: [Size]) -> Bool {
+  any line in lines { line.has(waiter) and line.limits == limits }
+}
+
+// Every call but the one with this ticket still waits, with the same cost for the same limits.
+spec fn keeps_others(lines: [Line], before: [Line], ticket: Ticket) -> Bool {
+  every line in before {
+    (line.first.ticket == ticket or waits_in(lines, line.first, line.limits))
+      and every waiter in line.rest {
+        waiter.ticket == ticket or waits_in(lines, waiter, line.limits)
+      }
+  }
+}
+
 spec fn are_named(limits: [Limit], positions: [Size], names: [Text]) -> Bool {
   every position: Size {
     positions.has(position) == (position < limits.size and names.has(limits[position].name))
@@ -79,6 +93,11 @@ pub fn Pacer.new(take limits: List<Limit>, now: Time) -> Pacer {
 
 pub fn Pacer.advance(edit self, now: Time) {
   require now >= @now
+  claim @limits.size == (old @limits).size
+  claim every position, before in old @limits {
+    limit = @limits[position]
+    limit.slowdown == before.slowdown and limit.window.has_same_history(before.window)
+  }
 
   for edit limit in @limits { limit.window.advance(now) }
   @now = now
@@ -147,6 +166,7 @@ pub fn Pacer.join(edit self, cost: Cost, names: [Text]) -> Ticket {
 // Takes a call out of its line, if it's still waiting.
 pub fn Pacer.withdraw(edit self, ticket: Ticket) {
   claim identical(@limits, old @limits)
+  claim keeps_others(@lines, old @lines, ticket)
 
   if @lines.find_where(line => line.first.ticket == ticket) is some(position) {
     @remove_first(position)
@@ -156,6 +176,8 @@ pub fn Pacer.withdraw(edit self, ticket: Ticket) {
 }
 
 fn Pacer.remove_first(edit self, position: Size) {
+  claim keeps_others(@lines, old @lines, (old @lines)[position].first.ticket)
+
   var line = @lines.remove(position)
   if line.rest.is_empty() { return }
   line.first = line.rest.remove(0)
@@ -278,6 +300,8 @@ pub fn Pacer.grant_next(edit self) -> Grant? {
       @limits[position].window.held == limit.window.held + grant.cost_in(position)
     }
   }
+
+  claim if result is some(grant) { keeps_others(@lines, old @lines, grant.ticket) }
 
   // None of its limits is paused.
   claim if result is some(grant) {

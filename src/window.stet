@@ -86,6 +86,11 @@ fn add_use(edit uses: List<Use>, use: Use, span: Span) {
   }
 }
 
+pub spec fn Window.has_same_history(self, other: Window) -> Bool {
+  (@capacity, @span, @held) == (other.capacity, other.span, other.held)
+    and @charges == other.charges
+}
+
 // Moves the window forward, and forgets what has left it.
 pub fn Window.advance(edit self, now: Time) {
   require now >= @now
