@@ -69,6 +69,12 @@ spec fn waits_in(lines: [Line], waiter: Waiter, limits: [Size]) -> Bool {
   any line in lines { line.has(waiter) and line.limits == limits }
 }
 
+spec fn has_ticket(lines: [Line], ticket: Ticket) -> Bool {
+  any line in lines {
+    line.first.ticket == ticket or any waiter in line.rest { waiter.ticket == ticket }
+  }
+}
+
 // Every call but the one with this ticket still waits, with the same cost for the same limits.
 spec fn keeps_others(lines: [Line], before: [Line], ticket: Ticket) -> Bool {
   every line in before {
@@ -389,6 +395,9 @@ pub fn Pacer.resume(edit self, names: [Text]) -> List<Size> {
 // Returns when a waiting call will be granted if nobody arrives, leaves or is refused meanwhile, or
 // none if it isn't waiting. It plays the queue forward on a copy.
 pub fn Pacer.forecast(self, ticket: Ticket) -> Time? {
+  // Every waiting call gets an answer.
+  claim if has_ticket(@lines, ticket) { result is not none }
+
   // Most calls are next, and need no copy.
   first_turn = try @next_turn()
   if @lines[first_turn.line].first.ticket == ticket { return first_turn.at }
@@ -396,9 +405,13 @@ pub fn Pacer.forecast(self, ticket: Ticket) -> Time? {
   var future = copy self
   future.charge_all_held()
   while future.next_turn() is some(turn) {
-    if future.lines[turn.line].first.ticket == ticket { return turn.at }
+    invariant if has_ticket(@lines, ticket) { has_ticket(future.lines, ticket) }
+
+    // Time alone can change who's in whose way, so the grant may not go to the call in `turn`.
     future.advance(turn.at)
-    if future.grant_next() is some(grant) { future.settle(grant, true) }
+    grant = future.grant_next() else continue
+    if grant.ticket == ticket { return future.now }
+    future.settle(grant, true)
   }
 
   none

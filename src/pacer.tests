@@ -207,3 +207,24 @@ test "later calls never delay the oldest beyond its forecast" (
   granted.append(pacer.run_until(max(due, pacer.now)))
   expect granted.has((ticket, due))
 }
+
+test "a call that's granted at another's turn still gets a forecast" {
+  var pacer = pacer_with([
+    ("soon", 1, 60),
+    ("later", 1, 100),
+    ("last", 1, 1000),
+    ("a", 2, 100),
+    ("b", 2, 950),
+    ("c", 1, 120),
+  ])
+  _ = pacer.join(1, ["soon", "later", "last"])
+  _ = pacer.run_until(0)
+  _ = (pacer.join(1, ["later", "a"]), pacer.join(1, ["last", "b"]))
+
+  // This one is due at 100, but by 60 it would be in the way on b, and so is put off until 1000.
+  _ = pacer.join(1, ["a", "b", "c"])
+  behind = pacer.join(1, ["c"])
+  _ = pacer.join(1, ["soon"])
+  expect pacer.forecast(behind) == 60
+  expect pacer.run_until(60).has((behind, 60))
+}
