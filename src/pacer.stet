@@ -208,6 +208,22 @@ pub fn ready_at(limits: [Limit], line: Line, now: Time) -> Int {
   ready
 }
 
+// A grant at `time` would still be in one of the older line's limits when that line could go.
+spec fn is_in_way(limits: [Limit], line: Line, time: Int, older: Line, older_time: Int) -> Bool {
+  any position in line.limits {
+    older.limits.has(position) and limits[position].clear_at(line.first.cost, time) >= older_time
+  }
+}
+
+// Only its own limits keep this line's first call waiting, as it's in the way of no older line.
+spec fn is_unhindered(limits: [Limit], lines: [Line], index: Int, now: Time) -> Bool {
+  line = lines[index]
+  ready = ready_at(limits, line, now)
+  every older in lines[..index] {
+    not is_in_way(limits, line, ready, older, ready_at(limits, older, now))
+  }
+}
+
 pub data Turn { line: Size, at: Int }
 
 // Returns which line goes next and when, if nothing changes meanwhile.
@@ -219,12 +235,15 @@ pub fn Pacer.next_turn(self) -> Turn? {
       and turn.at <= ready_at(@limits, @lines[0], @now)
   }
 
-  claim if result is some(turn) and turn.at == @now and turn.line > 0 {
-    oldest_ready = ready_at(@limits, @lines[0], @now)
-    line = @lines[turn.line]
-    oldest_ready > @now and every position in line.limits {
-      if @lines[0].limits.has(position) {
-        @limits[position].clear_at(line.first.cost, @now) < oldest_ready
+  // A line that gives way to nobody isn't passed over, and nobody who goes first is in its way.
+  claim if result is some(turn) {
+    every index, line in @lines {
+      ready = ready_at(@limits, line, @now)
+      if is_unhindered(@limits, @lines, index, @now) {
+        turn.at <= ready
+          and if turn.at == @now and index < turn.line {
+            ready > @now and not is_in_way(@limits, @lines[turn.line], @now, line, ready)
+          }
       }
     }
   }
@@ -242,17 +261,31 @@ pub fn Pacer.next_turn(self) -> Turn? {
     }
 
     invariant if index > 0 {
-      oldest_ready = ready_at(@limits, @lines[0], @now)
       next is some(turn)
         and turn.line < @lines.size
-        and @now < turn.at <= oldest_ready
+        and @now < turn.at
         and ready_at(@limits, @lines[turn.line], @now) <= turn.at
-        and every position in @lines[0].limits {
-          needed_at[position] is some(needed) and needed <= oldest_ready
+    }
+
+    invariant every position, time in needed_at {
+      if time is some(needed) {
+        any older in 0..index {
+          @lines[older].limits.has(position) and ready_at(@limits, @lines[older], @now) <= needed
         }
+      }
+    }
+
+    invariant every older in 0..index {
+      ready = ready_at(@limits, @lines[older], @now)
+      if is_unhindered(@limits, @lines, older, @now) {
+        next is some(turn) and turn.at <= ready and every position in @lines[older].limits {
+          needed_at[position] is some(needed) and needed <= ready
+        }
+      }
     }
 
     start = start_of(@limits, line, @now, needed_at)
+    prove if is_unhindered(@limits, @lines, index, @now) { start == ready_at(@limits, line, @now) }
     if start == @now { return Turn { line: index, at: start } }
     if next is none or (next is some(turn) and start < turn.at) {
       next = Turn { line: index, at: start }
@@ -271,11 +304,15 @@ pub fn Pacer.next_turn(self) -> Turn? {
 fn start_of(limits: [Limit], line: Line, now: Time, needed_at: [Int?]) -> Int {
   proved require fits(limits, line.limits, line.first.cost) and needed_at.size == limits.size
   claim result >= ready_at(limits, line, now)
-  claim if every time in needed_at { time is none } { result == ready_at(limits, line, now) }
   claim every position in line.limits {
     if needed_at[position] is some(needed) and result < needed {
       limits[position].clear_at(line.first.cost, ready_at(limits, line, now)) < needed
     }
+  }
+
+  claim result == ready_at(limits, line, now) or any position in line.limits {
+    needed_at[position] == result
+      and limits[position].clear_at(line.first.cost, ready_at(limits, line, now)) >= result
   }
 
   ready = ready_at(limits, line, now)
@@ -319,6 +356,15 @@ pub fn Pacer.grant_next(edit self) -> Grant? {
     ready = ready_at(old @limits, oldest, @now)
     is_granted = result is some(grant) and grant.ticket == oldest.first.ticket
     is_granted or (ready > @now and ready_at(@limits, oldest, @now) <= ready)
+  }
+
+  // The same goes for each call behind it that isn't giving way to an older one.
+  claim every index, line in old @lines {
+    ready = ready_at(old @limits, line, @now)
+    is_older_granted = result is some(grant) and grant.ticket <= line.first.ticket
+    if is_unhindered(old @limits, old @lines, index, @now) {
+      is_older_granted or (ready > @now and ready_at(@limits, line, @now) <= ready)
+    }
   }
 
   turn = try @next_turn()

@@ -62,6 +62,41 @@ test "cheap calls that keep coming don't hold back an expensive one" {
   expect granted.has((expensive, 25))
 }
 
+// Lets a cheap call arrive at each instant up to `end`, and returns the grants.
+fn Pacer.flood(edit self, names: [Text], end: Time) -> List<(Int, Int)> {
+  var granted = List<(Int, Int)>()
+  while @now < end {
+    _ = @join(1, names)
+    granted.append(@run_until(@now + 1))
+  }
+
+  granted
+}
+
+test "cheap calls don't starve an expensive one while the oldest waits for another limit" {
+  var pacer = pacer_with([("day", 1, 900), ("short", 99, 2), ("a", 10, 10), ("b", 99, 10)])
+  _ = pacer.join(1, ["day", "a"])
+  _ = pacer.run_until(1)
+  shared: List<Text> = if each(false, true) { ["short"] } else { [] }
+  oldest = pacer.join(1, shared + ["day"])
+  expensive = pacer.join(10, shared + ["a", "b"])
+
+  granted = pacer.flood(["a"], 900)
+  expect granted[0] == (expensive, 10) and granted.has((oldest, 900))
+}
+
+test "cheap calls don't starve an expensive one that's giving way to an older call" {
+  var pacer = pacer_with([("gate", 1, 55), ("shared", 20, 100), ("a", 10, 10)])
+  _ = pacer.join(1, ["gate"])
+  _ = pacer.run_until(0)
+  oldest = pacer.join(1, ["gate", "shared"])
+  expensive = pacer.join(10, ["shared", "a"])
+
+  // The cheap calls go until they'd still be in the window at 55.
+  granted = pacer.flood(["a"], 55)
+  expect granted.size == 47 and granted[45..] == [(oldest, 55), (expensive, 55)]
+}
+
 test "calls that wait for a long limit don't block a short one that they share" {
   var pacer = pacer_with([("short", 2, 10), ("long", 4, 1000)])
   _ = pacer.join(3, ["long"])
@@ -227,4 +262,79 @@ test "a call that's granted at another's turn still gets a forecast" {
   _ = pacer.join(1, ["soon"])
   expect pacer.forecast(behind) == 60
   expect pacer.run_until(60).has((behind, 60))
+}
+
+// The rules for turns, on plain lists of the calls that wait and the calls that went.
+data Waiting { ticket: Int, call: Call }
+data Went { at: Int, call: Call }
+type Model { now: Int = 0, waiting: List<Waiting> = [], went: List<Went> = [] }
+
+fn Call.positions(self) -> List<Int> { [0, 1, 2].filter(position => @uses(position)) }
+
+fn Model.fits_at(self, call: Call, time: Int) -> Bool {
+  call.positions().all(position => {
+    (_, capacity, span) = three_limits[position]
+    inside = @went.filter(went => went.call.uses(position) and went.at + span > time)
+    inside.sum(went => went.call.cost) + call.cost <= capacity
+  })
+}
+
+// Returns the oldest call that may go now.
+fn Model.next(self) -> Waiting? {
+  var planned = List<Went>()  // when each of the older calls expects to go
+  for waiting in @waiting {
+    call = waiting.call
+    if planned.any(older => older.call.mask == call.mask) { continue }
+
+    leaving = @went.flat_map(went => three_limits.map(rule => went.at + rule.2))
+    ready = ([@now] + leaving).filter(time => time >= @now and @fits_at(call, time)).min()
+      else panic("empty windows have room")
+    var at = ready
+    for position in call.positions() {
+      needed = planned.filter(older => older.call.uses(position)).map(older => older.at).min()
+        else continue
+      if ready + three_limits[position].2 >= needed { at = max(at, needed) }
+    }
+
+    if at == @now { return waiting }
+    planned.push(Went { at, call })
+  }
+
+  none
+}
+
+type Step = join(Call) | withdraw(u8) | lose_next_grant
+type Steps = List<Step> where it.size <= 24
+
+test "turns come just as they do in a plain model" (steps: Steps) {
+  var pacer = pacer_with(three_limits), model = Model {}, is_next_lost = false
+  for step in steps {
+    var delay = 0
+    match step {
+      :join(call) => {
+        model.waiting.push(Waiting { ticket: pacer.join(call.cost, call.names()), call })
+        delay = call.delay
+      }
+      :withdraw(ticket) => {
+        pacer.withdraw(ticket % 8)
+        model.waiting.retain(waiting => waiting.ticket != ticket % 8)
+      }
+      :lose_next_grant => is_next_lost = true
+    }
+
+    for time in model.now..=model.now + delay {
+      model.now = time
+      pacer.advance(time)
+      while model.next() is some(next) {
+        grant = pacer.grant_next() else panic("the model has a turn now")
+        expect grant.ticket == next.ticket
+        pacer.settle(grant, not is_next_lost)
+        model.waiting.retain(waiting => waiting.ticket != next.ticket)
+        if not is_next_lost { model.went.push(Went { at: time, call: next.call }) }
+        is_next_lost = false
+      }
+
+      expect pacer.grant_next() is none and pacer.waiting_count() == model.waiting.size
+    }
+  }
 }
