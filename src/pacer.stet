@@ -44,6 +44,23 @@ pub type Pacer {
   claim is_by_age(@lines)
   claim every line in @lines { is_in_order(line, @next_ticket) }
 
+  // No limit is ever replaced or loses a charge, so what its window proves holds for the whole run.
+  claim every method {
+    @limits.size == (old @limits).size and every position, before in old @limits {
+      @limits[position].name == before.name and @limits[position].window.continues(before.window)
+    }
+  }
+
+  // Only `resume` cuts a pause short.
+  claim every method except [resume] {
+    @limits.size == (old @limits).size and every position, before in old @limits {
+      @limits[position].slowdown.paused_until >= before.slowdown.paused_until
+    }
+  }
+
+  // A call waits until it's granted or withdrawn.
+  claim every pub method except [grant_next, withdraw] { keeps_others(@lines, old @lines, none) }
+
 spec fn fits(limits: [Limit], positions: [Size], cost: Int) -> Bool {
   every position in positions {
     position < limits.size and cost <= limits[position].window.capacity
@@ -75,8 +92,8 @@ spec fn has_ticket(lines: [Line], ticket: Ticket) -> Bool {
   }
 }
 
-// Every call but the one with this ticket still waits, with the same cost for the same limits.
-spec fn keeps_others(lines: [Line], before: [Line], ticket: Ticket) -> Bool {
+// Every call but any with this ticket still waits, with the same cost for the same limits.
+spec fn keeps_others(lines: [Line], before: [Line], ticket: Ticket?) -> Bool {
   every line in before {
     (line.first.ticket == ticket or waits_in(lines, line.first, line.limits))
       and every waiter in line.rest {
@@ -141,6 +158,7 @@ pub fn Pacer.join(edit self, cost: Cost, names: [Text]) -> Ticket {
       or (old @limits).any(limit => names.has(limit.name) and cost > limit.window.capacity))
   claim if fails { identical(self, old self) }
   claim identical(@limits, old @limits)
+  claim if succeeds { @waiting_count() == (old self).waiting_count() + 1 }
 
   // It waits with the cost that it stated, for just the limits that it named.
   claim if succeeds {
@@ -183,6 +201,7 @@ pub fn Pacer.withdraw(edit self, ticket: Ticket) {
 
 fn Pacer.remove_first(edit self, position: Size) {
   claim keeps_others(@lines, old @lines, (old @lines)[position].first.ticket)
+  claim @waiting_count() == (old self).waiting_count() - 1
 
   var line = @lines.remove(position)
   if line.rest.is_empty() { return }
@@ -344,7 +363,11 @@ pub fn Pacer.grant_next(edit self) -> Grant? {
     }
   }
 
-  claim if result is some(grant) { keeps_others(@lines, old @lines, grant.ticket) }
+  // That call stops waiting, and no other does.
+  claim if result is some(grant) {
+    keeps_others(@lines, old @lines, grant.ticket)
+      and @waiting_count() == (old self).waiting_count() - 1
+  }
 
   // None of its limits is paused.
   claim if result is some(grant) {
@@ -412,10 +435,23 @@ pub fn Pacer.settle(edit self, grant: Grant, was_sent: Bool) {
   }
 }
 
+// Nothing differs from `before`, apart from the slowdowns of the named limits.
+spec fn Pacer.changes_only_slowdowns(self, before: Pacer, names: [Text]) -> Bool {
+  @now == before.now
+    and @lines == before.lines
+    and @limits.size == before.limits.size
+    and every position, limit in before.limits {
+      identical(@limits[position].window, limit.window)
+        and (names.has(limit.name) or @limits[position].slowdown == limit.slowdown)
+    }
+}
+
 // Pauses the named limits after a refusal, and returns their positions. Only those with the
 // shortest window have their pace halved, since half of a day's average pace is nearly a stop.
 pub fn Pacer.slow_down(edit self, names: [Text], pause: Size) -> List<Size> {
-  claim @limits.size == (old @limits).size
+  claim fails == names.any(name => not (old @limits).any(limit => limit.name == name))
+  claim if fails { identical(self, old self) } else { are_named(@limits, result, names) }
+  claim @changes_only_slowdowns(old self, names)
   claim if succeeds {
     every limit in @limits {
       if names.has(limit.name) { limit.slowdown.paused_until >= @now + pause }
@@ -433,6 +469,15 @@ pub fn Pacer.slow_down(edit self, names: [Text], pause: Size) -> List<Size> {
 
 // Lifts any slowdown from the named limits, and returns their positions.
 pub fn Pacer.resume(edit self, names: [Text]) -> List<Size> {
+  claim fails == names.any(name => not (old @limits).any(limit => limit.name == name))
+  claim if fails { identical(self, old self) } else { are_named(@limits, result, names) }
+  claim @changes_only_slowdowns(old self, names)
+  claim if succeeds {
+    every limit in @limits {
+      if names.has(limit.name) { limit.slowdown == Slowdown {} }
+    }
+  }
+
   positions = @positions_of(names)
   for position in positions { @limits[position].slowdown = Slowdown {} }
   positions

@@ -153,6 +153,17 @@ test "a call that's paused by one limit doesn't block another, and goes when tha
   expect pacer.run_until(50) == [(0, 50)]
 }
 
+test "resuming one limit leaves another paused, and forgets no use" {
+  var pacer = pacer_with([("a", 1, 10), ("b", 1, 10)])
+  _ = pacer.join(1, ["a"])
+  _ = pacer.run_until(0)
+  _ = (pacer.join(1, ["a"]), pacer.join(1, ["b"]))
+  _ = pacer.slow_down(["a", "b"], 60 * second)
+  expect pacer.resume(["b", "c"]) fails :unknown_limit("c")
+  _ = pacer.resume(["a"])
+  expect pacer.run_until(60 * second) == [(1, 10), (2, 60 * second)]
+}
+
 test "a refusal that names an unknown limit slows none" {
   var pacer = pacer_with([("api", 1, 10)])
   expect pacer.slow_down(["api", "apu"], 0) fails :unknown_limit("apu")

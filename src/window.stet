@@ -91,6 +91,11 @@ pub spec fn Window.has_same_history(self, other: Window) -> Bool {
     and @charges == other.charges
 }
 
+// This is the same window as `before`, with any later charges added.
+pub spec fn Window.continues(self, before: Window) -> Bool {
+  (@capacity, @span) == (before.capacity, before.span) and before.charges.is_prefix_of(@charges)
+}
+
 // Moves the window forward, and forgets what has left it.
 pub fn Window.advance(edit self, now: Time) {
   require now >= @now
