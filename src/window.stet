@@ -29,15 +29,22 @@ pub type Window {
   pub readonly held: Size = 0,
   // Every charge since this window was made, with its exact time.
   pub readonly charges: ProofOnly<List<Use>> = proof_only([]),
+  // All the use that it was given from earlier runs.
+  pub readonly earlier: ProofOnly<List<Use>>,
 }
   // No stretch of time as long as the span has charges that add up to more than the capacity.
   claim every end: Int { cost_between(@charges, end - @span, end) <= @capacity }
 
+  // Nor do they together with the earlier use. That alone may, if the capacity has been lowered.
+  claim every end: Int {
+    charged = cost_between(@charges, end - @span, end)
+    charged == 0 or charged + cost_between(@earlier, end - @span, end) <= @capacity
+  }
+
   // The rest is why that stays true.
   claim @held + cost_after(@charges, @now - @span) <= @capacity
-  claim every start: Int {
-    if start >= @now - @span { cost_after(@charges, start) <= cost_after(@uses, start) }
-  }
+  claim @held == 0 or @held + cost_after(@earlier + @charges, @now - @span) <= @capacity
+  claim counts(@uses, @earlier + @charges, @now - @span)
   claim @used == @uses.sum(use => use.cost)
   claim every use in @uses { @now - @span < use.at <= @now }
   claim is_in_order(@uses)
@@ -51,6 +58,13 @@ pub spec fn cost_after(uses: [Use], start: Int) -> Int {
   uses.sum(use => if start < use.at { use.cost } else { 0 })
 }
 
+// From `oldest` on, `uses` has all the cost in `history`, and lets none of it expire sooner.
+pub spec fn counts(uses: [Use], history: [Use], oldest: Int) -> Bool {
+  every start: Int {
+    if start >= oldest { cost_after(uses, start) >= cost_after(history, start) }
+  }
+}
+
 spec fn is_in_order(uses: [Use]) -> Bool {
   every later in 0..uses.size {
     every earlier in 0..later { uses[earlier].at <= uses[later].at }
@@ -61,15 +75,25 @@ spec fn is_in_order(uses: [Use]) -> Bool {
 // since.
 pub fn Window.new(capacity: Cost, span: Span, now: Time, earlier: [Use] = []) -> Window {
   require earlier.all(use => use.at <= now)
+  claim result.earlier == earlier and result.held == 0
 
   var uses = List<Use>()
-  for use in earlier {
+  for index, use in earlier {
+    invariant counts(uses, earlier[..index], now - span)
+
     if use.at + span > now { add_use(edit uses, use, span) }
   }
 
   uses.sort_by(use => use.at)
 
-  Window { capacity, span, now, used: uses.sum(use => use.cost), uses }
+  Window {
+    capacity,
+    span,
+    now,
+    used: uses.sum(use => use.cost),
+    uses,
+    earlier: proof_only(earlier),
+  }
 }
 
 fn add_use(edit uses: List<Use>, use: Use, span: Span) {
@@ -89,11 +113,14 @@ fn add_use(edit uses: List<Use>, use: Use, span: Span) {
 pub spec fn Window.has_same_history(self, other: Window) -> Bool {
   (@capacity, @span, @held) == (other.capacity, other.span, other.held)
     and @charges == other.charges
+    and @earlier == other.earlier
 }
 
 // This is the same window as `before`, with any later charges added.
 pub spec fn Window.continues(self, before: Window) -> Bool {
-  (@capacity, @span) == (before.capacity, before.span) and before.charges.is_prefix_of(@charges)
+  (@capacity, @span) == (before.capacity, before.span)
+    and @earlier == before.earlier
+    and before.charges.is_prefix_of(@charges)
 }
 
 // Moves the window forward, and forgets what has left it.
