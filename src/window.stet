@@ -58,10 +58,13 @@ pub spec fn cost_after(uses: [Use], start: Int) -> Int {
   uses.sum(use => if start < use.at { use.cost } else { 0 })
 }
 
-// From `oldest` on, `uses` has all the cost in `history`, and lets none of it expire sooner.
+// From `oldest` on, `uses` has all the cost in `history`, and lets none of it expire sooner. It can
+// stop at `max_cost`, which fills any window.
 pub spec fn counts(uses: [Use], history: [Use], oldest: Int) -> Bool {
   every start: Int {
-    if start >= oldest { cost_after(uses, start) >= cost_after(history, start) }
+    if start >= oldest {
+      cost_after(uses, start) >= min(cost_after(history, start), max_cost)
+    }
   }
 }
 
@@ -77,9 +80,14 @@ pub fn Window.new(capacity: Cost, span: Span, now: Time, earlier: [Use] = []) ->
   require earlier.all(use => use.at <= now)
   claim result.earlier == earlier and result.held == 0
 
+  recent = newest_of(earlier)
   var uses = List<Use>()
-  for index, use in earlier {
-    invariant counts(uses, earlier[..index], now - span)
+  for index, use in recent {
+    invariant every start: Int {
+      if start >= now - span {
+        cost_after(uses, start) >= cost_after(recent[..index], start)
+      }
+    }
 
     if use.at + span > now { add_use(edit uses, use, span) }
   }
@@ -94,6 +102,35 @@ pub fn Window.new(capacity: Cost, span: Span, now: Time, earlier: [Use] = []) ->
     uses,
     earlier: proof_only(earlier),
   }
+}
+
+// Leaves out the uses that are older than `max_cost` worth of others. They can't matter to any
+// capacity, and in a window that has been lengthened they could add up to more than an Int holds.
+fn newest_of(uses: [Use]) -> List<Use> {
+  claim every use in result { uses.has(use) }
+  claim every start: Int {
+    cost_after(result, start) >= min(cost_after(uses, start), max_cost)
+  }
+
+  sorted = uses.sorted_by(use => use.at)
+  var first = sorted.size, total = 0
+  while first > 0 and total < max_cost {
+    invariant total == sorted[first..].sum(use => use.cost)
+
+    first -= 1
+    total += sorted[first].cost
+  }
+
+  prove every start: Int { cost_after(sorted, start) == cost_after(uses, start) }
+  prove every start: Int {
+    if first > 0 and start < sorted[first - 1].at {
+      cost_after(sorted[first..], start) == total
+    } else {
+      cost_after(sorted[..first], start) == 0
+    }
+  }
+
+  sorted[first..]
 }
 
 fn add_use(edit uses: List<Use>, use: Use, span: Span) {

@@ -73,3 +73,9 @@ test "room comes no earlier than an exact log says, and less than a slot later" 
     log.push(Use { at, cost })
   }
 }
+
+test "a window that's lengthened over more use than a count can hold is full until it has left" {
+  earlier = List.filled_by(10_000, at => Use { at, cost: max_cost })
+  window = Window(max_cost, 20_000, 10_000, earlier)
+  expect not window.has_room(1) and window.room_at(1) == 9999 + 20_000
+}
