@@ -9,12 +9,16 @@ pub fn Limit.ready_at(self, cost: Cost) -> Int {
   claim result >= @window.now and result >= @slowdown.paused_until
   claim result <= max(@window.now + @window.span, @slowdown.open_at())
   claim if result == @window.now { @window.has_room(cost) }
+  claim if @window.has_room(cost) and @slowdown.open_at() <= @window.now { result == @window.now }
 
   max(@window.room_at(cost), @slowdown.open_at())
 }
 
 // Returns when a grant at `time` would stop being in anyone's way.
 pub fn Limit.clear_at(self, cost: Cost, time: Int) -> Int {
+  claim result >= time + @window.span
+  claim if time >= @slowdown.paused_until + @recovery { result == time + @window.span }
+
   max(time + @window.span, @next_grant_after(cost, time))
 }
 

@@ -179,9 +179,23 @@ pub fn Window.room_at(self, cost: Cost) -> Int {
   claim @now <= result <= @now + @span
   claim (result == @now) == @has_room(cost)
 
+  // There's no room any sooner, and there is room then, once what's held has left too.
+  claim every time in @now..result { cost_after(@uses, time - @span) + @held + cost > @capacity }
+  claim result == @now + @span or cost_after(@uses, result - @span) + @held + cost <= @capacity
+
   var excess = @used + @held + cost - @capacity
   if excess <= 0 { return @now }
-  for use in @uses {
+  for index, use in @uses {
+    invariant excess > 0
+    invariant excess == @uses[index..].sum(each => each.cost) + @held + cost - @capacity
+
+    prove every start: Int {
+      if start < use.at {
+        cost_after(@uses[index..], start) == @uses[index..].sum(each => each.cost)
+      }
+    }
+
+    prove cost_after(@uses[..index + 1], use.at) == 0
     excess -= use.cost
     if excess <= 0 { return use.at + @span }
   }
