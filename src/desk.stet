@@ -50,6 +50,19 @@ pub type State {
 
 // Carries on from what the log remembers. It fails if the log can't be added to.
 pub fn State.new(take remembered: Memory, rules: [Rule], recovery: Span) -> State {
+  // Each limit starts with all that the log has of it, and a grant that wasn't settled is charged.
+  claim if succeeds {
+    result.pacer.limits.size == rules.size and every position, rule in rules {
+      limit = result.pacer.limits[position]
+      held = (old remembered).held_of(rule.name)
+      unsettled = if held > 0 { [Use { at: result.pacer.now, cost: held }] } else { [] }
+      limit.name == rule.name
+        and (limit.window.capacity, limit.window.span) == (rule.capacity, rule.span)
+        and limit.window.earlier == (old remembered).uses_of(rule.name) + unsettled
+        and limit.slowdown == (old remembered).slowdown_of(rule.name)
+    }
+  }
+
   timeline = Timeline.resume(remembered.last_stamp)
   opening = remembered.opening_entry(timeline.stamp())
   _ = wal.write(bytes.encode(opening))
@@ -80,6 +93,17 @@ fn State.record(edit self, changes: [Change]) -> EntryNumber {
 
 // Returns one entry that can take the place of all those so far.
 fn State.snapshot(edit self) -> Entry {
+  claim result.changes.size == @pacer.limits.size + @left_out.size
+  claim result.changes[@pacer.limits.size..] == @left_out
+  claim every position, limit in @pacer.limits {
+    change = result.changes[position]
+    (change.name, change.span, change.slowdown) == (limit.name, limit.window.span, limit.slowdown)
+      and change.uses == limit.window.uses
+      and change.held == limit.window.held
+  }
+
+  claim identical(self, State { ..old self, unrecorded: [] })
+
   @unrecorded.clear()  // The snapshot has their effect, so they mustn't follow it.
   changes = @pacer.limits.map(limit => memory.whole_state_of(limit)) + @left_out
   Entry { stamp: @timeline.stamp(), changes }

@@ -24,12 +24,44 @@ pub fn whole_state_of(limit: Limit) -> Change {
 
 // The sum of a log's entries.
 pub type Memory { pub readonly last_stamp: Stamp? = none, limits: Map<Text, Change> = Map() }
+  claim every name, total in @limits { total.name == name }
+
+pub spec fn Memory.uses_of(self, name: Text) -> [Use] {
+  if @limits.get(name) is some(total) { total.uses } else { [] }
+}
+
+pub spec fn Memory.held_of(self, name: Text) -> Int {
+  if @limits.get(name) is some(total) { total.held } else { 0 }
+}
+
+pub spec fn Memory.slowdown_of(self, name: Text) -> Slowdown {
+  if @limits.get(name) is some(total) { total.slowdown } else { Slowdown {} }
+}
+
+spec fn changes_to(changes: [Change], name: Text) -> [Change] {
+  changes.filter(change => change.name == name)
+}
+
+// This is `before` with the changes added, and nothing lost.
+spec fn Memory.follows(self, before: Memory, changes: [Change]) -> Bool {
+  every name: Text {
+    own = changes_to(changes, name)
+    @uses_of(name) == before.uses_of(name) + own.flat_map(change => change.uses)
+      and @held_of(name) == before.held_of(name) + own.sum(change => change.held)
+      and @slowdown_of(name)
+        == if own.last() is some(last) { last.slowdown } else { before.slowdown_of(name) }
+  }
+}
 
 pub fn Memory.new() -> Memory { Memory {} }
 
 pub fn Memory.apply(edit self, entry: Entry) {
+  claim @follows(old self, entry.changes)
+
   @last_stamp = entry.stamp
-  for change in entry.changes {
+  for index, change in entry.changes {
+    invariant @follows(old self, entry.changes[..index])
+
     edit total = @limits.get_or_insert(change.name, Change { ..change, held: 0, uses: [] })
     total.span = change.span
     total.slowdown = change.slowdown
@@ -38,19 +70,45 @@ pub fn Memory.apply(edit self, entry: Entry) {
   }
 }
 
+// These changes to one limit turn whatever it holds into a use at `now`, and leave its slowdown.
+spec fn settles(changes: [Change], memory: Memory, name: Text, now: Time) -> Bool {
+  held = memory.held_of(name)
+  if held <= 0 { return changes.size == 0 }
+  changes.size == 1
+    and (changes[0].held, changes[0].slowdown) == (-held, memory.slowdown_of(name))
+    and changes[0].uses == [Use { at: now, cost: held }]
+}
+
 // Returns the entry that a run begins with. A grant that the last run never settled may have been
 // sent at any time before it ended, so that's charged now.
 pub fn Memory.opening_entry(self, stamp: Stamp) -> Entry {
-  unsettled = @limits.values().filter(total => total.held > 0)
-  changes = unsettled.map(total => {
-    Change { ..total, held: -total.held, uses: [Use { at: stamp.time, cost: total.held }] }
-  })
+  claim result.stamp == stamp
+  claim every name: Text {
+    settles(changes_to(result.changes, name), self, name, stamp.time)
+  }
+
+  var changes = List<Change>()
+  for name, total in @limits {
+    invariant every other: Text {
+      own = changes_to(changes, other)
+      if _rest.has(other) { own.size == 0 } else { settles(own, self, other, stamp.time) }
+    }
+
+    if total.held > 0 {
+      uses = [Use { at: stamp.time, cost: total.held }]
+      changes.push(Change { ..total, held: -total.held, uses })
+    }
+  }
 
   Entry { stamp, changes }
 }
 
 // Rebuilds a limit, once the opening entry has been applied.
 pub fn Memory.restore(self, rule: Rule, recovery: Span, now: Time) -> Limit {
+  claim result.name == rule.name and result.slowdown == @slowdown_of(rule.name)
+  claim (result.window.capacity, result.window.span) == (rule.capacity, rule.span)
+  claim result.window.earlier == @uses_of(rule.name)
+
   total = @limits.get(rule.name)
     else return Limit { name: rule.name, window: Window(rule.capacity, rule.span, now), recovery }
 
@@ -60,6 +118,18 @@ pub fn Memory.restore(self, rule: Rule, recovery: Span, now: Time) -> Limit {
 
 // Returns what still matters of the limits that this run wasn't given, in case they come back.
 pub fn Memory.left_out_of(self, rules: [Rule], now: Time) -> List<Change> {
+  claim every change in result { not rules.any(rule => rule.name == change.name) }
+  claim every name, total in @limits {
+    inside = total.uses.filter(use => use.at > now - total.span)
+    matters = inside.size > 0 or total.slowdown.paused_until > now
+    if matters and not rules.any(rule => rule.name == name) {
+      any change in result {
+        (change.name, change.span, change.slowdown) == (name, total.span, total.slowdown)
+          and change.uses == inside
+      }
+    }
+  }
+
   var kept = List<Change>()
   for name, total in @limits {
     if rules.any(rule => rule.name == name) { continue }
