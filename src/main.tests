@@ -3,8 +3,8 @@ import net
 import sim
 import tasks
 import server/scenarios {
-  CommandResult, kill, main_host, move_clock, power_loss, run_command, send_sigterm, set_disk_fault,
-  start, start_command, wait,
+  CommandResult, kill, main_host, move_clock, power_loss, read_file_bytes, run_command,
+  send_sigterm, set_disk_fault, start, start_command, wait,
 }
 
 const serving: [Str] = [
@@ -195,17 +195,22 @@ test "a shutdown sends waiting scripts away without permission" with scenarios {
   })
 }
 
+type Ending = shutdown | kill | power_cut
+
+fn Ending.happen(self) {
+  match self {
+    :shutdown => send_sigterm()
+    :kill => kill()
+    :power_cut => power_loss()
+  }
+}
+
 test "use and pauses outlast a shutdown, a kill and a power cut" with scenarios {
   with_daemon(() => {
     _ = time_of("acquire -c 5 minute")
     wait(10s)
     _ = time_of("refused --retry-after 30s second")
-    match each(0..3) {
-      0 => send_sigterm()
-      1 => kill()
-      else => power_loss()
-    }
-
+    each(Ending.all).happen()
     wait(10s)
     start([])
     expect seconds_to_wait("minute") == 40 and seconds_to_wait("second") == 20
@@ -288,10 +293,151 @@ test "a limit that's left out for a while, and then lowered, keeps its use" with
   })
 }
 
+fn log_size() -> Int {
+  ["state/use.0", "state/use.1"].sum(path => read_file_bytes(path)?.size else 0)
+}
+
+test "use and pauses outlast the compaction of the log" with scenarios {
+  with_daemon(() => {
+    for _ in 0..20 { _ = time_of("acquire -c 5 day") }
+    _ = time_of("refused --retry-after 3h minute")
+    full_size = log_size()
+    wait(2h)
+    expect log_size() < full_size / 2
+
+    each(Ending.all).happen()
+    start([])
+    expect used("day") == 100 and seconds_to_wait("day") == 22 * 3600
+    expect seconds_to_wait("minute") == 3600
+  })
+}
+
 test "a second daemon can't share the state or take the socket" with scenarios {
   with_daemon(() => {
     expect pacer("--socket other.sock serve --state state --limit a=1/1s").exit_code == 3
     expect pacer("serve --state other --limit a=1/1s").exit_code == 1
     _ = time_of("acquire second")
+  })
+}
+
+// Time passes two hours at a step, which is long enough for a compaction. Windows and pauses last
+// an odd number of hours, so none ends near a step.
+table Quota | hours: Int {
+  short     | 5
+  long      | 9
+}
+
+type SmallAmount = Int where 1 <= it <= 4
+
+// The capacity of each quota in one run. With none, the run leaves that quota out.
+table Setup  | short: Int? | long: Int? {
+  usual      | 4           | 6
+  lowered    | 2           | 3
+  only_short | 4           | none
+  only_long  | none        | 6
+}
+
+fn Setup.capacity_of(self, quota: Quota) -> Int? {
+  match quota {
+    :short => @short
+    :long => @long
+  }
+}
+
+fn Setup.quotas(self) -> List<Quota> { Quota.all.filter(quota => @capacity_of(quota) is not none) }
+
+fn Setup.start(self) {
+  var arguments: List<Text> = ["serve", "--state=state"]
+  for quota in Quota.all {
+    capacity = @capacity_of(quota) else continue
+    arguments.push("--limit={quota.name}={capacity}/{quota.hours}h")
+  }
+
+  start(arguments)
+}
+
+type Action =
+  | acquire(SmallAmount, only: Quota?)
+  | refuse(Quota)
+  | resume(Quota)
+  | pass_two_hours
+  | restart(Ending, Setup)
+
+type Actions = List<Action> where it.size <= 16
+
+// What the scripts were told, which knows nothing of runs or of the log.
+data Told { quota: Quota, hour: Int, cost: Int }
+type Ledger { hour: Int = 0, grants: List<Told> = [], paused_until: Map<Quota, Int> = Map() }
+
+fn Ledger.used(self, quota: Quota) -> Int {
+  @grants
+    .filter(told => told.quota == quota and told.hour + quota.hours > @hour)
+    .sum(told => told.cost)
+}
+
+fn Ledger.hours_paused(self, quota: Quota) -> Int {
+  max((@paused_until.get(quota) else 0) - @hour, 0)
+}
+
+// Returns how a call ends, or none if it has to wait.
+fn Ledger.exit_code_of(self, setup: Setup, cost: Int, quotas: [Quota]) -> Int? {
+  var has_to_wait = false
+  for quota in quotas {
+    capacity = setup.capacity_of(quota) else return 2
+    if cost > capacity { return 1 }
+    if @used(quota) + cost > capacity or @hours_paused(quota) > 0 { has_to_wait = true }
+  }
+
+  if has_to_wait { none } else { 0 }
+}
+
+fn hours_paused(name: Str) -> Int {
+  line = pacer("status").stdout.lines().first_where(line => line.starts_with(name))
+  ms = line?.cut_last('=').1?.to_int() else panic("the status lacks {name}")
+  (ms + 1_800_000) / 3_600_000
+}
+
+test "over any restarts, the daemon agrees with a ledger of what scripts were told" (
+  actions: Actions,
+) with scenarios {
+  scenarios.run(main, autostart: false, settings: serving, () => {
+    var setup = Setup.usual, ledger = Ledger {}
+    setup.start()
+    for action in actions + [:pass_two_hours, :restart(:power_cut, :usual)] {
+      match action {
+        :acquire(cost, only) => {
+          quotas: List<Quota> = if only is some(quota) { [quota] } else { setup.quotas() }
+          script = start_command("acquire -c {cost} {quotas.map(quota => quota.name).join(" ")}")
+          exit_code = script.wait_for_exit(1s)
+          expect exit_code == ledger.exit_code_of(setup, cost, quotas)
+          if exit_code is none { script.signal(:kill) }
+          if exit_code == 0 {
+            for quota in quotas { ledger.grants.push(Told { quota, hour: ledger.hour, cost }) }
+          }
+        }
+        :refuse(quota) => if setup.quotas().has(quota) {
+          _ = time_of("refused --retry-after 5h {quota.name}")
+          ledger.paused_until[quota] = ledger.hour + 5
+        }
+        :resume(quota) => if setup.quotas().has(quota) {
+          _ = time_of("resume {quota.name}")
+          ledger.paused_until[quota] = 0
+        }
+        :pass_two_hours => {
+          wait(2h)
+          ledger.hour += 2
+        }
+        :restart(ending, next) => {
+          ending.happen()
+          setup = next
+          setup.start()
+        }
+      }
+
+      for quota in setup.quotas() {
+        expect used(quota.name) == ledger.used(quota)
+        expect hours_paused(quota.name) == ledger.hours_paused(quota)
+      }
+    }
   })
 }
