@@ -64,7 +64,7 @@ pub fn State.new(take remembered: Memory, rules: [Rule], recovery: Span) -> Stat
   }
 
   timeline = Timeline.resume(remembered.last_stamp)
-  opening = remembered.opening_entry(timeline.stamp())
+  opening = remembered.opening_entry(timeline.stamp(), rules)
   _ = wal.write(bytes.encode(opening))
   remembered.apply(opening)
 

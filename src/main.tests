@@ -293,6 +293,20 @@ test "a limit that's left out for a while, and then lowered, keeps its use" with
   })
 }
 
+test "a window that's lengthened, and then left out, keeps its use for the new length"
+    with scenarios {
+  with_daemon(() => {
+    _ = time_of("acquire -c 5 minute")
+    start(["serve", "--state=state", "--limit=minute=5/1d"])
+    wait(10m)
+    start(["serve", "--state=state", "--limit=other=1/1s"])
+    _ = time_of("acquire other")
+    wait(2h)  // The log is compacted meanwhile.
+    start(["serve", "--state=state", "--limit=minute=5/1d"])
+    expect used("minute") == 5
+  })
+}
+
 fn log_size() -> Int {
   ["state/use.0", "state/use.1"].sum(path => read_file_bytes(path)?.size else 0)
 }

@@ -73,15 +73,15 @@ pub fn Memory.apply(edit self, entry: Entry) {
 // These changes to one limit turn whatever it holds into a use at `now`, and leave its slowdown.
 spec fn settles(changes: [Change], memory: Memory, name: Text, now: Time) -> Bool {
   held = memory.held_of(name)
-  if held <= 0 { return changes.size == 0 }
+  if not memory.limits.has(name) { return changes.size == 0 }
   changes.size == 1
     and (changes[0].held, changes[0].slowdown) == (-held, memory.slowdown_of(name))
-    and changes[0].uses == [Use { at: now, cost: held }]
+    and changes[0].uses == if held > 0 { [Use { at: now, cost: held }] } else { [] }
 }
 
 // Returns the entry that a run begins with. A grant that the last run never settled may have been
 // sent at any time before it ended, so that's charged now.
-pub fn Memory.opening_entry(self, stamp: Stamp) -> Entry {
+pub fn Memory.opening_entry(self, stamp: Stamp, rules: [Rule]) -> Entry {
   claim result.stamp == stamp
   claim every name: Text {
     settles(changes_to(result.changes, name), self, name, stamp.time)
@@ -94,10 +94,11 @@ pub fn Memory.opening_entry(self, stamp: Stamp) -> Entry {
       if _rest.has(other) { own.size == 0 } else { settles(own, self, other, stamp.time) }
     }
 
-    if total.held > 0 {
-      uses = [Use { at: stamp.time, cost: total.held }]
-      changes.push(Change { ..total, held: -total.held, uses })
-    }
+    // A longer window is saved at once, since the next run may leave the limit out.
+    span =
+      rules.first_where(rule => rule.name == name and rule.span > total.span)?.span else total.span
+    uses: List<Use> = if total.held > 0 { [Use { at: stamp.time, cost: total.held }] } else { [] }
+    changes.push(Change { name, span, slowdown: total.slowdown, held: -total.held, uses })
   }
 
   Entry { stamp, changes }

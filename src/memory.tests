@@ -12,7 +12,7 @@ fn Memory.record(edit self, time: Time, held: Int, uses: [Use] = []) {
 }
 
 fn Memory.reopen(edit self, now: Time) -> Limit {
-  @apply(@opening_entry(stamp_at(now)))
+  @apply(@opening_entry(stamp_at(now), [api]))
   @restore(api, 1000, now)
 }
 
