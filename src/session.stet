@@ -45,6 +45,10 @@ fn answer(edit connection: Connection, request: Request) {
 fn is_saved(entry: EntryNumber) -> Bool { entry is some(number) and wal.wait_synced(number) }
 
 fn confirm(edit connection: Connection, entry: EntryNumber) {
+  claim before send(_, reply) {
+    reply is not :ok or (entry is some(number) and wal.wait_synced(number) returned true)
+  }
+
   reason = "the change is in force, but it couldn't be saved"
   send(edit connection, if is_saved(entry) { :ok } else { :unavailable(reason) })
 }
@@ -53,7 +57,24 @@ fn confirm(edit connection: Connection, entry: EntryNumber) {
 unique type Place { ticket: Ticket } cleanup Desk.leave(ticket, true)
 
 fn acquire(edit connection: Connection, cost: Cost, names: [Text]) {
-  claim before send(_, reply) { reply is not :go or wal.wait_synced returned true }
+  // `go` is sent only once the log has synced this call's own grant.
+  claim before send(_, reply) {
+    reply is not :go
+      or (any Desk.join(joined_cost, joined_names) returned ticket {
+        joined_cost == cost
+          and joined_names == names
+          and any Desk.entry_of(asked) returned entry {
+            asked == ticket and entry is some(number) and wal.wait_synced(number) returned true
+          }
+      })
+  }
+
+  // A grant stays held until `go` has been sent, and is never given back after that.
+  claim before send(_, reply) { reply is not :go or not Desk.leave called }
+  claim if succeeds { not send(_, :go) called or not Desk.leave(_, false) called }
+
+  // However it ends, the call leaves.
+  claim after Desk.join(_, _) returned ticket { Desk.leave(ticket, _) called }
 
   place = Place { ticket: Desk.join(cost, names) }
   wait_for_turn(edit connection, place.ticket) catch e {
