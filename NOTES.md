@@ -35,7 +35,8 @@
   falls below 1%.
 - While the disk fails, a call whose turn comes is turned away and isn't charged. A refusal still
   takes effect, though its reporter is told that it wasn't saved.
-- Waiting calls don't outlast the daemon. They fail, and have to ask again.
+- Waiting calls don't outlast the daemon. They fail, and have to ask again. But during a shutdown, a
+  call that fits may get `go` as the older one that held it back is sent away. It's charged as usual.
 - Use is remembered by a limit's name, even if the limit is lowered or left out for a while. If a
   window is lengthened, use that had already left it may be gone.
 - A limit that a request names twice counts once.

@@ -195,6 +195,32 @@ test "a shutdown sends waiting scripts away without permission" with scenarios {
   })
 }
 
+test "a call that gets its turn as a shutdown sends an older one away is charged" with scenarios {
+  scenarios.run(main, autostart: false, settings: serving, () => {
+    server = start_command(serving[1..].join(" "))
+    wait(1s)
+    _ = time_of("acquire minute")
+    expensive = start_command("acquire -c 5 minute")
+    wait(1s)
+    cheap = List.filled_by(3, _ => start_command("acquire minute day"))
+    wait(1s)
+
+    sim.set_max_delay(5ms)
+    simulate(only: [], () => {
+      server.signal(:term)
+      expect server.wait_for_exit(1s) == 0
+    })
+
+    exit_codes = cheap.map(script => script.wait_for_exit(1s))
+    expect expensive.wait_for_exit(1s) == 3 and exit_codes.all(code => code == 0 or code == 3)
+
+    heard = exit_codes.count(code => code == 0)
+    sim.note_untested("no call got its turn during the shutdown", unless: heard > 0)
+    start([])
+    expect used("minute") == 1 + heard and used("day") == heard
+  })
+}
+
 type Ending = shutdown | kill | power_cut
 
 fn Ending.happen(self) {
