@@ -275,6 +275,42 @@ test "whatever fails, a grant that was heard is remembered, in both limits or ne
   })
 }
 
+test "whatever fails, a pause that was confirmed is remembered" with scenarios {
+  with_daemon(() => {
+    report = simulate(() => pacer("refused --retry-after 1d day"))
+    power_loss()
+    start([])
+    if report.exit_code == 0 { expect seconds_to_wait("day") > 23 * 3600 }
+  })
+}
+
+test "whatever fails during a compaction, use and pauses are remembered" with scenarios {
+  with_daemon(() => {
+    _ = time_of("acquire -c 60 day")
+    _ = time_of("refused --retry-after 1d minute")
+    wait(59m)
+    simulate(() => wait(2m))
+    power_loss()
+    start([])
+    expect used("day") == 60 and seconds_to_wait("minute") > 22 * 3600
+  })
+}
+
+test "a grant whose sync fails is given back, in the log too" with scenarios {
+  with_daemon(() => {
+    _ = time_of("acquire day")
+    set_disk_fault(:error_after(0))
+    expect pacer("acquire -c 10 day").exit_code == 3 and used("day") == 1
+
+    set_disk_fault(:ok)
+    wait(each(1m, 2h))  // The longer wait has a compaction.
+    for _ in 0..2 { _ = time_of("acquire day") }
+    kill()
+    start([])
+    expect used("day") == 3
+  })
+}
+
 test "nothing is granted or charged while the disk fails" with scenarios {
   with_daemon(() => {
     set_disk_fault(each(:full, :error))

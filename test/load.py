@@ -1,8 +1,9 @@
 #!/usr/bin/env python3
-"""Runs the built daemon, $PROGRAM, with busy scripts and with the longest queue that it allows."""
+"""Runs the built daemon, $PROGRAM, with busy scripts, its longest queue and a compaction."""
 import contextlib
 import os
 import resource
+import signal
 import socket
 import subprocess
 import time
@@ -12,7 +13,7 @@ MAX_WAITING = 2000
 
 
 @contextlib.contextmanager
-def daemon(state, limits):
+def daemon(state, limits, ending=signal.SIGTERM):
     command = [os.environ["PROGRAM"], "--socket", "pacer.sock", "serve", "--state", state]
     command += [f"--limit={limit}" for limit in limits]
     with subprocess.Popen(command, stdout=subprocess.PIPE) as process:
@@ -20,8 +21,8 @@ def daemon(state, limits):
             assert process.stdout.readline().startswith(b"listening")
             yield
         finally:
-            process.terminate()
-        assert process.wait(30) == 0
+            process.send_signal(ending)
+        assert process.wait(30) == (0 if ending == signal.SIGTERM else -ending)
 
 
 def ask(request):
@@ -77,7 +78,25 @@ def full_queue():
             assert waiter.read() == "unavailable the daemon is stopping\n"
 
 
+def compaction():
+    """Grants that are on their way while the log is compacted are counted once after a kill."""
+    names = [f"{number:064}" for number in range(50)]
+    limits = [f"{name}=1000000/1d" for name in names]
+    grants = 1500
+
+    def script(_):
+        assert replies(f"acquire 1 {' '.join(names)}") == ["go"]
+
+    with daemon("compacted", limits, signal.SIGKILL), ThreadPoolExecutor(16) as pool:
+        list(pool.map(script, range(grants)))
+    log_size = sum(file.stat().st_size for file in os.scandir("compacted"))
+    assert log_size < 2 * grants * len("".join(names)), "the log wasn't compacted"
+    with daemon("compacted", limits):
+        assert sum(f" used={grants}/" in line for line in replies("status")) == len(names)
+
+
 _, max_files = resource.getrlimit(resource.RLIMIT_NOFILE)
 resource.setrlimit(resource.RLIMIT_NOFILE, (max_files, max_files))
 busy_scripts()
 full_queue()
+compaction()
