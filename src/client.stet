@@ -21,6 +21,9 @@ pub fn run(socket: Path, request: Request, is_quiet: Bool = false) -> u8 {
 }
 
 fn converse(socket: Path, request: Request, is_quiet: Bool) -> u8 {
+  // Nothing but `go` lets a script make its call.
+  claim if succeeds and result == 0 and request is :acquire(_, _) { next_reply returned :go }
+
   connection = net.connect_at(socket)
   tasks.limit_waits(patience, () => connection.add(request.line()))
 

@@ -81,6 +81,18 @@ fn State.changes(self, positions: [Size], held: Int = 0, uses: [Use] = []) -> Li
 }
 
 fn State.record(edit self, changes: [Change]) -> EntryNumber {
+  // Changes reach the log in order, and only once. A settlement that came late would bring back an
+  // old slowdown, and one that came twice would cancel a later grant.
+  claim before wal.write(record) {
+    bytes.try_decode<Entry>(record) is some(entry) and entry.changes == old @unrecorded + changes
+  }
+
+  claim if result is some(number) {
+    wal.write returned number and @unrecorded.is_empty()
+  } else {
+    @unrecorded == old @unrecorded
+  }
+
   entry = Entry { stamp: @timeline.stamp(), changes: @unrecorded + changes }
   number = wal.write(bytes.encode(entry)) catch e {
     Log.line("the log refused an entry: {e}")
@@ -165,6 +177,20 @@ fn State.settle(edit self, grant: Grant, was_sent: Bool) {
 }
 
 fn State.slow_down(edit self, names: [Text], pause: PauseMs) -> EntryNumber fails Refusal {
+  // The entry has the whole pause of every limit that was named.
+  claim before State.record(state, changes) {
+    every limit in state.pacer.limits {
+      if names.has(limit.name) {
+        any change in changes {
+          change.name == limit.name
+            and change.slowdown.paused_until >= state.pacer.now + pause * 1000
+        }
+      }
+    }
+  }
+
+  claim if succeeds { State.record returned result }
+
   @catch_up()
   changed.wake_all()
   positions = @pacer.slow_down(names, pause * 1000)

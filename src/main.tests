@@ -2,6 +2,7 @@
 import net
 import sim
 import tasks
+import server/wal
 import server/scenarios {
   CommandResult, kill, main_host, move_clock, power_loss, read_file_bytes, run_command,
   send_sigterm, set_disk_fault, start, start_command, wait,
@@ -181,6 +182,15 @@ test "a refusal pauses and slows a limit, until it recovers or is resumed" with 
   })
 }
 
+test "--recovery sets how fast the pace climbs back" with scenarios {
+  with_daemon(() => {
+    start(["serve", "--state=state", "--limit=api=1/1s", "--recovery=100m"])
+    _ = time_of("refused api")
+    wait(20m + 30s)
+    expect pacer("status").stdout.contains("pace=70%")
+  })
+}
+
 test "a shutdown sends waiting scripts away without permission" with scenarios {
   scenarios.run(main, autostart: false, settings: serving, () => {
     server = start_command(serving[1..].join(" "))
@@ -235,11 +245,12 @@ test "use and pauses outlast a shutdown, a kill and a power cut" with scenarios 
   with_daemon(() => {
     _ = time_of("acquire -c 5 minute")
     wait(10s)
-    _ = time_of("refused --retry-after 30s second")
+    _ = time_of("refused --retry-after 30s second day")
     each(Ending.all).happen()
     wait(10s)
     start([])
     expect seconds_to_wait("minute") == 40 and seconds_to_wait("second") == 20
+    expect seconds_to_wait("day") == 20
     expect pacer("status").stdout.contains("pace=50%")
   })
 }
@@ -308,6 +319,19 @@ test "a grant whose sync fails is given back, in the log too" with scenarios {
     kill()
     start([])
     expect used("day") == 3
+  })
+}
+
+test "a settlement that's saved late doesn't undo the pause that it's saved with" with scenarios {
+  with_daemon(() => {
+    set_disk_fault(:error_after(0))
+    expect pacer("acquire day").exit_code == 3
+
+    set_disk_fault(:ok)
+    wait(1m)
+    _ = time_of("refused --retry-after 1h day")
+    start([])
+    expect used("day") == 0 and seconds_to_wait("day") == 3600
   })
 }
 
@@ -385,6 +409,25 @@ test "use and pauses outlast the compaction of the log" with scenarios {
     start([])
     expect used("day") == 100 and seconds_to_wait("day") == 22 * 3600
     expect seconds_to_wait("minute") == 3600
+  })
+}
+
+test "a log with an entry that can't be read stops the daemon from starting" with scenarios {
+  with_daemon(() => {
+    _ = time_of("acquire day")
+    send_sigterm()
+    main_host()
+      .run_function(
+        () => {
+          var log = wal.open_blocking("state", "use", _ => true)
+          log.append("not an entry")
+        } catch e {
+          panic("{e}")
+        }
+      )
+
+    result = pacer(serving[1..].join(" "))
+    expect result.exit_code == 4 and result.stderr.contains("can't replay its record")
   })
 }
 
