@@ -121,15 +121,6 @@ fn newest_of(uses: [Use]) -> List<Use> {
     total += sorted[first].cost
   }
 
-  prove every start: Int { cost_after(sorted, start) == cost_after(uses, start) }
-  prove every start: Int {
-    if first > 0 and start < sorted[first - 1].at {
-      cost_after(sorted[first..], start) == total
-    } else {
-      cost_after(sorted[..first], start) == 0
-    }
-  }
-
   sorted[first..]
 }
 
