@@ -14,7 +14,8 @@
 ## Rules that always hold
 1. The costs granted in any sliding window never add up to more than that window's limit.
 2. A call is charged to all of its limits, or to none.
-3. Cheap calls can't starve an expensive one: nobody who goes first delays the oldest waiting call.
+3. Cheap calls can't starve an expensive one: nobody who goes first delays the oldest waiting call,
+   or an older call that waits only for its own limits.
 4. A call that could never fit is refused at once.
 5. No grant is made on a limit during a pause that was ordered for it.
 6. A restart, a kill or a power cut never makes the daemon forget a grant or a pause that a script
@@ -27,18 +28,23 @@
 - A grant's time in its windows starts once it has been sent, so a slow disk delays later calls.
 - Use may stay in a window for up to a thousandth of the window's length too long.
 - An estimate supposes that nobody arrives, leaves or is refused. A caller that's still waiting a
-  second after it runs out gets a new one.
+  second after it runs out gets a new one. Even so it can be off, where calls for overlapping sets
+  of limits give way to each other.
 - A grant that may have been sent is charged, and is never refunded. After a crash, one whose time
   wasn't saved counts from the next start.
 - A grant that's already being saved when a refusal is reported is still sent.
 - Reports that arrive during a pause can lengthen it, but don't halve the pace again. The pace never
   falls below 1%.
-- While the disk fails, a call whose turn comes is turned away and isn't charged. A refusal still
-  takes effect, though its reporter is told that it wasn't saved.
+- While the disk fails, a call whose turn comes is turned away and isn't charged. But if the
+  daemon stops before it can save that, the next run may charge it. A refusal still takes effect,
+  though its reporter is told that it wasn't saved.
+- The daemon doesn't start on a log with an entry that it can't read, and exits with 4.
 - Waiting calls don't outlast the daemon. They fail, and have to ask again. But during a shutdown, a
-  call that fits may get `go` as the older one that held it back is sent away. It's charged as usual.
+  call that fits may get `go` as the older one that held it back is sent away. It's charged as
+  usual.
 - Use is remembered by a limit's name, even if the limit is lowered or left out for a while. If a
-  window is lengthened, use that had already left it may be gone.
+  window is lengthened, use that had already left it may be gone, and so may any that's older than
+  its newest 10^15 of cost. A limit that's left out with no use and no pause may forget its pace.
 - A limit that a request names twice counts once.
 - At most 2,000 calls wait at once. A cost or an amount is from 1 to 10^15, a window or a pause is at
   most ten years, a name has at most 64 characters, and a request at most 16,384 bytes.
