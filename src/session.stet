@@ -69,9 +69,10 @@ fn acquire(edit connection: Connection, cost: Cost, names: [Text]) {
       })
   }
 
-  // A grant stays held until `go` has been sent, and is never given back after that.
+  // A grant stays held until `go` has been sent, and is never given back after that, even if the
+  // sending fails. Only a panic is left out.
   claim before send(_, reply) { reply is not :go or not Desk.leave called }
-  claim if succeeds { not send(_, :go) called or not Desk.leave(_, false) called }
+  claim if succeeds or fails { not send(_, :go) called or not Desk.leave(_, false) called }
 
   // However it ends, the call leaves.
   claim after Desk.join(_, _) returned ticket { Desk.leave(ticket, _) called }
