@@ -182,6 +182,16 @@ test "a refusal pauses and slows a limit, until it recovers or is resumed" with 
   })
 }
 
+test "a refusal slows a limit that another refusal has only paused" with scenarios {
+  with_daemon(() => {
+    _ = time_of("refused --retry-after 30s second minute")
+    _ = time_of("refused --retry-after 30s minute day")
+    expect pacer("status").stdout.contains("minute used=0/5 window=1m0s waiting=0 pace=50%")
+    first = time_of("acquire minute")
+    expect 23.9s < time_of("acquire minute") - first < 24.1s
+  })
+}
+
 test "--recovery sets how fast the pace climbs back" with scenarios {
   with_daemon(() => {
     start(["serve", "--state=state", "--limit=api=1/1s", "--recovery=100m"])
