@@ -458,6 +458,17 @@ pub fn Pacer.slow_down(edit self, names: [Text], pause: Size) -> List<Size> {
     }
   }
 
+  // The one with the shortest window is left at half its pace, or less.
+  claim if succeeds {
+    every position, before in old @limits {
+      is_shortest = every other in old @limits {
+        if names.has(other.name) { before.window.span <= other.window.span }
+      }
+
+      if names.has(before.name) and is_shortest { @limits[position].slowdown.percent <= 50 }
+    }
+  }
+
   positions = @positions_of(names)
   shortest = positions.map(position => @limits[position].window.span).min()
   for edit limit in @limits {

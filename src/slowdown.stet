@@ -37,6 +37,9 @@ pub fn Slowdown.after_refusal(
 ) -> Slowdown {
   claim result.paused_until >= now + pause and result.paused_until >= @paused_until
 
+  // Whatever was reported before, the pause doesn't end at more than half of the pace.
+  claim if halves_pace { result.percent_at(result.paused_until, recovery) <= 50 }
+
   percent = @percent_at(now, recovery)
   is_new_incident = now >= @paused_until
   Slowdown {
