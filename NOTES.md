@@ -33,8 +33,8 @@
 - A grant that may have been sent is charged, and is never refunded. After a crash, one whose time
   wasn't saved counts from the next start.
 - A grant that's already being saved when a refusal is reported is still sent.
-- Reports that arrive during a pause can lengthen it, but don't halve the pace again. The pace never
-  falls below 1%.
+- Reports that arrive during a pause can lengthen it, and bring the pace down to 50%, but don't
+  halve it again. The pace never falls below 1%.
 - While the disk fails, a call whose turn comes is turned away and isn't charged. But if the
   daemon stops before it can save that, the next run may charge it. A refusal still takes effect,
   though its reporter is told that it wasn't saved.

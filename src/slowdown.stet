@@ -42,9 +42,12 @@ pub fn Slowdown.after_refusal(
 
   percent = @percent_at(now, recovery)
   is_new_incident = now >= @paused_until
+
+  // An incident halves the pace only once, but its earlier reports may have only paused this limit.
+  halved = if is_new_incident { percent.ceil_div(2) } else { min(percent, 50) }
   Slowdown {
     paused_until: max(@paused_until, now + max(pause, min_pause)),
-    percent: if halves_pace and is_new_incident { percent.ceil_div(2) } else { percent },
+    percent: if halves_pace { halved } else { percent },
     next_grant_at: @next_grant_at,
   }
 }
