@@ -13,9 +13,11 @@ MAX_WAITING = 2000
 
 
 @contextlib.contextmanager
-def daemon(state, limits, ending=signal.SIGTERM):
+def daemon(state, limits, ending=signal.SIGTERM, files=None):
     command = [os.environ["PROGRAM"], "--socket", "pacer.sock", "serve", "--state", state]
     command += [f"--limit={limit}" for limit in limits]
+    if files:
+        command = ["sh", "-c", f'ulimit -n {files} && exec "$@"', "sh"] + command
     with subprocess.Popen(command, stdout=subprocess.PIPE) as process:
         try:
             assert process.stdout.readline().startswith(b"listening")
@@ -78,6 +80,19 @@ def full_queue():
             assert waiter.read() == "unavailable the daemon is stopping\n"
 
 
+def few_connections(files):
+    """However few connections the machine allows, waiters leave some for the other requests."""
+    with daemon(f"few{files}", ["hour=1/1h"], files=files), contextlib.ExitStack() as waiters:
+        assert replies("acquire 1 hour") == ["go"]
+        waiting = 0
+        while waiters.enter_context(ask("acquire 1 hour")).readline().startswith("wait"):
+            waiting += 1
+        assert waiting >= files // 4
+        assert replies("refused 60000 hour") == ["ok"]
+        assert f" waiting={waiting} pace=50% " in replies("status")[0]
+        assert replies("resume hour") == ["ok"]
+
+
 def compaction():
     """Grants that are on their way while the log is compacted are counted once after a kill."""
     names = [f"{number:064}" for number in range(50)]
@@ -99,4 +114,5 @@ _, max_files = resource.getrlimit(resource.RLIMIT_NOFILE)
 resource.setrlimit(resource.RLIMIT_NOFILE, (max_files, max_files))
 busy_scripts()
 full_queue()
+few_connections(1024)
 compaction()
