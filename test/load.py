@@ -114,5 +114,6 @@ _, max_files = resource.getrlimit(resource.RLIMIT_NOFILE)
 resource.setrlimit(resource.RLIMIT_NOFILE, (max_files, max_files))
 busy_scripts()
 full_queue()
-few_connections(1024)
+for files in [128, 256, 512, 1024, 2048, 4096]:
+    few_connections(min(files, max_files))
 compaction()
