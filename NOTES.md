@@ -46,5 +46,7 @@
   window is lengthened, use that had already left it may be gone, and so may any that's older than
   its newest 10^15 of cost. A limit that's left out with no use and no pause may forget its pace.
 - A limit that a request names twice counts once.
-- At most 2,000 calls wait at once. A cost or an amount is from 1 to 10^15, a window or a pause is at
-  most ten years, a name has at most 64 characters, and a request at most 16,384 bytes.
+- At most 2,000 calls wait at once. Where descriptors or memory are short, it's seven eighths of the
+  connections that they allow, so that refusals can still be reported.
+- A cost or an amount is from 1 to 10^15, a window or a pause is at most ten years, a name has at
+  most 64 characters, and a request at most 16,384 bytes.

@@ -18,7 +18,7 @@ pub fn run(socket: Path, state_folder: Path, rules: [Rule], recovery: Span) -> u
   })
 
   with wal.Wal = edit log {
-    with Desk = desk.State(remembered, rules, recovery) {
+    with Desk = desk.State(remembered, rules, recovery, session.places()) {
       has_listened = tasks.cancel_when(() => listen(socket), keep_log)
       if has_listened { 0 } else { 1 }
     }

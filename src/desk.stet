@@ -49,7 +49,7 @@ pub type State {
 }
 
 // Carries on from what the log remembers. It fails if the log can't be added to.
-pub fn State.new(take remembered: Memory, rules: [Rule], recovery: Span) -> State {
+pub fn State.new(take remembered: Memory, rules: [Rule], recovery: Span, places: Size) -> State {
   // Each limit starts with all that the log has of it, and a grant that wasn't settled is charged.
   claim if succeeds {
     result.pacer.limits.size == rules.size and every position, rule in rules {
@@ -70,7 +70,11 @@ pub fn State.new(take remembered: Memory, rules: [Rule], recovery: Span) -> Stat
 
   now = opening.stamp.time
   limits = rules.map(rule => remembered.restore(rule, recovery, now))
-  State { pacer: Pacer(limits, now), timeline, left_out: remembered.left_out_of(rules, now) }
+  State {
+    pacer: Pacer(limits, now, places),
+    timeline,
+    left_out: remembered.left_out_of(rules, now),
+  }
 }
 
 fn State.catch_up(edit self) { @pacer.advance(@timeline.now()) }

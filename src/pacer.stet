@@ -24,12 +24,16 @@ spec fn Grant.cost_in(self, position: Size) -> Int {
   if @limits.has(position) { @cost } else { 0 }
 }
 
-pub type Refusal = unknown_limit(Text) | never_fits(name: Text, capacity: Cost) | too_many_waiting
+pub type Refusal =
+  | unknown_limit(Text)
+  | never_fits(name: Text, capacity: Cost)
+  | too_many_waiting(Size)
 
 pub type Pacer {
   pub readonly now: Time,
   pub readonly limits: List<Limit>,
   pub readonly lines: List<Line> = [],
+  pub readonly places: Size,  // how many calls may wait at once
   next_ticket: Ticket = 0,
 }
   claim every limit in @limits { limit.window.now == @now }
@@ -108,10 +112,10 @@ spec fn are_named(limits: [Limit], positions: [Size], names: [Text]) -> Bool {
   }
 }
 
-pub fn Pacer.new(take limits: List<Limit>, now: Time) -> Pacer {
+pub fn Pacer.new(take limits: List<Limit>, now: Time, places: Size = max_waiting) -> Pacer {
   require limits.all(limit => limit.window.now == now)
 
-  Pacer { now, limits }
+  Pacer { now, limits, places }
 }
 
 pub fn Pacer.advance(edit self, now: Time) {
@@ -153,7 +157,7 @@ fn Pacer.positions_of(self, names: [Text]) -> List<Size> {
 pub fn Pacer.join(edit self, cost: Cost, names: [Text]) -> Ticket {
   // A call that could never fit is refused, and no other is without a reason.
   claim fails
-    == ((old self).waiting_count() >= max_waiting
+    == ((old self).waiting_count() >= old @places
       or names.any(name => not (old @limits).any(limit => limit.name == name))
       or (old @limits).any(limit => names.has(limit.name) and cost > limit.window.capacity))
   claim if fails { identical(self, old self) }
@@ -174,7 +178,7 @@ pub fn Pacer.join(edit self, cost: Cost, names: [Text]) -> Ticket {
     }
   }
 
-  if @waiting_count() >= max_waiting { fail Refusal.too_many_waiting }
+  if @waiting_count() >= @places { fail Refusal.too_many_waiting(@places) }
 
   waiter = Waiter { ticket: @next_ticket, cost }
   @next_ticket += 1

@@ -16,6 +16,12 @@ pub const options = listener.Options {
   shutdown_timeout: 4s,
 }
 
+// Returns how many calls may wait. Each keeps its connection, and a machine may allow only a few,
+// so some are left for the other requests. Above all, a refusal has to get in.
+pub fn places() -> Size {
+  min(pacer.max_waiting, options.effective_max_connections() * 7 / 8)
+}
+
 pub fn handle(edit connection: Connection) fails EndReason {
   connection.mark_idle()
   line = connection.read_line(protocol.max_line_bytes)
@@ -115,7 +121,7 @@ fn explain(refusal: Refusal) -> Reply {
   match refusal {
     :unknown_limit(name) => :invalid("there is no limit named {name}")
     :never_fits(name, capacity) => :impossible("{name} allows a cost of at most {capacity}")
-    :too_many_waiting => :unavailable("{pacer.max_waiting} calls are waiting already")
+    :too_many_waiting(count) => :unavailable("{count} calls are waiting already")
   }
 }
 
