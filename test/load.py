@@ -80,6 +80,26 @@ def full_queue():
             assert waiter.read() == "unavailable the daemon is stopping\n"
 
 
+def tangled_queue():
+    """Estimates are slowest when each call has its own set of limits, but hold nobody else up."""
+    names = [f"part{bit}" for bit in range(11)]
+    limits = ["hour=1/1h", "free=10/1s"] + [f"{name}=10/1s" for name in names]
+    with daemon("tangled", limits), contextlib.ExitStack() as callers:
+        assert replies("acquire 1 hour") == ["go"]
+        began = time.monotonic()
+        waiters = []
+        for number in range(MAX_WAITING - 1):
+            own = [name for bit, name in enumerate(names) if number >> bit & 1]
+            waiters.append(callers.enter_context(ask(f"acquire 1 hour {' '.join(own)}")))
+
+        assert replies("refused 0 part0") == ["ok"]
+        hours = [round(int(waiter.readline().split()[1]) / 3_600_000) for waiter in waiters]
+        assert sorted(hours) == list(range(1, MAX_WAITING))
+        elapsed = time.monotonic() - began
+        print(f"{len(waiters)} tangled estimates in {elapsed:.1f} s")
+        assert elapsed < 15
+
+
 def few_connections(files):
     """However few connections the machine allows, waiters leave some for the other requests."""
     with daemon(f"few{files}", ["hour=1/1h"], files=files), contextlib.ExitStack() as waiters:
@@ -114,6 +134,7 @@ _, max_files = resource.getrlimit(resource.RLIMIT_NOFILE)
 resource.setrlimit(resource.RLIMIT_NOFILE, (max_files, max_files))
 busy_scripts()
 full_queue()
+tangled_queue()
 for files in [128, 256, 512, 1024, 2048, 4096]:
     few_connections(min(files, max_files))
 compaction()
