@@ -91,8 +91,14 @@ def tangled_queue():
         for number in range(MAX_WAITING - 1):
             own = [name for bit, name in enumerate(names) if number >> bit & 1]
             waiters.append(callers.enter_context(ask(f"acquire 1 hour {' '.join(own)}")))
+        estimates = [callers.enter_context(ask("estimate 1 hour")) for _ in range(500)]
 
         assert replies("refused 0 part0") == ["ok"]
+        assert replies("resume part0") == ["ok"]
+        assert replies("acquire 1 free") == ["go"]
+        assert replies("acquire 11 free") == ["impossible free allows a cost of at most 10"]
+        assert replies("status")[-1] == "ok"
+        assert estimates[0].readline().startswith("wait ")
         hours = [round(int(waiter.readline().split()[1]) / 3_600_000) for waiter in waiters]
         assert sorted(hours) == list(range(1, MAX_WAITING))
         elapsed = time.monotonic() - began
