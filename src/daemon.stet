@@ -1,10 +1,12 @@
 // Starts the daemon: it replays the log, and then serves the socket until it's told to stop.
 import bytes
 import net
+import semaphore { Semaphore }
 import tasks
 import server/listener
 import server/wal
 import ./desk { Desk }
+import ./estimates
 import ./memory { Entry, Memory }
 import ./rule { Rule }
 import ./session
@@ -17,7 +19,7 @@ pub fn run(socket: Path, state_folder: Path, rules: [Rule], recovery: Span) -> u
     true
   })
 
-  with wal.Wal = edit log {
+  with wal.Wal = edit log, estimates.Trials = Semaphore(1) {
     with Desk = desk.State(remembered, rules, recovery, session.places()) {
       has_listened = tasks.cancel_when(() => listen(socket), keep_log)
       if has_listened { 0 } else { 1 }
@@ -33,7 +35,7 @@ fn listen(socket: Path) -> Bool {
     _ => Console.line("listening on {socket.display()}"),
     connection => session.handle(edit connection),
     session.send_goodbye,
-    background: desk.run,
+    background: () => tasks.cancel_when(desk.run, estimates.run),
   )
 }
 

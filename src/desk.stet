@@ -9,21 +9,25 @@ import ./pacer { Grant, Pacer, Refusal, Ticket }
 import ./protocol { PauseMs }
 import ./rule { Rule }
 import ./timeline { Timeline }
-import ./window { Cost, Span, Use }
+import ./window { Cost, Span, Time, Use }
 
 // Timers stand still while the machine sleeps, so no wait for a turn is trusted for longer.
 const longest_sleep = 10s
 
 const changed = tasks.Notify.new()
-pub const wait_ended = tasks.Notify.new()
+pub const forecast_wanted = tasks.Notify.new()
+pub const call_changed = tasks.Notify.new()
 
 pub shared port Desk = State {
   join,
   is_waiting,
   is_closing,
   close,
-  wait_of,
-  estimate,
+  take_estimate,
+  has_estimate,
+  wants_forecast,
+  queue,
+  hand_out,
   leave,
   slow_down,
   resume,
@@ -39,12 +43,16 @@ pub type EntryNumber = Int?
 // How a call's wait ended. A grant that the log refused has been given back already.
 type Outcome = held(Grant, entry: Int) | unsaved
 
+// What a waiting call that has asked for an estimate is to be told.
+type Estimate = wanted | due_at(Time)
+
 pub type State {
   pacer: Pacer,
   timeline: Timeline,
   left_out: List<Change>,         // limits that an earlier run had, and this one doesn't
   unrecorded: List<Change> = [],  // settlements that the log refused, for its next entry
   outcomes: Map<Ticket, Outcome> = Map(),
+  estimates: Map<Ticket, Estimate> = Map(),
   was_closed: Bool = false,
 }
 
@@ -143,25 +151,47 @@ fn State.is_closing(self) -> Bool { @was_closed }
 fn State.close(edit self) {
   @was_closed = true
   for line in @pacer.lines {
-    for waiter in [line.first] + line.rest { wait_ended.derive(waiter.ticket).wake_all() }
+    for waiter in [line.first] + line.rest { call_changed.derive(waiter.ticket).wake_all() }
   }
 }
 
-// Returns the estimated wait, or none if the call's turn has come.
-fn State.wait_of(edit self, ticket: Ticket) -> Duration? {
+// Returns a waiting call's estimate, or else asks for one. The call is woken when that's ready.
+fn State.take_estimate(edit self, ticket: Ticket) -> Duration? {
   @catch_up()
-  if @outcomes.has(ticket) { return none }
-  @time_until(@pacer.forecast(ticket) else panic("a ticket is waiting or granted until it leaves"))
+  if @estimates.swap_remove(ticket) is some(:due_at(at)) { return @time_until(max(at, @pacer.now)) }
+
+  // Most calls are next, and need no forecast.
+  turn = @pacer.next_turn() else panic("this call is waiting")
+  if @pacer.lines[turn.line].first.ticket == ticket { return @time_until(turn.at) }
+
+  @estimates[ticket] = :wanted
+  forecast_wanted.wake_all()
+  none
 }
 
-fn State.estimate(edit self, cost: Cost, names: [Text]) -> Duration fails Refusal {
+fn State.has_estimate(self, ticket: Ticket) -> Bool { @estimates.get(ticket) is some(:due_at(_)) }
+
+fn State.wants_forecast(self) -> Bool { @estimates.any((_, estimate) => estimate is :wanted) }
+
+fn State.queue(edit self) -> Pacer {
   @catch_up()
-  @time_until(@pacer.forecast_new(cost, names))
+  @pacer
+}
+
+// A call that joined after the forecast began is left for the next one.
+fn State.hand_out(edit self, forecast: Map<Ticket, Time>) {
+  for ticket, at in forecast {
+    if @estimates.has(ticket) {
+      @estimates[ticket] = :due_at(at)
+      call_changed.derive(ticket).wake_all()
+    }
+  }
 }
 
 // Ends a call's stay. It's safe to repeat.
 fn State.leave(edit self, ticket: Ticket, was_sent: Bool) {
   @catch_up()
+  _ = @estimates.swap_remove(ticket)
   match @outcomes.swap_remove(ticket) {
     some(:held(grant, _)) => @settle(grant, was_sent)
     some(:unsaved) => {}
@@ -228,7 +258,8 @@ fn State.status(edit self) -> List<Text> {
 fn State.grant_all_due(edit self) -> Duration {
   @catch_up()
   while @pacer.grant_next() is some(grant) {
-    wait_ended.derive(grant.ticket).wake_all()
+    call_changed.derive(grant.ticket).wake_all()
+    _ = @estimates.swap_remove(grant.ticket)
     if @record(@changes(grant.limits, grant.cost)) is some(entry) {
       @outcomes[grant.ticket] = :held(grant, entry)
     } else {

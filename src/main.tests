@@ -93,6 +93,27 @@ test "a caller that a pause holds up gets a new estimate" with scenarios {
   })
 }
 
+test "callers further back get their estimates, and new ones after a pause" with scenarios {
+  with_daemon(() => {
+    start(["serve", "--state=state", "--limit=api=1/1m", "--recovery=1s"])
+    expect exchange("acquire 1 api\n") == "go\n"
+    sim.set_max_delay(1ms)
+    (replies, _) = simulate(
+      only: [],
+      () => tasks.all(
+        () => tasks.map_index(3, _ => exchange("acquire 1 api\n")),
+        () => {
+          wait(30s)
+          expect exchange("estimate 1 api\n") == "wait 210000\n"
+          expect exchange("refused 570000 api\n") == "ok\n"
+        },
+      ),
+    )
+    expect Set.of(replies)
+      == Set.of([60, 120, 180].map(first => "wait {first}000\nwait 539000\ngo\n"))
+  })
+}
+
 fn pacer(arguments: Str) -> CommandResult { run_command(arguments) }
 
 // Runs a command that has to succeed, and returns when it ended.

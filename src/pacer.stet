@@ -498,36 +498,36 @@ pub fn Pacer.resume(edit self, names: [Text]) -> List<Size> {
   positions
 }
 
-// Returns when a waiting call will be granted if nobody arrives, leaves or is refused meanwhile, or
-// none if it isn't waiting. It plays the queue forward on a copy.
-pub fn Pacer.forecast(self, ticket: Ticket) -> Time? {
+// Returns when each waiting call will be granted if nobody arrives, leaves or is refused meanwhile.
+// It plays the whole queue forward on a copy, which is slow when there are many lines.
+pub fn Pacer.forecast(self) -> Map<Ticket, Time> {
   // Every waiting call gets an answer.
-  claim if has_ticket(@lines, ticket) { result is not none }
+  claim every ticket: Ticket {
+    if has_ticket(@lines, ticket) { result.has(ticket) }
+  }
 
-  // Most calls are next, and need no copy.
-  first_turn = try @next_turn()
-  if @lines[first_turn.line].first.ticket == ticket { return first_turn.at }
-
-  var future = copy self
+  var future = copy self, times = Map<Ticket, Time>()
   future.charge_all_held()
   while future.next_turn() is some(turn) {
-    invariant if has_ticket(@lines, ticket) { has_ticket(future.lines, ticket) }
+    invariant every ticket: Ticket {
+      if has_ticket(@lines, ticket) { times.has(ticket) or has_ticket(future.lines, ticket) }
+    }
 
     // Time alone can change who's in whose way, so the grant may not go to the call in `turn`.
     future.advance(turn.at)
     grant = future.grant_next() else continue
-    if grant.ticket == ticket { return future.now }
+    times[grant.ticket] = future.now
     future.settle(grant, true)
   }
 
-  none
+  times
 }
 
 // Returns when a call would be granted if it joined now.
 pub fn Pacer.forecast_new(self, cost: Cost, names: [Text]) -> Time {
   var trial = copy self
   ticket = trial.join(cost, names)
-  trial.forecast(ticket) else panic("a call that has just joined is waiting")
+  trial.forecast().get(ticket) else panic("a call that has just joined is waiting")
 }
 
 fn Pacer.charge_all_held(edit self) {

@@ -214,12 +214,12 @@ test "a forecast counts the calls ahead, the grants on their way and a pause" {
   var pacer = pacer_with([("api", 2, 10)])
   for _ in 0..4 { _ = pacer.join(1, ["api"]) }
   _ = pacer.grant_next()
-  expect pacer.forecast(0) is none and pacer.forecast(3) == 10
+  expect not pacer.forecast().has(0) and pacer.forecast()[3] == 10
   expect pacer.forecast_new(2, ["api"]) == 20
   expect pacer.waiting_count() == 3
 
   _ = pacer.slow_down(["api"], 5 * second)
-  expect pacer.forecast(1) == 5 * second
+  expect pacer.forecast()[1] == 5 * second
 }
 
 test "a forecast comes true if nothing else happens" (calls: List<Call>, is_slowed: Bool) {
@@ -230,8 +230,8 @@ test "a forecast comes true if nothing else happens" (calls: List<Call>, is_slow
     _ = pacer.join(call.cost, call.names())
   }
 
-  before = copy pacer
-  for grant in pacer.run_until(100 * second) { expect before.forecast(grant.0) == grant.1 }
+  forecast = pacer.forecast()
+  for grant in pacer.run_until(100 * second) { expect forecast[grant.0] == grant.1 }
 }
 
 test "later calls never delay the oldest beyond its forecast" (
@@ -272,7 +272,7 @@ test "a call that's granted at another's turn still gets a forecast" {
   _ = pacer.join(1, ["a", "b", "c"])
   behind = pacer.join(1, ["c"])
   _ = pacer.join(1, ["soon"])
-  expect pacer.forecast(behind) == 60
+  expect pacer.forecast()[behind] == 60
   expect pacer.run_until(60).has((behind, 60))
 }
 

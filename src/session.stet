@@ -3,6 +3,7 @@ import net
 import server/listener { Connection, EndReason }
 import server/wal
 import ./desk { Desk, EntryNumber }
+import ./estimates
 import ./pacer { Refusal, Ticket }
 import ./protocol { Reply, Request }
 import ./window { Cost }
@@ -14,6 +15,7 @@ pub const options = listener.Options {
   files_per_connection: 0,
   memory_per_connection: 96 << 10,  // A waiting connection buffers up to 64 KB of stray input.
   shutdown_timeout: 4s,
+  queues_new_callers: false,  // A refusal mustn't wait in line while estimates are worked out.
 }
 
 // Returns how many calls may wait. Each keeps its connection, and a machine may allow only a few,
@@ -38,7 +40,10 @@ pub fn handle(edit connection: Connection) fails EndReason {
 fn answer(edit connection: Connection, request: Request) {
   match request {
     :acquire(cost, names) => acquire(edit connection, cost, names)
-    :estimate(cost, names) => send(edit connection, wait_reply(Desk.estimate(cost, names)))
+    :estimate(cost, names) => {
+      wait = estimates.for_new_call(cost, names) else fail EndReason.draining
+      send(edit connection, wait_reply(wait))
+    }
     :refused(pause, names) => confirm(edit connection, Desk.slow_down(names, pause))
     :resume(names) => confirm(edit connection, Desk.resume(names))
     :status => {
@@ -99,17 +104,18 @@ fn acquire(edit connection: Connection, cost: Cost, names: [Text]) {
 }
 
 fn wait_for_turn(edit connection: Connection, ticket: Ticket) fails EndReason {
-  while Desk.wait_of(ticket) is some(wait) {
+  while Desk.is_waiting(ticket) {
     if Desk.is_closing() { fail EndReason.draining }
-    if wait > 0s {
+    estimate = Desk.take_estimate(ticket)
+    if estimate is some(wait) and wait > 0s {
       send(edit connection, wait_reply(wait))
       connection.mark_idle()  // Otherwise a shutdown resets the connection without saying why.
     }
 
     end = connection.wait_for(
-      desk.wait_ended.derive(ticket),
-      wait + estimate_slack,
-      () => not Desk.is_waiting(ticket) or Desk.is_closing(),
+      desk.call_changed.derive(ticket),
+      estimate.map(wait => wait + estimate_slack) else forever,
+      () => not Desk.is_waiting(ticket) or Desk.is_closing() or Desk.has_estimate(ticket),
     )
     if end is :peer_closed { fail EndReason.closed }
   }
