@@ -366,6 +366,18 @@ test "a settlement that's saved late doesn't undo the pause that it's saved with
   })
 }
 
+test "a call that a failing disk turned away isn't charged by a later restart" with scenarios {
+  with_daemon(() => {
+    set_disk_fault(:error_after(0))
+    expect pacer("acquire -c 100 day").exit_code == 3
+
+    set_disk_fault(:ok)
+    wait(30m)
+    start([])
+    expect used("day") == 0
+  })
+}
+
 test "nothing is granted or charged while the disk fails" with scenarios {
   with_daemon(() => {
     set_disk_fault(each(:full, :error))
