@@ -603,3 +603,32 @@ test "over any restarts, the daemon agrees with a ledger of what scripts were to
     }
   })
 }
+
+table Attempt | arguments: Str {
+  acquire     | "acquire day"
+  refuse      | "refused --retry-after 9h day"
+  resume      | "resume day"
+}
+
+type Attempts = List<Attempt> where 1 <= it.size <= 4
+
+test "soon after a failing disk is back, a restart changes no use and no pause" (
+  attempts: Attempts,
+  ending: Ending,
+) with scenarios {
+  with_daemon(() => {
+    set_disk_fault(each(:full, :error, :error_after(0), :error_after(1)), optional: true)
+    for attempt in attempts {
+      script = start_command(attempt.arguments)
+      if script.wait_for_exit(5s) is none { script.signal(:kill) }
+    }
+
+    wait(each(0s, 1h))  // The longer wait has a compaction that fails.
+    set_disk_fault(:ok)
+    wait(2m)
+    before = (used("day"), hours_paused("day"))
+    ending.happen()
+    start([])
+    expect (used("day"), hours_paused("day")) == before
+  })
+}
