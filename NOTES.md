@@ -35,9 +35,10 @@
 - A grant that's already being saved when a refusal is reported is still sent.
 - Reports that arrive during a pause can lengthen it, and bring the pace down to 50%, but don't
   halve it again. The pace never falls below 1%.
-- While the disk fails, a call whose turn comes is turned away and isn't charged. But if the
-  daemon stops before it can save that, the next run may charge it. A refusal still takes effect,
-  though its reporter is told that it wasn't saved.
+- While the disk fails, a call whose turn comes is turned away and isn't charged. A refusal or
+  a `resume` still takes effect, though its sender is told that it wasn't saved. The daemon tries to
+  save all that every five seconds. If it stops first, the next run may charge the call, and forget
+  the others.
 - The daemon doesn't start on a log with an entry that it can't read, and exits with 4.
 - Waiting calls don't outlast the daemon. They fail, and have to ask again. But during a shutdown, a
   call that fits may get `go` as the older one that held it back is sent away. It's charged as

@@ -14,9 +14,12 @@ import ./window { Cost, Span, Time, Use }
 // Timers stand still while the machine sleeps, so no wait for a turn is trusted for longer.
 const longest_sleep = 10s
 
+const snapshot_retry = 5s
+
 const changed = tasks.Notify.new()
 pub const forecast_wanted = tasks.Notify.new()
 pub const call_changed = tasks.Notify.new()
+const entry_refused = tasks.Notify.new()
 
 pub shared port Desk = State {
   join,
@@ -35,6 +38,7 @@ pub shared port Desk = State {
   grant_all_due,
   entry_of,
   snapshot,
+  refused_entries,
 }
 
 // An entry's number in the log, or none if the log refused it.
@@ -51,6 +55,7 @@ pub type State {
   timeline: Timeline,
   left_out: List<Change>,         // limits that an earlier run had, and this one doesn't
   unrecorded: List<Change> = [],  // settlements that the log refused, for its next entry
+  refused_count: Size = 0,        // how many entries the log has refused
   outcomes: Map<Ticket, Outcome> = Map(),
   estimates: Map<Ticket, Estimate> = Map(),
   was_closed: Bool = false,
@@ -108,12 +113,16 @@ fn State.record(edit self, changes: [Change]) -> EntryNumber {
   entry = Entry { stamp: @timeline.stamp(), changes: @unrecorded + changes }
   number = wal.write(bytes.encode(entry)) catch e {
     Log.line("the log refused an entry: {e}")
+    @refused_count += 1
+    entry_refused.wake_all()
     return none
   }
 
   @unrecorded.clear()
   number
 }
+
+fn State.refused_entries(self) -> Size { @refused_count }
 
 // Returns one entry that can take the place of all those so far.
 fn State.snapshot(edit self) -> Entry {
@@ -272,10 +281,22 @@ fn State.grant_all_due(edit self) -> Duration {
   min(@time_until(turn.at), longest_sleep)
 }
 
+// The log lacks what it has refused, and there may be no next entry before the daemon stops. So
+// this saves a snapshot as soon as the disk will take one.
+fn mend_log() {
+  var mended = 0
+  while entry_refused.wait_until(() => Desk.refused_entries() > mended) {
+    refused = Desk.refused_entries()
+    if wal.checkpoint_now() { mended = refused }
+    if tasks.sleep(snapshot_retry) is not :woke { return }
+  }
+}
+
 // Hands out turns until the task is canceled, and wakes those who wait when a shutdown begins.
 pub fn run() {
   _ = tasks.all(
     () => while not tasks.is_canceled() { _ = changed.wait(Desk.grant_all_due()) },
     () => if Signal.wait_for_term() is :stop { Desk.close() },
+    mend_log,
   )
 }
