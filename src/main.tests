@@ -5,7 +5,7 @@ import tasks
 import server/wal
 import server/scenarios {
   CommandResult, kill, main_host, move_clock, power_loss, read_file_bytes, run_command,
-  send_sigterm, set_disk_fault, start, start_command, wait,
+  send_sigterm, set_disk_fault, start, start_command, wait, write_file,
 }
 
 const serving: [Str] = [
@@ -286,9 +286,11 @@ test "use and pauses outlast a shutdown, a kill and a power cut" with scenarios 
   })
 }
 
+const boot_id = "/proc/sys/kernel/random/boot_id"
+const first_boot: [(Str, [u8])] = [(boot_id, "first\n")]
+
 test "changing the date neither frees a window nor holds it up" with scenarios {
-  boot_id: [(Str, [u8])] = [("/proc/sys/kernel/random/boot_id", "first\n")]
-  scenarios.run(main, autostart: false, settings: serving, files: boot_id, () => {
+  scenarios.run(main, autostart: false, settings: serving, files: first_boot, () => {
     start([])
     _ = time_of("acquire -c 5 minute")
     move_clock(each(24h, -24h))
@@ -300,6 +302,19 @@ test "changing the date neither frees a window nor holds it up" with scenarios {
     wait(10s)
     start([])
     expect seconds_to_wait("minute") == 50
+  })
+}
+
+test "a date that's put right some time before a reboot frees no window" with scenarios {
+  scenarios.run(main, autostart: false, settings: serving, files: first_boot, () => {
+    start([])
+    _ = time_of("acquire -c 100 day")
+    move_clock(24h)
+    wait(10m)
+    power_loss()
+    write_file(boot_id, "second\n")
+    start([])
+    expect used("day") == 100
   })
 }
 
