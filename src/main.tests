@@ -318,6 +318,33 @@ test "a date that's put right some time before a reboot frees no window" with sc
   })
 }
 
+type DateChanges = List<i16> where it.size <= 3  // in minutes
+
+test "however the date changes while the daemon runs, a reboot changes no wait" (
+  changes: DateChanges,
+  ending: Ending,
+) with scenarios {
+  scenarios.run(main, autostart: false, settings: serving, files: first_boot, () => {
+    start([])
+    began = time_of("acquire -c 100 day")
+    _ = time_of("refused --retry-after 1d minute")
+    for minutes in changes {
+      wait(40m)
+      move_clock(Int(minutes) * 1m)
+    }
+
+    // Without a warning, the daemon needs a moment to have seen the change.
+    if ending is not :shutdown { wait(11s) }
+    ending.happen()
+    wait(5m)
+    write_file(boot_id, "second\n")
+    start([])
+
+    left = (24h - (Clock.monotonic() - began) + 500ms).seconds()
+    expect seconds_to_wait("day") == left and seconds_to_wait("minute") == left
+  })
+}
+
 test "whatever fails, a grant that was heard is remembered, in both limits or neither"
     with scenarios {
   with_daemon(() => {
