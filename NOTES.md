@@ -9,7 +9,8 @@
   that shares its per-second limit.
 - **Can the date be trusted over a reboot?** It has to be, since no other clock bridges one. If it
   jumps forward then, old use expires early. If it goes back, the downtime counts as nothing. Within
-  one boot the date is ignored.
+  one boot the date is ignored, unless /proc is hidden, when every restart counts as a reboot. A
+  change of date while the daemon runs does no harm, except in the ten seconds before a crash.
 
 ## Rules that always hold
 1. The costs granted in any sliding window never add up to more than that window's limit.

@@ -8,13 +8,14 @@ import ./memory { Change, Entry, Memory }
 import ./pacer { Grant, Pacer, Refusal, Ticket }
 import ./protocol { PauseMs }
 import ./rule { Rule }
-import ./timeline { Timeline }
+import ./timeline { Stamp, Timeline }
 import ./window { Cost, Span, Time, Use }
 
 // Timers stand still while the machine sleeps, so no wait for a turn is trusted for longer.
 const longest_sleep = 10s
 
 const snapshot_retry = 5s
+const date_check_interval = 10s
 
 const changed = tasks.Notify.new()
 pub const forecast_wanted = tasks.Notify.new()
@@ -39,6 +40,7 @@ pub shared port Desk = State {
   entry_of,
   snapshot,
   refused_entries,
+  check_date,
 }
 
 // An entry's number in the log, or none if the log refused it.
@@ -53,6 +55,7 @@ type Estimate = wanted | due_at(Time)
 pub type State {
   pacer: Pacer,
   timeline: Timeline,
+  last_stamp: Stamp,              // that of the last entry
   left_out: List<Change>,         // limits that an earlier run had, and this one doesn't
   unrecorded: List<Change> = [],  // settlements that the log refused, for its next entry
   refused_count: Size = 0,        // how many entries the log has refused
@@ -86,6 +89,7 @@ pub fn State.new(take remembered: Memory, rules: [Rule], recovery: Span, places:
   State {
     pacer: Pacer(limits, now, places),
     timeline,
+    last_stamp: opening.stamp,
     left_out: remembered.left_out_of(rules, now),
   }
 }
@@ -119,10 +123,17 @@ fn State.record(edit self, changes: [Change]) -> EntryNumber {
   }
 
   @unrecorded.clear()
+  @last_stamp = entry.stamp
   number
 }
 
 fn State.refused_entries(self) -> Size { @refused_count }
+
+// A reboot's length is measured from the date in the last entry. So a new date has to be saved, or
+// the change would count as time that has passed.
+fn State.check_date(edit self) {
+  if @timeline.stamp().has_date_moved(@last_stamp) { _ = @record([]) }
+}
 
 // Returns one entry that can take the place of all those so far.
 fn State.snapshot(edit self) -> Entry {
@@ -159,6 +170,7 @@ fn State.is_closing(self) -> Bool { @was_closed }
 
 fn State.close(edit self) {
   @was_closed = true
+  @check_date()
   for line in @pacer.lines {
     for waiter in [line.first] + line.rest { call_changed.derive(waiter.ticket).wake_all() }
   }
@@ -292,11 +304,13 @@ fn mend_log() {
   }
 }
 
-// Hands out turns until the task is canceled, and wakes those who wait when a shutdown begins.
+// Hands out turns and keeps the log up to date until the task is canceled. It wakes those who wait
+// when a shutdown begins.
 pub fn run() {
   _ = tasks.all(
     () => while not tasks.is_canceled() { _ = changed.wait(Desk.grant_all_due()) },
     () => if Signal.wait_for_term() is :stop { Desk.close() },
     mend_log,
+    () => while tasks.sleep(date_check_interval) is :woke { Desk.check_date() },
   )
 }

@@ -31,6 +31,15 @@ fn time_at(reading: Reading, last: Stamp) -> Time {
   last.time + elapsed.clamp(0, longest_memory)
 }
 
+// The clocks aren't read at quite the same instant, so a smaller change of date isn't noticed.
+const date_tolerance = 100ms
+
+// Returns whether the date has been set since an earlier stamp of this run.
+pub fn Stamp.has_date_moved(self, earlier: Stamp) -> Bool {
+  shift = (@reading.date - earlier.reading.date) - (@time - earlier.time) * 1us
+  not (-date_tolerance <= shift <= date_tolerance)
+}
+
 pub type Timeline { start: Stamp }
 
 pub fn Timeline.resume(last: Stamp?) -> Timeline {
