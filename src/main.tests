@@ -478,6 +478,19 @@ test "a window that's lengthened, and then left out, keeps its use for the new l
   })
 }
 
+test "a limit that's left out while it recovers keeps its pace" with scenarios {
+  with_daemon(() => {
+    start(["serve", "--state=state", "--limit=api=1/1s", "--recovery=100h"])
+    _ = time_of("refused api")
+    wait(30m)
+    start(["serve", "--state=state", "--limit=other=1/1s"])
+    _ = time_of("acquire other")
+    wait(2h)  // The log is compacted meanwhile.
+    start(["serve", "--state=state", "--limit=api=1/1s", "--recovery=100h"])
+    expect pacer("status").stdout.contains("pace=52%")
+  })
+}
+
 fn log_size() -> Int {
   ["state/use.0", "state/use.1"].sum(path => read_file_bytes(path)?.size else 0)
 }
