@@ -122,7 +122,10 @@ pub fn Memory.left_out_of(self, rules: [Rule], now: Time) -> List<Change> {
   claim every change in result { not rules.any(rule => rule.name == change.name) }
   claim every name, total in @limits {
     inside = total.uses.filter(use => use.at > now - total.span)
-    matters = inside.size > 0 or total.slowdown.paused_until > now
+
+    // The run that brings it back may have any length of recovery.
+    is_slowed = any recovery: Span { total.slowdown.percent_at(now, recovery) < 100 }
+    matters = inside.size > 0 or total.slowdown.paused_until > now or is_slowed
     if matters and not rules.any(rule => rule.name == name) {
       any change in result {
         (change.name, change.span, change.slowdown) == (name, total.span, total.slowdown)
