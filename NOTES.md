@@ -46,7 +46,9 @@
   usual.
 - Use is remembered by a limit's name, even if the limit is lowered or left out for a while. If a
   window is lengthened, use that had already left it may be gone, and so may any that's older than
-  its newest 10^15 of cost. A limit that's left out with no use and no pause may forget its pace.
+  its newest 10^15 of cost.
+- Pauses and paces are remembered in the same way. A run's `--recovery` applies to earlier runs'
+  refusals too.
 - A limit that a request names twice counts once.
 - At most 2,000 calls wait at once. Where descriptors or memory are short, it's seven eighths of the
   connections that they allow, so that refusals can still be reported.

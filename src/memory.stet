@@ -138,7 +138,7 @@ pub fn Memory.left_out_of(self, rules: [Rule], now: Time) -> List<Change> {
   for name, total in @limits {
     if rules.any(rule => rule.name == name) { continue }
     uses = total.uses.filter(use => use.at + total.span > now)
-    if not uses.is_empty() or total.slowdown.paused_until > now {
+    if not uses.is_empty() or total.slowdown.paused_until > now or total.slowdown.percent < 100 {
       kept.push(Change { ..total, uses })
     }
   }
