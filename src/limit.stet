@@ -36,6 +36,7 @@ pub spec fn Limit.is_after_holding(self, before: Limit, cost: Cost) -> Bool {
     and (@window.now, @window.span, @window.capacity) == (window.now, window.span, window.capacity)
     and @slowdown.paused_until == before.slowdown.paused_until
     and @slowdown.next_grant_at <= before.clear_at(cost, window.now)
+    and @slowdown.next_grant_at == before.next_grant_after(cost, window.now)
 }
 
 pub fn Limit.hold(edit self, cost: Cost) {

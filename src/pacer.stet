@@ -120,6 +120,7 @@ pub fn Pacer.new(take limits: List<Limit>, now: Time, places: Size = max_waiting
 
 pub fn Pacer.advance(edit self, now: Time) {
   require now >= @now
+  claim @now == now
   claim @limits.size == (old @limits).size
   claim every position, before in old @limits {
     limit = @limits[position]
@@ -195,11 +196,19 @@ pub fn Pacer.join(edit self, cost: Cost, names: [Text]) -> Ticket {
 pub fn Pacer.withdraw(edit self, ticket: Ticket) {
   claim identical(@limits, old @limits)
   claim keeps_others(@lines, old @lines, ticket)
+  claim not has_ticket(@lines, ticket) or @waiting_count() == (old self).waiting_count() - 1
 
   if @lines.find_where(line => line.first.ticket == ticket) is some(position) {
     @remove_first(position)
   } else {
-    for edit line in @lines { line.rest.retain(waiter => waiter.ticket != ticket) }
+    for index, edit line in @lines {
+      invariant every other in @lines { other.first.ticket != ticket }
+      invariant every done in 0..index {
+        every waiter in @lines[done].rest { waiter.ticket != ticket }
+      }
+
+      line.rest.retain(waiter => waiter.ticket != ticket)
+    }
   }
 }
 
@@ -373,9 +382,12 @@ pub fn Pacer.grant_next(edit self) -> Grant? {
       and @waiting_count() == (old self).waiting_count() - 1
   }
 
-  // None of its limits is paused.
+  // None of its limits is paused, or in the gap that a slowed pace leaves after a grant.
   claim if result is some(grant) {
-    every position in grant.limits { (old @limits)[position].slowdown.paused_until <= @now }
+    every position in grant.limits {
+      slowdown = (old @limits)[position].slowdown
+      slowdown.paused_until <= @now and slowdown.next_grant_at <= @now
+    }
   }
 
   // The oldest call goes as soon as its limits allow, and no other grant makes that any later.

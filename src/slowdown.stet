@@ -21,6 +21,9 @@ pub fn Slowdown.percent_at(self, time: Int, recovery: Span) -> Percent {
   claim result >= @percent
   claim if time >= @paused_until + recovery { result == 100 }
 
+  // The climb is gradual, and only begins when the pause ends.
+  claim (result - @percent) * recovery <= 100 * max(time - @paused_until, 0)
+
   if time <= @paused_until { return @percent }
   elapsed = time - @paused_until
   if elapsed >= recovery { return 100 }
@@ -55,6 +58,10 @@ pub fn Slowdown.after_refusal(
 // Returns the earliest time for the grant that follows one at `time`. `even_gap` is how far apart
 // they would be at the limit's full pace.
 pub fn Slowdown.next_after(self, time: Int, even_gap: Span, recovery: Span) -> Int {
+  // Until the pace has recovered, the gap is as much longer as the pace is slower.
+  claim @percent_at(result, recovery) == 100
+    or result - time >= even_gap * 100 / @percent_at(time, recovery)
+
   percent = @percent_at(time, recovery)
   if percent == 100 { return time }
   recovered_at = @paused_until + (recovery * (100 - @percent)).ceil_div(100)
