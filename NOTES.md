@@ -7,6 +7,10 @@
 - **May a later call ever go first?** Yes, if its cost will have left the window before the earlier
   call could go anyway. Otherwise one call that waits for tomorrow's quota would stop every script
   that shares its per-second limit.
+- **May cheap calls delay a call that's giving way to an older one?** They can, though they can't
+  starve it. Room is kept for it at its planned time. If the older call is then put off, its turn
+  could come sooner, and cheap calls may have used that room. Keeping the room all along would stop
+  them for as long as it waits.
 - **Can the date be trusted over a reboot?** It has to be, since no other clock bridges one. If it
   jumps forward then, old use expires early. If it goes back, the downtime counts as nothing. Within
   one boot the date is ignored, unless /proc is hidden, when every restart counts as a reboot. A

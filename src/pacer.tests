@@ -98,6 +98,18 @@ test "cheap calls don't starve an expensive one that's giving way to an older ca
   expect granted.size == 47 and granted[45..] == [(oldest, 55), (expensive, 55)]
 }
 
+test "cheap calls can delay a call that's giving way, if its turn then comes sooner than planned" {
+  var pacer = pacer_with([("gate", 1, 50), ("slow", 1, 80), ("shared", 20, 40), ("a", 10, 5)])
+  _ = pacer.join(1, ["gate", "slow"])
+  _ = pacer.run_until(45)
+  _ = (pacer.join(1, ["gate"]), pacer.join(1, ["gate", "slow", "shared"]))
+
+  // It gives way until 80. But at 50 the older call is put off until 100, and leaves it room.
+  expensive = pacer.join(10, ["shared", "a"])
+  expect pacer.forecast()[expensive] == 50
+  expect pacer.flood(["a"], 100).has((expensive, 54))
+}
+
 test "calls that wait for a long limit don't block a short one that they share" {
   var pacer = pacer_with([("short", 2, 10), ("long", 4, 1000)])
   _ = pacer.join(3, ["long"])
@@ -175,6 +187,7 @@ type SmallCost = Int where 1 <= it <= 4
 type LimitMask = Int where 1 <= it <= 7
 type Delay = Int where 0 <= it <= 20
 data Call { delay: Delay, cost: SmallCost, mask: LimitMask }
+type FewCalls = List<Call> where it.size <= 10
 
 const three_limits: [(Str, Cost, Span)] = [("a", 4, 10), ("b", 6, 35), ("c", 9, 200)]
 
@@ -207,6 +220,34 @@ test "every call is granted once, and no window is exceeded" (calls: List<Call>)
 
       expect inside.sum(grant => calls[grant.0].cost) <= capacity
     }
+  }
+}
+
+test "each call goes within a window of all the older ones, however long cheap calls keep coming" (
+  calls: FewCalls,
+  floods: FewCalls,
+) {
+  var pacer = pacer_with(three_limits), granted = Map<Int, Int>(), deadline = 0
+  for call in calls { _ = pacer.join(call.cost, call.names()) }
+
+  var cheap: List<Int?> = List.filled(floods.size, none)
+  for ticket in 0..calls.size {
+    while not granted.has(ticket) {
+      expect pacer.now <= deadline
+
+      // Each script of the flood asks again once it has been granted and has had its delay.
+      for index, flood in floods {
+        is_due = cheap[index] is none
+          or (cheap[index] is some(last)
+            and granted.get(last) is some(at)
+            and at + flood.delay <= pacer.now)
+        if is_due { cheap[index] = pacer.join(1, flood.names()) }
+      }
+
+      for grant in pacer.run_until(pacer.now + 1) { granted[grant.0] = grant.1 }
+    }
+
+    deadline = max(deadline, granted[ticket] + 200)
   }
 }
 
