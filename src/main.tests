@@ -213,6 +213,26 @@ test "a refusal slows a limit that another refusal has only paused" with scenari
   })
 }
 
+test "--retry-after is never rounded down" with scenarios {
+  scenarios.run(main, autostart: false, settings: serving, () => {
+    (request, _) = tasks.all(
+      () => main_host().run_function(() => overhear() catch e { panic("{e}") }),
+      () => {
+        wait(1s)
+        pacer("refused --retry-after 2000001us day")
+      },
+    )
+    expect request == "refused 2001 day\n"
+  })
+}
+
+// Stands in for the daemon, and returns the first request.
+fn overhear() -> Text {
+  socket = net.listen_at("pacer.sock")
+  :ok(connection) = socket.next_client() else panic("a client connects")
+  (connection.next() else panic("a client sends a request")).utf8_lossy()
+}
+
 test "--recovery sets how fast the pace climbs back" with scenarios {
   with_daemon(() => {
     start(["serve", "--state=state", "--limit=api=1/1s", "--recovery=100m"])
