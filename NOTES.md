@@ -15,6 +15,14 @@
   jumps forward then, old use expires early. If it goes back, the downtime counts as nothing. Within
   one boot the date is ignored, unless /proc is hidden, when every restart counts as a reboot. A
   change of date while the daemon runs does no harm, except in the ten seconds before a crash.
+- **Should a refusal take back a grant that's already being saved?** It doesn't, as if that call were
+  on its way. On a slow disk, its `go` can come seconds after the refusal was sent. The alternative
+  is to put it back in the queue.
+- **Should a full queue turn away a call that needn't wait?** It does, even for an idle limit. So
+  2,000 callers that wait for one limit stop all scripts. The alternative is to let such a call by.
+- **How exact must an estimate be?** Where calls for overlapping sets of limits give way to each
+  other, one can be off even if nothing else happens, as when a call that's told 100 s goes after 50.
+  That's rare, and making it exact would change who goes first.
 
 ## Rules that always hold
 1. The costs granted in any sliding window never add up to more than that window's limit.
@@ -30,14 +38,13 @@
 - Calls that name the very same limits go in the order that they arrived.
 - A call that waits for a limit holds back later calls on that limit, even cheap ones that would
   fit, apart from the exception in the open questions.
-- A grant's time in its windows starts once it has been sent, so a slow disk delays later calls.
+- A grant's time in its windows starts once it has been sent, so a slow disk delays the calls that
+  go after it, even older ones.
 - Use may stay in a window for up to a thousandth of the window's length too long.
 - An estimate supposes that nobody arrives, leaves or is refused. A caller that's still waiting a
-  second after it runs out gets a new one. Even so it can be off, where calls for overlapping sets
-  of limits give way to each other.
+  second after it runs out gets a new one.
 - A grant that may have been sent is charged, and is never refunded. After a crash, one whose time
   wasn't saved counts from the next start.
-- A grant that's already being saved when a refusal is reported is still sent.
 - Reports that arrive during a pause can lengthen it, and bring the pace down to 50%, but don't
   halve it again. The pace never falls below 1%.
 - While the disk fails, a call whose turn comes is turned away and isn't charged. A refusal or

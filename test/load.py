@@ -1,5 +1,5 @@
 #!/usr/bin/env python3
-"""Runs the built daemon, $PROGRAM, with busy scripts, its longest queue and a compaction."""
+"""Runs the built daemon, $PROGRAM, with busy scripts, its longest queues and a compaction."""
 import contextlib
 import os
 import resource
