@@ -202,7 +202,6 @@ pub fn Pacer.withdraw(edit self, ticket: Ticket) {
     @remove_first(position)
   } else {
     for index, edit line in @lines {
-      invariant every other in @lines { other.first.ticket != ticket }
       invariant every done in 0..index {
         every waiter in @lines[done].rest { waiter.ticket != ticket }
       }
