@@ -62,6 +62,13 @@ pub type Pacer {
     }
   }
 
+  // The gap that a grant leaves stays until the next grant, or a `resume`.
+  claim every method except [resume, grant_next] {
+    @limits.size == (old @limits).size and every position, before in old @limits {
+      @limits[position].slowdown.next_grant_at == before.slowdown.next_grant_at
+    }
+  }
+
   // A call waits until it's granted or withdrawn.
   claim every pub method except [grant_next, withdraw] { keeps_others(@lines, old @lines, none) }
 
