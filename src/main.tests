@@ -338,6 +338,34 @@ test "a date that's put right some time before a reboot frees no window" with sc
   })
 }
 
+test "a date that's wrong only while a snapshot is taken frees no window" with scenarios {
+  scenarios.run(main, autostart: false, settings: serving, files: first_boot, () => {
+    start([])
+    wait(3s)
+    _ = time_of("acquire -c 100 day")
+
+    // There's a snapshot when a failing disk is back, and otherwise after an hour.
+    if each(true, false) {
+      set_disk_fault(:error)
+      expect pacer("acquire second").exit_code == 3
+    } else {
+      wait(59m + 50s)
+    }
+
+    wait(each(0..10) * 1s)
+    move_clock(-24h)
+    set_disk_fault(:ok)
+    wait(6s)
+    move_clock(24h)
+
+    wait(10m)
+    power_loss()
+    write_file(boot_id, "second\n")
+    start([])
+    expect used("day") == 100
+  })
+}
+
 type DateChanges = List<i16> where it.size <= 3  // in minutes
 
 test "however the date changes while the daemon runs, a reboot changes no wait" (
