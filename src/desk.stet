@@ -148,6 +148,9 @@ fn State.snapshot(edit self) -> Entry {
 
   claim identical(self, State { ..old self, unrecorded: [] })
 
+  // Whether or not it's saved, the log has the date that `check_date` takes it to have.
+  claim result.stamp.reading.date == @last_stamp.date_at(result.stamp.time)
+
   @unrecorded.clear()  // The snapshot has their effect, so they mustn't follow it.
   changes = @pacer.limits.map(limit => memory.whole_state_of(limit)) + @left_out
   Entry { stamp: @timeline.stamp(), changes }

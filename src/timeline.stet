@@ -31,12 +31,15 @@ fn time_at(reading: Reading, last: Stamp) -> Time {
   last.time + elapsed.clamp(0, longest_memory)
 }
 
+// Returns the date at another time on the daemon's clock, if it isn't set in between.
+pub fn Stamp.date_at(self, time: Time) -> Moment { @reading.date + (time - @time) * 1us }
+
 // The clocks aren't read at quite the same instant, so a smaller change of date isn't noticed.
 const date_tolerance = 100ms
 
 // Returns whether the date has been set since an earlier stamp of this run.
 pub fn Stamp.has_date_moved(self, earlier: Stamp) -> Bool {
-  shift = (@reading.date - earlier.reading.date) - (@time - earlier.time) * 1us
+  shift = @reading.date - earlier.date_at(@time)
   not (-date_tolerance <= shift <= date_tolerance)
 }
 
