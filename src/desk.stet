@@ -148,12 +148,15 @@ fn State.snapshot(edit self) -> Entry {
 
   claim identical(self, State { ..old self, unrecorded: [] })
 
-  // Whether or not it's saved, the log has the date that `check_date` takes it to have.
+  // It leaves any change of date to `check_date`, which can't tell whether a snapshot was saved.
   claim result.stamp.reading.date == @last_stamp.date_at(result.stamp.time)
 
   @unrecorded.clear()  // The snapshot has their effect, so they mustn't follow it.
   changes = @pacer.limits.map(limit => memory.whole_state_of(limit)) + @left_out
-  Entry { stamp: @timeline.stamp(), changes }
+
+  var stamp = @timeline.stamp()
+  stamp.reading.date = @last_stamp.date_at(stamp.time)
+  Entry { stamp, changes }
 }
 
 fn State.time_until(self, at: Int) -> Duration { (at - @pacer.now) * 1us }
