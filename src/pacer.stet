@@ -396,6 +396,17 @@ pub fn Pacer.grant_next(edit self) -> Grant? {
     }
   }
 
+  // It leaves a new gap in each of its limits, and the slowdown of any other as it was.
+  claim if result is some(grant) {
+    every position, before in old @limits {
+      if grant.limits.has(position) {
+        @limits[position].is_after_holding(before, grant.cost)
+      } else {
+        @limits[position].slowdown == before.slowdown
+      }
+    }
+  }
+
   // The oldest call goes as soon as its limits allow, and no other grant makes that any later.
   claim if (old @lines).first() is some(oldest) {
     ready = ready_at(old @limits, oldest, @now)
