@@ -14,7 +14,8 @@
 - **Can the date be trusted over a reboot?** It has to be, since no other clock bridges one. If it
   jumps forward then, old use expires early. If it goes back, the downtime counts as nothing. Within
   one boot the date is ignored, unless /proc is hidden, when every restart counts as a reboot. A
-  change of date while the daemon runs does no harm, except in the ten seconds before a crash.
+  change of date while the daemon runs does no harm once it's saved, which is within ten seconds if
+  the disk works, or at a shutdown.
 - **Should a refusal take back a grant that's already being saved?** It doesn't, as if that call were
   on its way. On a slow disk, its `go` can come seconds after the refusal was sent. The alternative
   is to put it back in the queue.
