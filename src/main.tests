@@ -5,7 +5,7 @@ import tasks
 import server/wal
 import server/scenarios {
   CommandResult, kill, main_host, move_clock, power_loss, read_file_bytes, run_command,
-  send_sigterm, set_disk_fault, start, start_command, wait, write_file,
+  send_sigterm, set_disk_fault, start, start_command, wait, wait_for, write_file,
 }
 
 const serving: [Str] = [
@@ -279,6 +279,140 @@ test "a call that gets its turn as a shutdown sends an older one away is charged
     sim.note_untested("no call got its turn during the shutdown", unless: heard > 0)
     start([])
     expect used("minute") == 1 + heard and used("day") == heard
+  })
+}
+
+const batch_serving: List<Text> = [
+  "serve",
+  "--state=state",
+  "--limit=second=10/1s",
+  "--limit=export=5/1d",
+  "--limit=search=100/1h",
+]
+
+const turned_away = "unavailable 2000 calls are waiting already\n"
+
+// Runs the scene while a batch job's calls wait for tomorrow's quota.
+fn with_batch_waiting(count: Size, scene: fn()) {
+  with_daemon(() => {
+    start(batch_serving)
+    expect exchange("acquire 4 second export\n") == "go\n"
+    tasks.cancel_when(
+      () => {
+        wait_for(1m, () => has_status("export used=4/5 window=24h0m0s waiting={count} "))
+        scene()
+      },
+      () => main_host().run_function(() => run_batch(count) catch e { panic("{e}") }),
+    )
+  })
+}
+
+fn run_batch(count: Size) {
+  _connections = List.filled_by(count, _ => {
+    connection = net.connect_at("pacer.sock")
+    connection.add("acquire 5 second export\n")
+    connection
+  })
+
+  _ = tasks.sleep(forever)
+}
+
+fn has_status(part: Str) -> Bool { exchange("status\n").contains(part) }
+
+test "a call that needn't wait goes past a full queue, and is charged and saved" with scenarios {
+  with_batch_waiting(2000, () => {
+    expect exchange("acquire 1 search\n") == "go\n"
+    expect has_status("search used=1/100 window=1h0m0s waiting=0 ")
+    expect has_status("export used=4/5 window=24h0m0s waiting=2000 ")
+    kill()
+    start(batch_serving)
+    expect used("search") == 1
+  })
+}
+
+test "a full queue lets a call by that shares a limit, unless it would delay a waiter"
+    with scenarios {
+  with_batch_waiting(2000, () => {
+    expect exchange("acquire 1 export search\n") == turned_away
+    expect pacer("acquire export").exit_code == 3
+    expect used("export") == 4 and used("search") == 0
+    expect pacer("acquire second search") == CommandResult {}
+
+    expect exchange("acquire 6 export\n") == "impossible export allows a cost of at most 5\n"
+    expect exchange("acquire 1 nope\n") == "invalid there is no limit named nope\n"
+  })
+}
+
+test "calls that reach a full queue together are each judged after the grants before them"
+    with scenarios {
+  free_places = each(0, 1)
+  with_batch_waiting(2000 - free_places, () => {
+    (replies, _) = tasks.all(
+      () => tasks.map_index(30, _ => exchange("acquire 10 search\n")),
+      () => {
+        wait(1s)
+        expect has_status("search used=100/100 window=1h0m0s waiting={free_places} ")
+        expect has_status("export used=4/5 window=24h0m0s waiting={2000 - free_places} ")
+        send_sigterm()
+      },
+    )
+    expect replies.count(reply => reply == "go\n") == 10
+    expect replies.count(reply => reply.starts_with("wait 3600000\n")) == free_places
+    expect replies.count(reply => reply == turned_away) == 20 - free_places
+  })
+}
+
+test "a full queue doesn't turn an estimate away" with scenarios {
+  with_batch_waiting(2000, () => {
+    expect exchange("estimate 1 search\n") == "wait 0\n"
+    expect (seconds_to_wait("-c 5 second export") + 43_200) / 86_400 == 2001
+    expect used("export") == 4 and used("search") == 0
+  })
+}
+
+test "a full queue turns away a call that would wait for a pause or a slowed pace" with scenarios {
+  with_batch_waiting(2000, () => {
+    expect exchange("refused 60000 search\n") == "ok\n"
+    expect exchange("acquire 1 search\n") == turned_away
+    expect exchange("estimate 1 search\n") == "wait 60000\n"
+
+    // The first call after the pause leaves a gap.
+    wait(1m)
+    expect exchange("acquire 1 search\n") == "go\n"
+    expect exchange("acquire 1 search\n") == turned_away
+
+    expect exchange("refused 60000 search\n") == "ok\n"
+    expect exchange("resume search\n") == "ok\n"
+    expect exchange("acquire 1 search\n") == "go\n"
+  })
+}
+
+test "a full queue lets a call by as soon as its window has room again" with scenarios {
+  with_batch_waiting(2000, () => {
+    for _ in 0..2 {
+      wait(1s)
+      expect exchange("acquire 10 second\n") == "go\n"
+      expect exchange("acquire 1 second\n") == turned_away
+    }
+  })
+}
+
+test "no call goes past a full queue while the disk fails" with scenarios {
+  with_batch_waiting(2000, () => {
+    set_disk_fault(:full)
+    for _ in 0..2 {
+      expect exchange("acquire 1 search\n") == "unavailable the grant couldn't be saved\n"
+    }
+
+    expect used("search") == 0
+  })
+}
+
+test "a caller that has closed its connection isn't charged at a full queue" with scenarios {
+  with_batch_waiting(each(0, 2000), () => {
+    expect exchange("acquire 1 search\n", closes_early: true)
+      == "invalid keep the connection open until the last reply\n"
+    expect used("search") == 0
   })
 }
 

@@ -62,7 +62,7 @@ def busy_scripts():
 
 
 def full_queue():
-    """Every waiter gets its estimate, one more is turned away, and reports still get in."""
+    """Every waiter gets its estimate, one more is turned away, and all else still gets in."""
     with daemon("full", ["hour=1/1h", "second=10/1s"]):
         assert replies("acquire 1 hour") == ["go"]
         began = time.monotonic()
@@ -74,6 +74,8 @@ def full_queue():
         print(f"{MAX_WAITING} estimates in {time.monotonic() - began:.1f} s")
 
         assert replies("acquire 1 hour") == [f"unavailable {MAX_WAITING} calls are waiting already"]
+        assert replies("acquire 1 second") == ["go"]
+        assert replies("estimate 1 second") == ["wait 0"]
         assert replies("refused 0 second") == ["ok"]
     for waiter in waiters:
         with waiter:
@@ -108,12 +110,17 @@ def tangled_queue():
 
 def few_connections(files):
     """However few connections the machine allows, waiters leave some for the other requests."""
-    with daemon(f"few{files}", ["hour=1/1h"], files=files), contextlib.ExitStack() as waiters:
+    limits = ["hour=1/1h", "search=100/1h"]
+    with daemon(f"few{files}", limits, files=files), contextlib.ExitStack() as waiters:
         assert replies("acquire 1 hour") == ["go"]
         waiting = 0
         while waiters.enter_context(ask("acquire 1 hour")).readline().startswith("wait"):
             waiting += 1
         assert waiting >= files // 4
+        assert replies("acquire 1 hour") == [f"unavailable {waiting} calls are waiting already"]
+        assert replies("estimate 1 search") == ["wait 0"]
+        assert replies("acquire 1 search") == ["go"]
+        assert replies("refused 0 search") == ["ok"]
         assert replies("refused 60000 hour") == ["ok"]
         assert f" waiting={waiting} pace=50% " in replies("status")[0]
         assert replies("resume hour") == ["ok"]
