@@ -161,6 +161,23 @@ fn Pacer.positions_of(self, names: [Text]) -> List<Size> {
   positions
 }
 
+// The call names only limits that there are, and none that it could never fit.
+spec fn Pacer.is_possible(self, cost: Cost, names: [Text]) -> Bool {
+  not names.any(name => not @limits.any(limit => limit.name == name))
+    and not @limits.any(limit => names.has(limit.name) and cost > limit.window.capacity)
+}
+
+// Each of the call's limits is ready for it, and would be clear of it before any waiter could go.
+spec fn Pacer.has_clear_way(self, cost: Cost, names: [Text]) -> Bool {
+  every position, limit in @limits {
+    if names.has(limit.name) {
+      cost <= limit.window.capacity and limit.ready_at(cost) == @now and every line in @lines {
+        if line.limits.has(position) { limit.clear_at(cost, @now) < ready_at(@limits, line, @now) }
+      }
+    }
+  }
+}
+
 // Puts a call at the end of its line.
 pub fn Pacer.join(edit self, cost: Cost, names: [Text]) -> Ticket {
   // A call that could never fit is refused, and no other is without a reason.
@@ -171,6 +188,11 @@ pub fn Pacer.join(edit self, cost: Cost, names: [Text]) -> Ticket {
   claim if fails { identical(self, old self) }
   claim identical(@limits, old @limits)
   claim if succeeds { @waiting_count() == (old self).waiting_count() + 1 }
+
+  // However full the queue is, a call that has nothing to wait for isn't turned away.
+  claim if (old self).is_possible(cost, names) and (old self).has_clear_way(cost, names) {
+    succeeds
+  }
 
   // It waits with the cost that it stated, for just the limits that it named.
   claim if succeeds {
@@ -554,6 +576,8 @@ pub fn Pacer.forecast(self) -> Map<Ticket, Time> {
 
 // Returns when a call would be granted if it joined now.
 pub fn Pacer.forecast_new(self, cost: Cost, names: [Text]) -> Time {
+  claim succeeds == @is_possible(cost, names)
+
   var trial = copy self
   ticket = trial.join(cost, names)
   trial.forecast().get(ticket) else panic("a call that has just joined is waiting")

@@ -1,12 +1,12 @@
 import ./window { Span, Window }
 
 // Times in these tests are small numbers, so that no two uses share a slot.
-fn pacer_with(rules: [(Str, Cost, Span)]) -> Pacer {
+fn pacer_with(rules: [(Str, Cost, Span)], places: Size = max_waiting) -> Pacer {
   limits = rules.map(((name, capacity, span)) => {
     Limit { name, window: Window(capacity, span, 0), recovery: 100_000_000 }
   })
 
-  Pacer(limits, 0)
+  Pacer(limits, 0, places)
 }
 
 // Grants and charges every call whose turn comes by `end`, and returns the tickets and their times.
@@ -356,16 +356,28 @@ fn Model.next(self) -> Waiting? {
   none
 }
 
+fn Model.would_go_at_once(self, call: Call) -> Bool {
+  newcomer = Waiting { ticket: -1, call }
+  Model { ..self, waiting: @waiting + [newcomer] }.next() == newcomer
+}
+
 type Step = join(Call) | withdraw(u8) | lose_next_grant
 type Steps = List<Step> where it.size <= 24
+type FewPlaces = Int where 0 <= it <= 4
 
-test "turns come just as they do in a plain model" (steps: Steps) {
-  var pacer = pacer_with(three_limits), model = Model {}, is_next_lost = false
+test "turns come just as they do in a plain model" (steps: Steps, few_places: FewPlaces?) {
+  places: Size = few_places else max_waiting
+  var pacer = pacer_with(three_limits, places), model = Model {}, is_next_lost = false
   for step in steps {
     var delay = 0
     match step {
       :join(call) => {
-        model.waiting.push(Waiting { ticket: pacer.join(call.cost, call.names()), call })
+        if model.waiting.size < places or model.would_go_at_once(call) {
+          model.waiting.push(Waiting { ticket: pacer.join(call.cost, call.names()), call })
+        } else {
+          expect pacer.join(call.cost, call.names()) fails :too_many_waiting(_)
+        }
+
         delay = call.delay
       }
       :withdraw(ticket) => {
@@ -388,6 +400,51 @@ test "turns come just as they do in a plain model" (steps: Steps) {
       }
 
       expect pacer.grant_next() is none and pacer.waiting_count() == model.waiting.size
+    }
+  }
+}
+
+// What happens before a call arrives. Grants stay held until they're settled.
+type Event = nothing | grant | settle | pass_second | refuse(Call) | resume(Call)
+
+fn Pacer.grant_all(edit self) -> List<Grant> {
+  var grants = List<Grant>()
+  while @grant_next() is some(grant) { grants.push(grant) }
+  grants
+}
+
+test "a short queue does as a longer one would, unless that leaves too many waiting" (
+  arrivals: List<(Event, Call)>,
+  places: FewPlaces,
+) {
+  var pacer = pacer_with(three_limits, places), held = List<Grant>()
+  for (event, call) in arrivals {
+    match event {
+      :nothing => {}
+      :grant => held.append(pacer.grant_all())
+      :settle => while held.pop() is some(grant) { pacer.settle(grant, true) }
+      :pass_second => pacer.advance(pacer.now + second)
+      :refuse(report) => _ = pacer.slow_down(report.names(), 0)
+      :resume(report) => _ = pacer.resume(report.names())
+    }
+
+    pacer.advance(pacer.now + call.delay)
+    var longer = Pacer { ..pacer, places: max_waiting }
+    expect pacer.forecast_new(call.cost, call.names())
+      == longer.forecast_new(call.cost, call.names())
+
+    ticket = longer.join(call.cost, call.names())
+    grants = longer.grant_all()
+    if longer.waiting_count() > places {
+      expect not grants.any(grant => grant.ticket == ticket)
+      expect pacer.join(call.cost, call.names()) fails :too_many_waiting(_)
+      continue
+    }
+
+    expect pacer.join(call.cost, call.names()) == ticket
+    if pacer.waiting_count() > places {
+      expect pacer.grant_all() == grants
+      held.append(grants)
     }
   }
 }
