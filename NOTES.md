@@ -19,8 +19,6 @@
 - **Should a refusal take back a grant that's already being saved?** It doesn't, as if that call were
   on its way. On a slow disk, its `go` can come seconds after the refusal was sent. The alternative
   is to put it back in the queue.
-- **Should a full queue turn away a call that needn't wait?** It does, even for an idle limit. So
-  2,000 callers that wait for one limit stop all scripts. The alternative is to let such a call by.
 - **How exact must an estimate be?** Where calls for overlapping sets of limits give way to each
   other, one can be off even if nothing else happens, as when a call that's told 100 s goes after 50.
   That's rare, and making it exact would change who goes first.
@@ -34,6 +32,9 @@
 5. No grant is made on a limit during a pause that was ordered for it.
 6. A restart, a kill or a power cut never makes the daemon forget a grant or a pause that a script
    was told about.
+7. A full queue never turns away a call that could go at once, or an estimate.
+8. No call goes past a full queue that would have had to wait in a longer one.
+9. No more calls are ever left waiting than the queue has places.
 
 ## Other rules
 - Calls that name the very same limits go in the order that they arrived.
@@ -42,8 +43,8 @@
 - A grant's time in its windows starts once it has been sent, so a slow disk delays the calls that
   go after it, even older ones.
 - Use may stay in a window for up to a thousandth of the window's length too long.
-- An estimate supposes that nobody arrives, leaves or is refused. A caller that's still waiting a
-  second after it runs out gets a new one.
+- An estimate supposes that the queue has a place for the call, and that nobody arrives, leaves or is
+  refused. A caller that's still waiting a second after it runs out gets a new one.
 - A grant that may have been sent is charged, and is never refunded. After a crash, one whose time
   wasn't saved counts from the next start.
 - Reports that arrive during a pause can lengthen it, and bring the pace down to 50%, but don't
@@ -54,8 +55,8 @@
   the others.
 - The daemon doesn't start on a log with an entry that it can't read, and exits with 4.
 - Waiting calls don't outlast the daemon. They fail, and have to ask again. But during a shutdown, a
-  call that fits may get `go` as the older one that held it back is sent away. It's charged as
-  usual.
+  call that fits may get `go` as the older one that held it back is sent away, or as it goes past
+  a full queue. It's charged as usual.
 - Use is remembered by a limit's name, even if the limit is lowered or left out for a while. If a
   window is lengthened, use that had already left it may be gone, and so may any that's older than
   its newest 10^15 of cost.
@@ -63,6 +64,10 @@
   refusals too.
 - A limit that a request names twice counts once.
 - At most 2,000 calls wait at once. Where descriptors or memory are short, it's seven eighths of the
-  connections that they allow, so that refusals can still be reported.
+  connections that they allow, so that refusals can still be reported. A grant that's being saved
+  and an estimate that's being worked out each keep a connection too. If none is left, any request is
+  told `unavailable the daemon has too many connections`.
+- Calls that reach a full queue together are each judged with the grants before them counted. One
+  that goes at once takes no place, and a waiter whose turn has come gives its place to a newcomer.
 - A cost or an amount is from 1 to 10^15, a window or a pause is at most ten years, a name has at
   most 64 characters, and a request at most 16,384 bytes.

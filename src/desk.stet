@@ -63,6 +63,8 @@ pub type State {
   estimates: Map<Ticket, Estimate> = Map(),
   was_closed: Bool = false,
 }
+  // No more calls are ever left waiting than the queue has places.
+  claim pacer.calls_in(@pacer.lines) <= @pacer.places
 
 // Carries on from what the log remembers. It fails if the log can't be added to.
 pub fn State.new(take remembered: Memory, rules: [Rule], recovery: Span, places: Size) -> State {
@@ -162,8 +164,12 @@ fn State.snapshot(edit self) -> Entry {
 fn State.time_until(self, at: Int) -> Duration { (at - @pacer.now) * 1us }
 
 fn State.join(edit self, cost: Cost, names: [Text]) -> Ticket fails Refusal {
+  @catch_up()
   changed.wake_all()
-  @pacer.join(cost, names)
+  ticket = @pacer.join(cost, names)
+  if @pacer.waiting_count() > @pacer.places and @pacer.grant_next() is some(grant) { @issue(grant) }
+
+  ticket
 }
 
 fn State.is_waiting(self, ticket: Ticket) -> Bool { not @outcomes.has(ticket) }
@@ -281,19 +287,22 @@ fn State.status(edit self) -> List<Text> {
   lines
 }
 
+// Writes a grant to the log, and wakes its call.
+fn State.issue(edit self, grant: Grant) {
+  call_changed.derive(grant.ticket).wake_all()
+  _ = @estimates.swap_remove(grant.ticket)
+  if @record(@changes(grant.limits, grant.cost)) is some(entry) {
+    @outcomes[grant.ticket] = :held(grant, entry)
+  } else {
+    @pacer.settle(grant, false)
+    @outcomes[grant.ticket] = :unsaved
+  }
+}
+
 // Grants every call whose turn has come, and returns how long it is until the next one's.
 fn State.grant_all_due(edit self) -> Duration {
   @catch_up()
-  while @pacer.grant_next() is some(grant) {
-    call_changed.derive(grant.ticket).wake_all()
-    _ = @estimates.swap_remove(grant.ticket)
-    if @record(@changes(grant.limits, grant.cost)) is some(entry) {
-      @outcomes[grant.ticket] = :held(grant, entry)
-    } else {
-      @pacer.settle(grant, false)
-      @outcomes[grant.ticket] = :unsaved
-    }
-  }
+  while @pacer.grant_next() is some(grant) { @issue(grant) }
 
   turn = @pacer.next_turn() else return forever
   min(@time_until(turn.at), longest_sleep)

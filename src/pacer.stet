@@ -91,6 +91,8 @@ spec fn is_in_order(line: Line, next_ticket: Int) -> Bool {
   }
 }
 
+pub spec fn calls_in(lines: [Line]) -> Int { lines.sum(line => 1 + line.rest.size) }
+
 spec fn Line.has(self, waiter: Waiter) -> Bool { @first == waiter or @rest.has(waiter) }
 
 spec fn waits_in(lines: [Line], waiter: Waiter, limits: [Size]) -> Bool {
@@ -138,7 +140,11 @@ pub fn Pacer.advance(edit self, now: Time) {
   @now = now
 }
 
-pub fn Pacer.waiting_count(self) -> Int { @lines.sum(line => 1 + line.rest.size) }
+pub fn Pacer.waiting_count(self) -> Int {
+  claim result == calls_in(@lines)
+
+  @lines.sum(line => 1 + line.rest.size)
+}
 
 pub fn Pacer.waiting_for(self, position: Size) -> Int {
   @lines.sum(line => if line.limits.has(position) { 1 + line.rest.size } else { 0 })
@@ -178,16 +184,17 @@ spec fn Pacer.has_clear_way(self, cost: Cost, names: [Text]) -> Bool {
   }
 }
 
-// Puts a call at the end of its line.
+// Puts a call at the end of its line. A full queue takes it only if some call can then be granted,
+// which is this one or else one whose place it gets. The caller has to make that grant at once.
 pub fn Pacer.join(edit self, cost: Cost, names: [Text]) -> Ticket {
   // A call that could never fit is refused, and no other is without a reason.
-  claim fails
-    == ((old self).waiting_count() >= old @places
-      or names.any(name => not (old @limits).any(limit => limit.name == name))
-      or (old @limits).any(limit => names.has(limit.name) and cost > limit.window.capacity))
+  claim succeeds
+    == ((old self).is_possible(cost, names)
+      and (calls_in(old @lines) < @places or (old self).could_grant_with(cost, names)))
+  claim if succeeds and calls_in(@lines) > @places { @can_grant() }
   claim if fails { identical(self, old self) }
   claim identical(@limits, old @limits)
-  claim if succeeds { @waiting_count() == (old self).waiting_count() + 1 }
+  claim if succeeds { calls_in(@lines) == calls_in(old @lines) + 1 }
 
   // However full the queue is, a call that has nothing to wait for isn't turned away.
   claim if (old self).is_possible(cost, names) and (old self).has_clear_way(cost, names) {
@@ -201,6 +208,31 @@ pub fn Pacer.join(edit self, cost: Cost, names: [Text]) -> Ticket {
     }
   }
 
+  if @waiting_count() >= @places and not @could_grant_with(cost, names) {
+    fail Refusal.too_many_waiting(@places)
+  }
+
+  @line_up(cost, names)
+}
+
+// Returns whether it would be some call's turn now, if this one joined.
+fn Pacer.could_grant_with(self, cost: Cost, names: [Text]) -> Bool {
+  claim succeeds == @is_possible(cost, names)
+  claim if succeeds and @has_clear_way(cost, names) { result }
+
+  var trial = copy self
+  _ = trial.line_up(cost, names)
+  trial.can_grant()
+}
+
+// Puts a call at the end of its line, however many are waiting.
+fn Pacer.line_up(edit self, cost: Cost, names: [Text]) -> Ticket {
+  claim if succeeds and (old self).has_clear_way(cost, names) {
+    any index, line in @lines {
+      ready_at(@limits, line, @now) == @now and is_unhindered(@limits, @lines, index, @now)
+    }
+  }
+
   limits = @positions_of(names)
   for limit in @limits {
     if names.has(limit.name) and cost > limit.window.capacity {
@@ -208,14 +240,27 @@ pub fn Pacer.join(edit self, cost: Cost, names: [Text]) -> Ticket {
     }
   }
 
-  if @waiting_count() >= @places { fail Refusal.too_many_waiting(@places) }
+  // It would be in the way of any line for the same limits that had to wait.
+  spec is_clear = @has_clear_way(cost, names)
+  prove every line in @lines {
+    if is_clear and line.limits == limits { ready_at(@limits, line, @now) == @now }
+  }
 
   waiter = Waiter { ticket: @next_ticket, cost }
   @next_ticket += 1
   if @lines.find_where(line => line.limits == limits) is some(position) {
+    prove if is_clear and not limits.is_empty() {
+      limits.has(limits[0]) and names.has(@limits[limits[0]].name)
+    }
+
+    prove if is_clear { limits.is_empty() }
     @lines[position].rest.push(waiter)
+    prove if is_clear { ready_at(@limits, @lines[position], @now) == @now }
+    prove if is_clear { is_unhindered(@limits, @lines, position, @now) }
   } else {
     @lines.push(Line { limits, first: waiter })
+    prove if is_clear { ready_at(@limits, @lines[@lines.size - 1], @now) == @now }
+    prove if is_clear { is_unhindered(@limits, @lines, @lines.size - 1, @now) }
   }
 
   waiter.ticket
@@ -225,7 +270,8 @@ pub fn Pacer.join(edit self, cost: Cost, names: [Text]) -> Ticket {
 pub fn Pacer.withdraw(edit self, ticket: Ticket) {
   claim identical(@limits, old @limits)
   claim keeps_others(@lines, old @lines, ticket)
-  claim not has_ticket(@lines, ticket) or @waiting_count() == (old self).waiting_count() - 1
+  claim calls_in(@lines) <= calls_in(old @lines)
+  claim not has_ticket(@lines, ticket) or calls_in(@lines) == calls_in(old @lines) - 1
 
   if @lines.find_where(line => line.first.ticket == ticket) is some(position) {
     @remove_first(position)
@@ -242,7 +288,7 @@ pub fn Pacer.withdraw(edit self, ticket: Ticket) {
 
 fn Pacer.remove_first(edit self, position: Size) {
   claim keeps_others(@lines, old @lines, (old @lines)[position].first.ticket)
-  claim @waiting_count() == (old self).waiting_count() - 1
+  claim calls_in(@lines) == calls_in(old @lines) - 1
 
   var line = @lines.remove(position)
   if line.rest.is_empty() { return }
@@ -385,8 +431,11 @@ fn start_of(limits: [Limit], line: Line, now: Time, needed_at: [Int?]) -> Int {
   start
 }
 
+pub fn Pacer.can_grant(self) -> Bool { @next_turn() is some(turn) and turn.at == @now }
+
 // If it's some call's turn now, holds its cost in all of its limits.
 pub fn Pacer.grant_next(edit self) -> Grant? {
+  claim (result is not none) == (old self).can_grant()
   claim if result is none { identical(self, old self) }
   claim @limits.size == (old @limits).size
 
@@ -406,8 +455,7 @@ pub fn Pacer.grant_next(edit self) -> Grant? {
 
   // That call stops waiting, and no other does.
   claim if result is some(grant) {
-    keeps_others(@lines, old @lines, grant.ticket)
-      and @waiting_count() == (old self).waiting_count() - 1
+    keeps_others(@lines, old @lines, grant.ticket) and calls_in(@lines) == calls_in(old @lines) - 1
   }
 
   // None of its limits is paused, or in the gap that a slowed pace leaves after a grant.
@@ -574,12 +622,12 @@ pub fn Pacer.forecast(self) -> Map<Ticket, Time> {
   times
 }
 
-// Returns when a call would be granted if it joined now.
+// Returns when a call would be granted if it joined now, and there were a place for it.
 pub fn Pacer.forecast_new(self, cost: Cost, names: [Text]) -> Time {
   claim succeeds == @is_possible(cost, names)
 
   var trial = copy self
-  ticket = trial.join(cost, names)
+  ticket = trial.line_up(cost, names)
   trial.forecast().get(ticket) else panic("a call that has just joined is waiting")
 }
 

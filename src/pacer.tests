@@ -39,13 +39,15 @@ test "a call that could never fit is refused, and one that just fits isn't" {
   expect pacer.run_until(0) == [(0, 0)] and pacer.limits[1].window.used == 3
 }
 
-test "a full queue refuses a call until someone leaves" {
+test "a full queue refuses a call that would wait, until someone leaves" {
   var pacer = pacer_with([("api", 1, 10)])
+  _ = pacer.join(1, ["api"])
+  _ = pacer.run_until(0)
   for _ in 0..max_waiting { _ = pacer.join(1, ["api"]) }
   expect pacer.join(1, ["api"]) fails :too_many_waiting(2000)
   expect pacer.join(2, ["api"]) fails :never_fits("api", 1)  // It's no use to try that one again.
   pacer.withdraw(7)
-  expect pacer.join(1, ["api"]) == max_waiting
+  expect pacer.join(1, ["api"]) == max_waiting + 1
 }
 
 test "cheap calls that keep coming don't hold back an expensive one" {

@@ -104,6 +104,14 @@ fn acquire(edit connection: Connection, cost: Cost, names: [Text]) {
 }
 
 fn wait_for_turn(edit connection: Connection, ticket: Ticket) fails EndReason {
+  call_changed = desk.call_changed.derive(ticket)
+
+  // A call that went past a full queue never waits below, where a caller that has left is noticed.
+  if not Desk.is_waiting(ticket)
+      and connection.wait_for(call_changed, 0s, () => false) is :peer_closed {
+    fail EndReason.closed
+  }
+
   while Desk.is_waiting(ticket) {
     if Desk.is_closing() { fail EndReason.draining }
     estimate = Desk.take_estimate(ticket)
@@ -113,7 +121,7 @@ fn wait_for_turn(edit connection: Connection, ticket: Ticket) fails EndReason {
     }
 
     end = connection.wait_for(
-      desk.call_changed.derive(ticket),
+      call_changed,
       estimate.map(wait => wait + estimate_slack) else forever,
       () => not Desk.is_waiting(ticket) or Desk.is_closing() or Desk.has_estimate(ticket),
     )
