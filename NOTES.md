@@ -1,27 +1,7 @@
 # Notes
 
 ## Open questions
-- **How much is "slow down"?** The spec doesn't say. A refusal pauses every limit that it names,
-  and halves the pace of the one with the shortest window. Halving a daily limit's average pace
-  would all but stop the scripts.
-- **May a later call ever go first?** Yes, if its cost will have left the window before the earlier
-  call could go anyway. Otherwise one call that waits for tomorrow's quota would stop every script
-  that shares its per-second limit.
-- **May cheap calls delay a call that's giving way to an older one?** They can, though they can't
-  starve it. Room is kept for it at its planned time. If the older call is then put off, its turn
-  could come sooner, and cheap calls may have used that room. Keeping the room all along would stop
-  them for as long as it waits.
-- **Can the date be trusted over a reboot?** It has to be, since no other clock bridges one. If it
-  jumps forward then, old use expires early. If it goes back, the downtime counts as nothing. Within
-  one boot the date is ignored, unless /proc is hidden, when every restart counts as a reboot. A
-  change of date while the daemon runs does no harm once it's saved, which is within ten seconds if
-  the disk works, or at a shutdown.
-- **Should a refusal take back a grant that's already being saved?** It doesn't, as if that call were
-  on its way. On a slow disk, its `go` can come seconds after the refusal was sent. The alternative
-  is to put it back in the queue.
-- **How exact must an estimate be?** Where calls for overlapping sets of limits give way to each
-  other, one can be off even if nothing else happens, as when a call that's told 100 s goes after 50.
-  That's rare, and making it exact would change who goes first.
+None.
 
 ## Rules that always hold
 1. The costs granted in any sliding window never add up to more than that window's limit.
@@ -39,12 +19,25 @@
 ## Other rules
 - Calls that name the very same limits go in the order that they arrived.
 - A call that waits for a limit holds back later calls on that limit, even cheap ones that would
-  fit, apart from the exception in the open questions.
+  fit. But a later call may go first if its cost will have left the shared windows before the earlier
+  one could go.
+- Cheap calls may delay a call that's giving way to an older one, but never starve it. Room is kept
+  for it at its planned time. If the older call is then put off, its turn could come sooner, and
+  cheap calls may have used that room.
+- A refusal pauses every limit that it names, and halves only the pace of the shortest window.
+- A refusal doesn't take back a grant that's already being saved. On a slow disk, that `go` can come
+  seconds after the refusal was sent.
+- The date bridges a reboot. If it jumps forward then, old use expires early. If it goes back, the
+  downtime counts as nothing. Within one boot the date is ignored, unless /proc is hidden, when every
+  restart counts as a reboot. A change of date while the daemon runs does no harm once it's saved,
+  which is within ten seconds if the disk works, or at a shutdown.
 - A grant's time in its windows starts once it has been sent, so a slow disk delays the calls that
   go after it, even older ones.
 - Use may stay in a window for up to a thousandth of the window's length too long.
 - An estimate supposes that the queue has a place for the call, and that nobody arrives, leaves or is
   refused. A caller that's still waiting a second after it runs out gets a new one.
+- An estimate may be off where calls for overlapping sets of limits give way to each other, even if
+  nothing else happens.
 - A grant that may have been sent is charged, and is never refunded. After a crash, one whose time
   wasn't saved counts from the next start.
 - Reports that arrive during a pause can lengthen it, and bring the pace down to 50%, but don't
