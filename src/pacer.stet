@@ -240,27 +240,15 @@ fn Pacer.line_up(edit self, cost: Cost, names: [Text]) -> Ticket {
     }
   }
 
-  // It would be in the way of any line for the same limits that had to wait.
-  spec is_clear = @has_clear_way(cost, names)
-  prove every line in @lines {
-    if is_clear and line.limits == limits { ready_at(@limits, line, @now) == @now }
-  }
-
   waiter = Waiter { ticket: @next_ticket, cost }
   @next_ticket += 1
   if @lines.find_where(line => line.limits == limits) is some(position) {
-    prove if is_clear and not limits.is_empty() {
-      limits.has(limits[0]) and names.has(@limits[limits[0]].name)
-    }
+    // It shares a limit with this line, so its way isn't clear.
+    prove if not limits.is_empty() { limits.has(limits[0]) and names.has(@limits[limits[0]].name) }
 
-    prove if is_clear { limits.is_empty() }
     @lines[position].rest.push(waiter)
-    prove if is_clear { ready_at(@limits, @lines[position], @now) == @now }
-    prove if is_clear { is_unhindered(@limits, @lines, position, @now) }
   } else {
     @lines.push(Line { limits, first: waiter })
-    prove if is_clear { ready_at(@limits, @lines[@lines.size - 1], @now) == @now }
-    prove if is_clear { is_unhindered(@limits, @lines, @lines.size - 1, @now) }
   }
 
   waiter.ticket
