@@ -1,29 +1,36 @@
 # Notes
 
 ## Open questions
-None.
+- Is a report `invalid` or `stale` if it names a limit that isn't served, and its receipt isn't open
+  either? It's `invalid` for now, as in every other request, so that a misspelled name is noticed.
 
 ## Rules that always hold
-1. The costs granted in any sliding window never add up to more than that window's limit.
-2. A call is charged to all of its limits, or to none.
-3. Cheap calls can't starve an expensive one: nobody who goes first delays the oldest waiting call,
-   or an older call that waits only for its own limits.
+1. The costs granted in any sliding window never add up to more than that window's limit,
+   counting each grant as it was reported, or else in full.
+2. A call is charged each of its costs, or none.
+3. Cheap calls can't starve an expensive one, whichever limit it's expensive in: nobody who goes
+   first delays the oldest waiting call, or an older call that waits only for its own limits.
 4. A call that could never fit is refused at once.
 5. No grant is made on a limit during a pause that was ordered for it.
-6. A restart, a kill or a power cut never makes the daemon forget a grant or a pause that a script
-   was told about.
+6. A restart, a kill or a power cut never makes the daemon forget a grant, a pause, an open receipt
+   or a report that a script was told about.
 7. A full queue never turns away a call that could go at once, or an estimate.
 8. No call goes past a full queue that would have had to wait in a longer one.
 9. No more calls are ever left waiting than the queue has places.
+10. A report gives back only its own grant's unspent cost, and at most once. It never frees another
+    call's use, whatever restarts come between, and shortens no pause or gap.
+11. No receipt is given twice for one state folder, and at most 10,000 are open.
 
 ## Other rules
-- Calls that name the very same limits go in the order that they arrived.
+- Calls that name the very same limits go in the order that they arrived, whatever their costs.
 - A call that waits for a limit holds back later calls on that limit, even cheap ones that would
   fit. But a later call may go first if its cost will have left the shared windows before the earlier
   one could go.
 - Cheap calls may delay a call that's giving way to an older one, but never starve it. Room is kept
   for it at its planned time. If the older call is then put off, its turn could come sooner, and
   cheap calls may have used that room.
+- Turns are planned as if every reservation will be spent in full. So after a report, a call may
+  still wait for one that went ahead of it, though no longer than was planned.
 - A refusal pauses every limit that it names, and halves only the pace of the shortest window.
 - A refusal doesn't take back a grant that's already being saved. On a slow disk, that `go` can come
   seconds after the refusal was sent.
@@ -38,9 +45,9 @@ None.
   refused. A caller that's still waiting a second after it runs out gets a new one.
 - An estimate may be off where calls for overlapping sets of limits give way to each other, even if
   nothing else happens.
-- A grant that may have been sent is charged, and is never refunded. After a crash, one whose time
-  wasn't saved counts from the next start.
-- Reports that arrive during a pause can lengthen it, and bring the pace down to 50%, but don't
+- A grant that may have been sent is charged, and only `spent` ever refunds it. After a crash, one
+  whose time wasn't saved counts from the next start.
+- Refusals that arrive during a pause can lengthen it, and bring the pace down to 50%, but don't
   halve it again. The pace never falls below 1%.
 - While the disk fails, a call whose turn comes is turned away and isn't charged. A refusal or
   a `resume` still takes effect, though its sender is told that it wasn't saved. The daemon tries to
@@ -55,12 +62,19 @@ None.
   its newest 10^15 of cost.
 - Pauses and paces are remembered in the same way. A run's `--recovery` applies to earlier runs'
   refusals too.
-- A limit that a request names twice counts once.
+- A limit that a request names twice counts once if its costs agree. Otherwise the request is
+  `invalid`. That goes for `spent` too.
+- The oldest receipt is the one that was sent first. A `reserve` that fails closes none.
+- A receipt goes by the windows as they're served now, and by the last length of one that's left
+  out. If a lengthened window takes back use that had left it, that may stay charged in full.
+- A report that gets `unavailable` has either changed nothing, or is in force and still being saved.
+  In the second case it gets `stale` when it's sent again. No `stale` is sent until the reports
+  before it are saved, and if they can't be, the reply is `unavailable`.
 - At most 2,000 calls wait at once. Where descriptors or memory are short, it's seven eighths of the
   connections that they allow, so that refusals can still be reported. A grant that's being saved
   and an estimate that's being worked out each keep a connection too. If none is left, any request is
   told `unavailable the daemon has too many connections`.
 - Calls that reach a full queue together are each judged with the grants before them counted. One
   that goes at once takes no place, and a waiter whose turn has come gives its place to a newcomer.
-- A cost or an amount is from 1 to 10^15, a window or a pause is at most ten years, a name has at
-  most 64 characters, and a request at most 16,384 bytes.
+- A cost or an amount is from 1 to 10^15, or from 0 in `spent`. A window or a pause is at most ten
+  years, a name has at most 64 characters, and a request at most 16,384 bytes.
