@@ -5,11 +5,11 @@ import tasks
 import time
 import server/wal
 import ./memory { Change, Entry, Memory }
-import ./pacer { Grant, Pacer, Refusal, Ticket }
+import ./pacer { Costs, Grant, Pacer, Refusal, Ticket }
 import ./protocol { PauseMs }
 import ./rule { Rule }
 import ./timeline { Stamp, Timeline }
-import ./window { Cost, Span, Time, Use }
+import ./window { Span, Time, Use }
 
 // Timers stand still while the machine sleeps, so no wait for a turn is trusted for longer.
 const longest_sleep = 10s
@@ -99,8 +99,8 @@ pub fn State.new(take remembered: Memory, rules: [Rule], recovery: Span, places:
 fn State.catch_up(edit self) { @pacer.advance(@timeline.now()) }
 
 // Describes a change that has just been made to each of these limits.
-fn State.changes(self, positions: [Size], held: Int = 0, uses: [Use] = []) -> List<Change> {
-  positions.map(position => memory.change_to(@pacer.limits[position], held, uses))
+fn State.changes(self, positions: [Size]) -> List<Change> {
+  positions.map(position => memory.change_to(@pacer.limits[position]))
 }
 
 fn State.record(edit self, changes: [Change]) -> EntryNumber {
@@ -163,10 +163,10 @@ fn State.snapshot(edit self) -> Entry {
 
 fn State.time_until(self, at: Int) -> Duration { (at - @pacer.now) * 1us }
 
-fn State.join(edit self, cost: Cost, names: [Text]) -> Ticket fails Refusal {
+fn State.join(edit self, costs: Costs) -> Ticket fails Refusal {
   @catch_up()
   changed.wake_all()
-  ticket = @pacer.join(cost, names)
+  ticket = @pacer.join(costs)
   if @pacer.waiting_count() > @pacer.places and @pacer.grant_next() is some(grant) { @issue(grant) }
 
   ticket
@@ -237,9 +237,13 @@ fn State.leave(edit self, ticket: Ticket, was_sent: Bool) {
 fn State.settle(edit self, grant: Grant, was_sent: Bool) {
   @pacer.settle(grant, was_sent)
 
+  changes = grant.limits.map(position => {
+    cost = grant.costs[position]
+    uses: List<Use> = if was_sent { [Use { at: @pacer.now, cost }] } else { [] }
+    memory.change_to(@pacer.limits[position], -cost, uses)
+  })
+
   // Nobody waits for this entry. If it's lost, the next run charges the grant as it starts.
-  uses: List<Use> = if was_sent { [Use { at: @pacer.now, cost: grant.cost }] } else { [] }
-  changes = @changes(grant.limits, -grant.cost, uses)
   if @record(changes) is none { @unrecorded.append(changes) }
 }
 
@@ -291,7 +295,11 @@ fn State.status(edit self) -> List<Text> {
 fn State.issue(edit self, grant: Grant) {
   call_changed.derive(grant.ticket).wake_all()
   _ = @estimates.swap_remove(grant.ticket)
-  if @record(@changes(grant.limits, grant.cost)) is some(entry) {
+  changes = grant.limits.map(position => {
+    memory.change_to(@pacer.limits[position], grant.costs[position])
+  })
+
+  if @record(changes) is some(entry) {
     @outcomes[grant.ticket] = :held(grant, entry)
   } else {
     @pacer.settle(grant, false)

@@ -4,16 +4,16 @@ import cores
 import semaphore { Semaphore }
 import tasks
 import ./desk { Desk }
-import ./window { Cost }
+import ./pacer { Costs }
 
 // Makes `estimate` requests take turns, since each needs a copy of its own.
 pub shared port Trials = Semaphore
 
 // Returns how long a call would wait if it joined now, or none if the task is canceled.
-pub fn for_new_call(cost: Cost, names: [Text]) -> Duration? {
+pub fn for_new_call(costs: Costs) -> Duration? {
   semaphore.with_permit(Trials, () => {
     queue = Desk.queue()
-    cores.compute(() => (queue.forecast_new(cost, names) - queue.now) * 1us)
+    cores.compute(() => (queue.forecast_new(costs) - queue.now) * 1us)
   }) catch tasks.CancelReason(_) {
     none
   }

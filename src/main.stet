@@ -3,7 +3,7 @@ import cli
 import settings
 import ./client
 import ./daemon
-import ./protocol { Names }
+import ./protocol { Names, Terms }
 import ./rule { Rule }
 import ./window { Cost, max_span }
 
@@ -15,8 +15,8 @@ data Options {
 
 type Command =
   | serve(Serve)                       // run the daemon
-  | acquire(limits: Names, Acquire)    // wait until a call may be made
-  | estimate(limits: Names, Estimate)  // print how many seconds a call would wait
+  | acquire(limits: Terms, Acquire)    // wait until a call may be made
+  | estimate(limits: Terms, Estimate)  // print how many seconds a call would wait
   | refused(limits: Names, Refused)    // report that the service refused a call
   | resume(limits: Names)              // lift a pause and a slowdown
   | status                             // print each limit's use
@@ -28,12 +28,12 @@ data Serve {
 }
 
 data Acquire {
-  cost: Cost = 1,  // how much the call takes from each limit
+  cost: Cost = 1,  // how much the call takes from each limit that isn't written NAME=COST
   quiet: Bool,     // don't print the estimated wait
 }
 
 data Estimate {
-  cost: Cost = 1,  // how much the call would take from each limit
+  cost: Cost = 1,  // how much the call would take from each limit that isn't written NAME=COST
 }
 
 data Refused {

@@ -869,3 +869,45 @@ test "soon after a failing disk is back, a restart changes no use and no pause" 
     expect (used("day"), hours_paused("day")) == before
   })
 }
+
+// Starts a daemon for a service that limits tokens as well as requests.
+fn start_metered(burst: Str? = "100/4s") {
+  var limits: List<Text> = ["requests=10/1h", "tokens=1000/1h", "big=1000000/1h"]
+  if burst is some(rate) { limits.push("burst={rate}") }
+  start(["serve", "--state=state"] + limits.map(limit => "--limit={limit}"))
+}
+
+fn with_metered(scene: fn()) {
+  scenarios.run(main, autostart: false, settings: serving, () => {
+    start_metered()
+    scene()
+  })
+}
+
+fn is_invalid(request: Str) -> Bool { exchange("{request}\n").starts_with("invalid ") }
+
+test "each limit goes by its own cost" with scenarios {
+  with_metered(() => {
+    expect exchange("acquire 1 requests tokens=600\n") == "go\n"
+    expect used("requests") == 1 and used("tokens") == 600
+    expect exchange("estimate 1 requests tokens=400\n") == "wait 0\n"
+    expect seconds_to_wait("requests tokens=401") == 3600
+    expect start_command("acquire --cost 2 requests tokens=500").wait_for_exit(5s) is none
+    expect used("requests") == 1
+  })
+}
+
+test "a limit's own cost has to fit, and to agree with any other that it's given" with scenarios {
+  with_metered(() => {
+    expect exchange("acquire 1 requests tokens=1001\n")
+      == "impossible tokens allows a cost of at most 1000\n"
+    expect is_invalid("acquire 1 tokens=0") and is_invalid("refused 0 tokens=5")
+    expect is_invalid("acquire 1 tokens tokens=5") and is_invalid("estimate 1 tokens=1001 tokens")
+    for wrong in ["acquire tokens=0", "acquire tokens tokens=5", "resume tokens=5"] {
+      expect pacer(wrong).exit_code == 2
+    }
+
+    expect exchange("acquire 500 requests=1 tokens tokens=500\n") == "go\n"
+    expect used("requests") == 1 and used("tokens") == 500
+  })
+}

@@ -4,24 +4,29 @@
 // go first if its cost will have left the shared windows before the earlier one could go anyway.
 import ./limit { Limit }
 import ./slowdown { Slowdown }
-import ./window { Cost, Time, Use }
+import ./window { Amount, Cost, Time, Use }
 
 pub const max_waiting = 2000
 
 // Tickets are given out in the order of arrival.
 pub type Ticket = Size
 
-pub data Waiter { ticket: Ticket, cost: Cost }
+// What a call takes from each limit that it names.
+pub type Costs = Map<Text, Cost>
+
+// `costs` has one for each of the pacer's limits, by position. It's shared with copies of the
+// queue.
+pub data Waiter { ticket: Ticket, costs: Frozen<List<Amount>> }
 
 // The calls that wait for the very same limits. Only the first of them competes with other lines,
 // so choosing a call takes no longer when the lines are long.
 pub data Line { limits: List<Size>, first: Waiter, rest: List<Waiter> = [] }
 
-// A call whose cost is held in its limits, until it's settled.
-pub data Grant { ticket: Ticket, cost: Cost, limits: List<Size> }
+// A call whose costs are held in its limits, until it's settled.
+pub data Grant { ticket: Ticket, costs: Frozen<List<Amount>>, limits: List<Size> }
 
 spec fn Grant.cost_in(self, position: Size) -> Int {
-  if @limits.has(position) { @cost } else { 0 }
+  if @limits.has(position) { @costs[position] } else { 0 }
 }
 
 pub type Refusal =
@@ -40,8 +45,8 @@ pub type Pacer {
 
   // No call waits for a limit that it could never fit.
   claim every line in @lines {
-    fits(@limits, line.limits, line.first.cost)
-      and every waiter in line.rest { fits(@limits, line.limits, waiter.cost) }
+    fits(@limits, line.limits, line.first.costs)
+      and every waiter in line.rest { fits(@limits, line.limits, waiter.costs) }
   }
 
   // The first call of the first line is the oldest of all.
@@ -72,9 +77,9 @@ pub type Pacer {
   // A call waits until it's granted or withdrawn.
   claim every pub method except [grant_next, withdraw] { keeps_others(@lines, old @lines, none) }
 
-spec fn fits(limits: [Limit], positions: [Size], cost: Int) -> Bool {
-  every position in positions {
-    position < limits.size and cost <= limits[position].window.capacity
+spec fn fits(limits: [Limit], positions: [Size], costs: [Amount]) -> Bool {
+  costs.size == limits.size and every position in positions {
+    position < limits.size and 1 <= costs[position] <= limits[position].window.capacity
   }
 }
 
@@ -105,7 +110,7 @@ spec fn has_ticket(lines: [Line], ticket: Ticket) -> Bool {
   }
 }
 
-// Every call but any with this ticket still waits, with the same cost for the same limits.
+// Every call but any with this ticket still waits, with the same costs for the same limits.
 spec fn keeps_others(lines: [Line], before: [Line], ticket: Ticket?) -> Bool {
   every line in before {
     (line.first.ticket == ticket or waits_in(lines, line.first, line.limits))
@@ -168,15 +173,17 @@ fn Pacer.positions_of(self, names: [Text]) -> List<Size> {
 }
 
 // The call names only limits that there are, and none that it could never fit.
-spec fn Pacer.is_possible(self, cost: Cost, names: [Text]) -> Bool {
-  not names.any(name => not @limits.any(limit => limit.name == name))
-    and not @limits.any(limit => names.has(limit.name) and cost > limit.window.capacity)
+spec fn Pacer.is_possible(self, costs: Costs) -> Bool {
+  not costs.keys().any(name => not @limits.any(limit => limit.name == name))
+    and not @limits.any(
+      limit => costs.get(limit.name) is some(cost) and cost > limit.window.capacity
+    )
 }
 
 // Each of the call's limits is ready for it, and would be clear of it before any waiter could go.
-spec fn Pacer.has_clear_way(self, cost: Cost, names: [Text]) -> Bool {
+spec fn Pacer.has_clear_way(self, costs: Costs) -> Bool {
   every position, limit in @limits {
-    if names.has(limit.name) {
+    if costs.get(limit.name) is some(cost) {
       cost <= limit.window.capacity and limit.ready_at(cost) == @now and every line in @lines {
         if line.limits.has(position) { limit.clear_at(cost, @now) < ready_at(@limits, line, @now) }
       }
@@ -186,65 +193,69 @@ spec fn Pacer.has_clear_way(self, cost: Cost, names: [Text]) -> Bool {
 
 // Puts a call at the end of its line. A full queue takes it only if some call can then be granted,
 // which is this one or else one whose place it gets. The caller has to make that grant at once.
-pub fn Pacer.join(edit self, cost: Cost, names: [Text]) -> Ticket {
+pub fn Pacer.join(edit self, costs: Costs) -> Ticket {
   // A call that could never fit is refused, and no other is without a reason.
   claim succeeds
-    == ((old self).is_possible(cost, names)
-      and (calls_in(old @lines) < @places or (old self).could_grant_with(cost, names)))
+    == ((old self).is_possible(costs)
+      and (calls_in(old @lines) < @places or (old self).could_grant_with(costs)))
   claim if succeeds and calls_in(@lines) > @places { @can_grant() }
   claim if fails { identical(self, old self) }
   claim identical(@limits, old @limits)
   claim if succeeds { calls_in(@lines) == calls_in(old @lines) + 1 }
 
   // However full the queue is, a call that has nothing to wait for isn't turned away.
-  claim if (old self).is_possible(cost, names) and (old self).has_clear_way(cost, names) {
-    succeeds
-  }
+  claim if (old self).is_possible(costs) and (old self).has_clear_way(costs) { succeeds }
 
-  // It waits with the cost that it stated, for just the limits that it named.
+  // It waits with the cost that it stated for each limit, and for just the limits that it named.
   claim if succeeds {
     any line in @lines {
-      line.has(Waiter { ticket: result, cost }) and are_named(@limits, line.limits, names)
+      waiter = line.rest.last() else line.first
+      waiter.ticket == result
+        and are_named(@limits, line.limits, costs.keys())
+        and every position in line.limits {
+          costs.get(@limits[position].name) is some(cost) and cost == waiter.costs[position]
+        }
     }
   }
 
-  if @waiting_count() >= @places and not @could_grant_with(cost, names) {
+  if @waiting_count() >= @places and not @could_grant_with(costs) {
     fail Refusal.too_many_waiting(@places)
   }
 
-  @line_up(cost, names)
+  @line_up(costs)
 }
 
 // Returns whether it would be some call's turn now, if this one joined.
-fn Pacer.could_grant_with(self, cost: Cost, names: [Text]) -> Bool {
-  claim succeeds == @is_possible(cost, names)
-  claim if succeeds and @has_clear_way(cost, names) { result }
+fn Pacer.could_grant_with(self, costs: Costs) -> Bool {
+  claim succeeds == @is_possible(costs)
+  claim if succeeds and @has_clear_way(costs) { result }
 
   var trial = copy self
-  _ = trial.line_up(cost, names)
+  _ = trial.line_up(costs)
   trial.can_grant()
 }
 
 // Puts a call at the end of its line, however many are waiting.
-fn Pacer.line_up(edit self, cost: Cost, names: [Text]) -> Ticket {
-  claim if succeeds and (old self).has_clear_way(cost, names) {
+fn Pacer.line_up(edit self, costs: Costs) -> Ticket {
+  claim if succeeds and (old self).has_clear_way(costs) {
     any index, line in @lines {
       ready_at(@limits, line, @now) == @now and is_unhindered(@limits, @lines, index, @now)
     }
   }
 
-  limits = @positions_of(names)
+  limits = @positions_of(costs.keys())
   for limit in @limits {
-    if names.has(limit.name) and cost > limit.window.capacity {
+    if costs.get(limit.name) is some(cost) and cost > limit.window.capacity {
       fail Refusal.never_fits(limit.name, limit.window.capacity)
     }
   }
 
-  waiter = Waiter { ticket: @next_ticket, cost }
+  by_position: List<Amount> = @limits.map(limit => cost_of(costs, limit.name))
+  waiter = Waiter { ticket: @next_ticket, costs: Frozen.of(by_position) }
   @next_ticket += 1
   if @lines.find_where(line => line.limits == limits) is some(position) {
     // It shares a limit with this line, so its way isn't clear.
-    prove if not limits.is_empty() { limits.has(limits[0]) and names.has(@limits[limits[0]].name) }
+    prove if not limits.is_empty() { limits.has(limits[0]) and costs.has(@limits[limits[0]].name) }
 
     @lines[position].rest.push(waiter)
   } else {
@@ -252,6 +263,10 @@ fn Pacer.line_up(edit self, cost: Cost, names: [Text]) -> Ticket {
   }
 
   waiter.ticket
+}
+
+fn cost_of(costs: Costs, name: Text) -> Amount {
+  if costs.get(name) is some(cost) { cost } else { 0 }
 }
 
 // Takes a call out of its line, if it's still waiting.
@@ -287,16 +302,20 @@ fn Pacer.remove_first(edit self, position: Size) {
 
 // Returns when a line's first call could go if nobody else were waiting.
 pub fn ready_at(limits: [Limit], line: Line, now: Time) -> Int {
-  proved require fits(limits, line.limits, line.first.cost)
+  proved require fits(limits, line.limits, line.first.costs)
   claim never panics
   claim result >= now
-  claim every position in line.limits { limits[position].ready_at(line.first.cost) <= result }
-  claim result == now
-    or any position in line.limits { limits[position].ready_at(line.first.cost) == result }
+  claim every position in line.limits {
+    limits[position].ready_at(line.first.costs[position]) <= result
+  }
+
+  claim result == now or any position in line.limits {
+    limits[position].ready_at(line.first.costs[position]) == result
+  }
 
   var ready: Int = now
   for position in line.limits {
-    ready = max(ready, limits[position].ready_at(line.first.cost))
+    ready = max(ready, limits[position].ready_at(line.first.costs[position]))
   }
 
   ready
@@ -305,7 +324,8 @@ pub fn ready_at(limits: [Limit], line: Line, now: Time) -> Int {
 // A grant at `time` would still be in one of the older line's limits when that line could go.
 spec fn is_in_way(limits: [Limit], line: Line, time: Int, older: Line, older_time: Int) -> Bool {
   any position in line.limits {
-    older.limits.has(position) and limits[position].clear_at(line.first.cost, time) >= older_time
+    older.limits.has(position)
+      and limits[position].clear_at(line.first.costs[position], time) >= older_time
   }
 }
 
@@ -396,24 +416,27 @@ pub fn Pacer.next_turn(self) -> Turn? {
 // Returns the earliest that a line's first call could go, behind any older call that it would
 // delay.
 fn start_of(limits: [Limit], line: Line, now: Time, needed_at: [Int?]) -> Int {
-  proved require fits(limits, line.limits, line.first.cost) and needed_at.size == limits.size
+  proved require fits(limits, line.limits, line.first.costs) and needed_at.size == limits.size
   claim result >= ready_at(limits, line, now)
   claim every position in line.limits {
     if needed_at[position] is some(needed) and result < needed {
-      limits[position].clear_at(line.first.cost, ready_at(limits, line, now)) < needed
+      limits[position].clear_at(line.first.costs[position], ready_at(limits, line, now)) < needed
     }
   }
 
   claim result == ready_at(limits, line, now) or any position in line.limits {
     needed_at[position] == result
-      and limits[position].clear_at(line.first.cost, ready_at(limits, line, now)) >= result
+      and limits[position].clear_at(line.first.costs[position], ready_at(limits, line, now))
+        >= result
   }
 
   ready = ready_at(limits, line, now)
   var start = ready
   for position in line.limits {
     needed = needed_at[position] else continue
-    if limits[position].clear_at(line.first.cost, ready) >= needed { start = max(start, needed) }
+    if limits[position].clear_at(line.first.costs[position], ready) >= needed {
+      start = max(start, needed)
+    }
   }
 
   start
@@ -421,16 +444,16 @@ fn start_of(limits: [Limit], line: Line, now: Time, needed_at: [Int?]) -> Int {
 
 pub fn Pacer.can_grant(self) -> Bool { @next_turn() is some(turn) and turn.at == @now }
 
-// If it's some call's turn now, holds its cost in all of its limits.
+// If it's some call's turn now, holds its cost in each of its limits.
 pub fn Pacer.grant_next(edit self) -> Grant? {
   claim (result is not none) == (old self).can_grant()
   claim if result is none { identical(self, old self) }
   claim @limits.size == (old @limits).size
 
-  // The whole cost of a waiting call is held in each of its limits, and nothing in any other.
+  // Each of a waiting call's limits holds the whole of its own cost, and no other holds anything.
   claim if result is some(grant) {
     any line in old @lines {
-      line.first == Waiter { ticket: grant.ticket, cost: grant.cost }
+      line.first == Waiter { ticket: grant.ticket, costs: grant.costs }
         and line.limits == grant.limits
     }
   }
@@ -458,7 +481,7 @@ pub fn Pacer.grant_next(edit self) -> Grant? {
   claim if result is some(grant) {
     every position, before in old @limits {
       if grant.limits.has(position) {
-        @limits[position].is_after_holding(before, grant.cost)
+        @limits[position].is_after_holding(before, grant.costs[position])
       } else {
         @limits[position].slowdown == before.slowdown
       }
@@ -485,7 +508,7 @@ pub fn Pacer.grant_next(edit self) -> Grant? {
   if turn.at > @now { return none }
 
   line = @lines[turn.line]
-  grant = Grant { ticket: line.first.ticket, cost: line.first.cost, limits: line.limits }
+  grant = Grant { ticket: line.first.ticket, costs: line.first.costs, limits: line.limits }
   @remove_first(turn.line)
   hold(edit @limits, grant)
   grant
@@ -495,14 +518,14 @@ fn hold(edit limits: List<Limit>, grant: Grant) {
   claim limits.size == (old limits).size
   claim every position, before in old limits {
     if grant.limits.has(position) {
-      limits[position].is_after_holding(before, grant.cost)
+      limits[position].is_after_holding(before, grant.costs[position])
     } else {
       limits[position] == before
     }
   }
 
   for position, edit limit in limits {
-    if grant.limits.has(position) { limit.hold(grant.cost) }
+    if grant.limits.has(position) { limit.hold(grant.costs[position]) }
   }
 }
 
@@ -513,15 +536,19 @@ pub fn Pacer.settle(edit self, grant: Grant, was_sent: Bool) {
     window = @limits[position].window
     is_charged = was_sent and grant.limits.has(position)
     window.held == limit.window.held - grant.cost_in(position)
-      and window.used == limit.window.used + (if is_charged { grant.cost } else { 0 })
+      and window.used == limit.window.used + (if is_charged { grant.costs[position] } else { 0 })
       and window.charges
         == limit.window.charges
-          + (if is_charged { [Use { at: @now, cost: grant.cost }] } else { [] })
+          + (if is_charged { [Use { at: @now, cost: grant.costs[position] }] } else { [] })
   }
 
   for position, edit limit in @limits {
     if grant.limits.has(position) {
-      if was_sent { limit.window.charge(grant.cost) } else { limit.window.release(grant.cost) }
+      if was_sent {
+        limit.window.charge(grant.costs[position])
+      } else {
+        limit.window.release(grant.costs[position])
+      }
     }
   }
 }
@@ -611,11 +638,11 @@ pub fn Pacer.forecast(self) -> Map<Ticket, Time> {
 }
 
 // Returns when a call would be granted if it joined now, and there were a place for it.
-pub fn Pacer.forecast_new(self, cost: Cost, names: [Text]) -> Time {
-  claim succeeds == @is_possible(cost, names)
+pub fn Pacer.forecast_new(self, costs: Costs) -> Time {
+  claim succeeds == @is_possible(costs)
 
   var trial = copy self
-  ticket = trial.line_up(cost, names)
+  ticket = trial.line_up(costs)
   trial.forecast().get(ticket) else panic("a call that has just joined is waiting")
 }
 

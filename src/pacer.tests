@@ -9,6 +9,9 @@ fn pacer_with(rules: [(Str, Cost, Span)], places: Size = max_waiting) -> Pacer {
   Pacer(limits, 0, places)
 }
 
+// The costs of a call that takes the same from each of its limits.
+fn flat(cost: Cost, names: [Text]) -> Costs { Map.of(names, name => (name, cost)) }
+
 // Grants and charges every call whose turn comes by `end`, and returns the tickets and their times.
 fn Pacer.run_until(edit self, end: Time) -> List<(Int, Int)> {
   var granted = List<(Int, Int)>()
@@ -25,7 +28,7 @@ fn Pacer.run_until(edit self, end: Time) -> List<(Int, Int)> {
 
 test "a call waits for all of its limits, and takes nothing from any meanwhile" {
   var pacer = pacer_with([("short", 2, 10), ("long", 3, 100)])
-  for _ in 0..4 { _ = pacer.join(1, ["short", "long"]) }
+  for _ in 0..4 { _ = pacer.join(flat(1, ["short", "long"])) }
   expect pacer.run_until(99) == [(0, 0), (1, 0), (2, 10)]
   expect pacer.limits[0].window.used == 0
   expect pacer.run_until(200) == [(3, 100)]
@@ -33,32 +36,34 @@ test "a call waits for all of its limits, and takes nothing from any meanwhile" 
 
 test "a call that could never fit is refused, and one that just fits isn't" {
   var pacer = pacer_with([("short", 2, 10), ("long", 3, 100)])
-  expect pacer.join(3, ["long", "short"]) fails :never_fits("short", 2)
-  expect pacer.join(1, ["short", "wide"]) fails :unknown_limit("wide")
-  _ = pacer.join(3, ["long", "long"])
+  expect pacer.join(flat(3, ["long", "short"])) fails :never_fits("short", 2)
+  expect pacer.join(flat(1, ["short", "wide"])) fails :unknown_limit("wide")
+  _ = pacer.join(flat(3, ["long", "long"]))
   expect pacer.run_until(0) == [(0, 0)] and pacer.limits[1].window.used == 3
 }
 
 test "a full queue refuses a call that would wait, until someone leaves" {
   var pacer = pacer_with([("api", 1, 10)])
-  _ = pacer.join(1, ["api"])
+  _ = pacer.join(flat(1, ["api"]))
   _ = pacer.run_until(0)
-  for _ in 0..max_waiting { _ = pacer.join(1, ["api"]) }
-  expect pacer.join(1, ["api"]) fails :too_many_waiting(2000)
-  expect pacer.join(2, ["api"]) fails :never_fits("api", 1)  // It's no use to try that one again.
+  for _ in 0..max_waiting { _ = pacer.join(flat(1, ["api"])) }
+  expect pacer.join(flat(1, ["api"])) fails :too_many_waiting(2000)
+
+  // It's no use to try that one again.
+  expect pacer.join(flat(2, ["api"])) fails :never_fits("api", 1)
   pacer.withdraw(7)
-  expect pacer.join(1, ["api"]) == max_waiting + 1
+  expect pacer.join(flat(1, ["api"])) == max_waiting + 1
 }
 
 test "cheap calls that keep coming don't hold back an expensive one" {
   var pacer = pacer_with([("a", 10, 10), ("b", 10, 25)])
-  _ = (pacer.join(1, ["a"]), pacer.join(1, ["b"]))
+  _ = (pacer.join(flat(1, ["a"])), pacer.join(flat(1, ["b"])))
   _ = pacer.run_until(1)
-  expensive = pacer.join(10, ["a", "b"])
+  expensive = pacer.join(flat(10, ["a", "b"]))
 
   var granted = List<(Int, Int)>()
   for time in 2..50 {
-    _ = (pacer.join(1, ["a"]), pacer.join(1, ["b"]))
+    _ = (pacer.join(flat(1, ["a"])), pacer.join(flat(1, ["b"])))
     granted.append(pacer.run_until(time))
   }
 
@@ -69,7 +74,7 @@ test "cheap calls that keep coming don't hold back an expensive one" {
 fn Pacer.flood(edit self, names: [Text], end: Time) -> List<(Int, Int)> {
   var granted = List<(Int, Int)>()
   while @now < end {
-    _ = @join(1, names)
+    _ = @join(flat(1, names))
     granted.append(@run_until(@now + 1))
   }
 
@@ -78,11 +83,11 @@ fn Pacer.flood(edit self, names: [Text], end: Time) -> List<(Int, Int)> {
 
 test "cheap calls don't starve an expensive one while the oldest waits for another limit" {
   var pacer = pacer_with([("day", 1, 900), ("short", 99, 2), ("a", 10, 10), ("b", 99, 10)])
-  _ = pacer.join(1, ["day", "a"])
+  _ = pacer.join(flat(1, ["day", "a"]))
   _ = pacer.run_until(1)
   shared: List<Text> = if each(false, true) { ["short"] } else { [] }
-  oldest = pacer.join(1, shared + ["day"])
-  expensive = pacer.join(10, shared + ["a", "b"])
+  oldest = pacer.join(flat(1, shared + ["day"]))
+  expensive = pacer.join(flat(10, shared + ["a", "b"]))
 
   granted = pacer.flood(["a"], 900)
   expect granted[0] == (expensive, 10) and granted.has((oldest, 900))
@@ -90,10 +95,10 @@ test "cheap calls don't starve an expensive one while the oldest waits for anoth
 
 test "cheap calls don't starve an expensive one that's giving way to an older call" {
   var pacer = pacer_with([("gate", 1, 55), ("shared", 20, 100), ("a", 10, 10)])
-  _ = pacer.join(1, ["gate"])
+  _ = pacer.join(flat(1, ["gate"]))
   _ = pacer.run_until(0)
-  oldest = pacer.join(1, ["gate", "shared"])
-  expensive = pacer.join(10, ["shared", "a"])
+  oldest = pacer.join(flat(1, ["gate", "shared"]))
+  expensive = pacer.join(flat(10, ["shared", "a"]))
 
   // The cheap calls go until they'd still be in the window at 55.
   granted = pacer.flood(["a"], 55)
@@ -102,28 +107,28 @@ test "cheap calls don't starve an expensive one that's giving way to an older ca
 
 test "cheap calls can delay a call that's giving way, if its turn then comes sooner than planned" {
   var pacer = pacer_with([("gate", 1, 50), ("slow", 1, 80), ("shared", 20, 40), ("a", 10, 5)])
-  _ = pacer.join(1, ["gate", "slow"])
+  _ = pacer.join(flat(1, ["gate", "slow"]))
   _ = pacer.run_until(45)
-  _ = (pacer.join(1, ["gate"]), pacer.join(1, ["gate", "slow", "shared"]))
+  _ = (pacer.join(flat(1, ["gate"])), pacer.join(flat(1, ["gate", "slow", "shared"])))
 
   // It gives way until 80. But at 50 the older call is put off until 100, and leaves it room.
-  expensive = pacer.join(10, ["shared", "a"])
+  expensive = pacer.join(flat(10, ["shared", "a"]))
   expect pacer.forecast()[expensive] == 50
   expect pacer.flood(["a"], 100).has((expensive, 54))
 }
 
 test "calls that wait for a long limit don't block a short one that they share" {
   var pacer = pacer_with([("short", 2, 10), ("long", 4, 1000)])
-  _ = pacer.join(3, ["long"])
-  _ = pacer.join(4, ["long"])
-  _ = pacer.join(1, ["long", "short"])  // It would fit, but it's behind the one before.
-  _ = pacer.join(2, ["short"])
+  _ = pacer.join(flat(3, ["long"]))
+  _ = pacer.join(flat(4, ["long"]))
+  _ = pacer.join(flat(1, ["long", "short"]))  // It would fit, but it's behind the one before.
+  _ = pacer.join(flat(2, ["short"]))
   expect pacer.run_until(5000) == [(0, 0), (3, 0), (1, 1000), (2, 2000)]
 }
 
 test "those behind a call that withdraws move up" {
   var pacer = pacer_with([("api", 10, 100)])
-  for cost in [5, 10, 1, 2, 3] { _ = pacer.join(cost, ["api"]) }
+  for cost in [5, 10, 1, 2, 3] { _ = pacer.join(flat(cost, ["api"])) }
   expect pacer.run_until(5) == [(0, 0)]
   pacer.withdraw(3)
   pacer.withdraw(1)
@@ -132,7 +137,7 @@ test "those behind a call that withdraws move up" {
 
 test "a grant that was never sent is charged to none of its limits" {
   var pacer = pacer_with([("a", 1, 10), ("b", 1, 100)])
-  _ = pacer.join(1, ["a", "b"])
+  _ = pacer.join(flat(1, ["a", "b"]))
   pacer.settle(pacer.grant_next() else panic("there's room"), false)
   expect pacer.limits.all(limit => limit.window.has_room(1))
 }
@@ -144,14 +149,14 @@ test "a refusal pauses all of its limits, and slows the shortest" {
   _ = pacer.slow_down(["day", "second"], 5 * second)
   expect pacer.limits.map(limit => Int(limit.percent())) == [50, 100, 100]
 
-  _ = (pacer.join(1, ["day"]), pacer.join(1, ["other"]))
+  _ = (pacer.join(flat(1, ["day"])), pacer.join(flat(1, ["other"])))
   expect pacer.run_until(5 * second) == [(1, 0), (0, 5 * second)]
 }
 
 test "after a refusal, the gaps between grants shrink back to the limit's own" {
   var pacer = pacer_with([("api", 1, second)])
   _ = pacer.slow_down(["api"], 0)
-  for _ in 0..50 { _ = pacer.join(1, ["api"]) }
+  for _ in 0..50 { _ = pacer.join(flat(1, ["api"])) }
 
   times = pacer.run_until(100 * second).map(grant => grant.1)
   gaps = List.filled_by(49, index => times[index + 1] - times[index])
@@ -159,10 +164,18 @@ test "after a refusal, the gaps between grants shrink back to the limit's own" {
   expect gaps.reversed().is_sorted() and Set.of(gaps).size > 20
 }
 
+test "each slowed limit leaves the gap of its own cost" {
+  var pacer = pacer_with([("requests", 10, second), ("tokens", 1000, second)])
+  _ = pacer.slow_down(["requests", "tokens"], 0)
+  _ = pacer.join(Map.of_pairs([("tokens", 500), ("requests", 1)]))
+  expect pacer.run_until(second) == [(0, second)]
+  expect pacer.limits.map(limit => limit.ready_at(1) - second) == [200_000, second]
+}
+
 test "a call that's paused by one limit doesn't block another, and goes when that's resumed" {
   var pacer = pacer_with([("shared", 1, 10), ("paused", 1, 10)])
   _ = pacer.slow_down(["paused"], 60 * second)
-  _ = (pacer.join(1, ["shared", "paused"]), pacer.join(1, ["shared"]))
+  _ = (pacer.join(flat(1, ["shared", "paused"])), pacer.join(flat(1, ["shared"])))
   expect pacer.run_until(50) == [(1, 0)]
   _ = pacer.resume(["paused"])
   expect pacer.run_until(50) == [(0, 50)]
@@ -170,9 +183,9 @@ test "a call that's paused by one limit doesn't block another, and goes when tha
 
 test "resuming one limit leaves another paused, and forgets no use" {
   var pacer = pacer_with([("a", 1, 10), ("b", 1, 10)])
-  _ = pacer.join(1, ["a"])
+  _ = pacer.join(flat(1, ["a"]))
   _ = pacer.run_until(0)
-  _ = (pacer.join(1, ["a"]), pacer.join(1, ["b"]))
+  _ = (pacer.join(flat(1, ["a"])), pacer.join(flat(1, ["b"])))
   _ = pacer.slow_down(["a", "b"], 60 * second)
   expect pacer.resume(["b", "c"]) fails :unknown_limit("c")
   _ = pacer.resume(["a"])
@@ -188,7 +201,7 @@ test "a refusal that names an unknown limit slows none" {
 type SmallCost = Int where 1 <= it <= 4
 type LimitMask = Int where 1 <= it <= 7
 type Delay = Int where 0 <= it <= 20
-data Call { delay: Delay, cost: SmallCost, mask: LimitMask }
+data Call { delay: Delay, cost_in: [SmallCost; 3], mask: LimitMask }
 type FewCalls = List<Call> where it.size <= 10
 
 const three_limits: [(Str, Cost, Span)] = [("a", 4, 10), ("b", 6, 35), ("c", 9, 200)]
@@ -204,11 +217,17 @@ fn Call.names(self) -> List<Text> {
   names
 }
 
+fn Call.costs(self) -> Costs {
+  var costs = Map<Text, Cost>()
+  for position in @positions() { costs[three_limits[position].0] = @cost_in[position] }
+  costs
+}
+
 test "every call is granted once, and no window is exceeded" (calls: List<Call>) {
   var pacer = pacer_with(three_limits), granted = List<(Int, Int)>()
   for call in calls {
     granted.append(pacer.run_until(pacer.now + call.delay))
-    _ = pacer.join(call.cost, call.names())
+    _ = pacer.join(call.costs())
   }
 
   granted.append(pacer.run_until(pacer.now + 200 * calls.size))
@@ -220,7 +239,7 @@ test "every call is granted once, and no window is exceeded" (calls: List<Call>)
         calls[ticket].uses(position) and last.1 - span < at <= last.1
       })
 
-      expect inside.sum(grant => calls[grant.0].cost) <= capacity
+      expect inside.sum(grant => calls[grant.0].cost_in[position]) <= capacity
     }
   }
 }
@@ -230,7 +249,7 @@ test "each call goes within a window of all the older ones, however long cheap c
   floods: FewCalls,
 ) {
   var pacer = pacer_with(three_limits), granted = Map<Int, Int>(), deadline = 0
-  for call in calls { _ = pacer.join(call.cost, call.names()) }
+  for call in calls { _ = pacer.join(call.costs()) }
 
   var cheap: List<Int?> = List.filled(floods.size, none)
   for ticket in 0..calls.size {
@@ -243,7 +262,7 @@ test "each call goes within a window of all the older ones, however long cheap c
           or (cheap[index] is some(last)
             and granted.get(last) is some(at)
             and at + flood.delay <= pacer.now)
-        if is_due { cheap[index] = pacer.join(1, flood.names()) }
+        if is_due { cheap[index] = pacer.join(flat(1, flood.names())) }
       }
 
       for grant in pacer.run_until(pacer.now + 1) { granted[grant.0] = grant.1 }
@@ -255,10 +274,10 @@ test "each call goes within a window of all the older ones, however long cheap c
 
 test "a forecast counts the calls ahead, the grants on their way and a pause" {
   var pacer = pacer_with([("api", 2, 10)])
-  for _ in 0..4 { _ = pacer.join(1, ["api"]) }
+  for _ in 0..4 { _ = pacer.join(flat(1, ["api"])) }
   _ = pacer.grant_next()
   expect not pacer.forecast().has(0) and pacer.forecast()[3] == 10
-  expect pacer.forecast_new(2, ["api"]) == 20
+  expect pacer.forecast_new(flat(2, ["api"])) == 20
   expect pacer.waiting_count() == 3
 
   _ = pacer.slow_down(["api"], 5 * second)
@@ -270,7 +289,7 @@ test "a forecast comes true if nothing else happens" (calls: List<Call>, is_slow
   if is_slowed { _ = pacer.slow_down(["a", "b"], 0) }
   for call in calls {
     _ = pacer.run_until(pacer.now + call.delay)
-    _ = pacer.join(call.cost, call.names())
+    _ = pacer.join(call.costs())
   }
 
   forecast = pacer.forecast()
@@ -283,14 +302,14 @@ test "later calls never delay the oldest beyond its forecast" (
   later: List<Call>,
 ) {
   var pacer = pacer_with(three_limits)
-  for call in earlier { _ = pacer.join(call.cost, call.names()) }
+  for call in earlier { _ = pacer.join(call.costs()) }
   while pacer.next_turn() is some(turn) { _ = pacer.run_until(turn.at) }
 
-  due = pacer.forecast_new(oldest.cost, oldest.names())
-  ticket = pacer.join(oldest.cost, oldest.names())
+  due = pacer.forecast_new(oldest.costs())
+  ticket = pacer.join(oldest.costs())
   var granted = List<(Int, Int)>()
   for call in later {
-    _ = pacer.join(call.cost, call.names())
+    _ = pacer.join(call.costs())
     granted.append(pacer.run_until(pacer.now + call.delay))
   }
 
@@ -307,14 +326,14 @@ test "a call that's granted at another's turn still gets a forecast" {
     ("b", 2, 950),
     ("c", 1, 120),
   ])
-  _ = pacer.join(1, ["soon", "later", "last"])
+  _ = pacer.join(flat(1, ["soon", "later", "last"]))
   _ = pacer.run_until(0)
-  _ = (pacer.join(1, ["later", "a"]), pacer.join(1, ["last", "b"]))
+  _ = (pacer.join(flat(1, ["later", "a"])), pacer.join(flat(1, ["last", "b"])))
 
   // This one is due at 100, but by 60 it would be in the way on b, and so is put off until 1000.
-  _ = pacer.join(1, ["a", "b", "c"])
-  behind = pacer.join(1, ["c"])
-  _ = pacer.join(1, ["soon"])
+  _ = pacer.join(flat(1, ["a", "b", "c"]))
+  behind = pacer.join(flat(1, ["c"]))
+  _ = pacer.join(flat(1, ["soon"]))
   expect pacer.forecast()[behind] == 60
   expect pacer.run_until(60).has((behind, 60))
 }
@@ -330,7 +349,7 @@ fn Model.fits_at(self, call: Call, time: Int) -> Bool {
   call.positions().all(position => {
     (_, capacity, span) = three_limits[position]
     inside = @went.filter(went => went.call.uses(position) and went.at + span > time)
-    inside.sum(went => went.call.cost) + call.cost <= capacity
+    inside.sum(went => went.call.cost_in[position]) + call.cost_in[position] <= capacity
   })
 }
 
@@ -375,9 +394,9 @@ test "turns come just as they do in a plain model" (steps: Steps, few_places: Fe
     match step {
       :join(call) => {
         if model.waiting.size < places or model.would_go_at_once(call) {
-          model.waiting.push(Waiting { ticket: pacer.join(call.cost, call.names()), call })
+          model.waiting.push(Waiting { ticket: pacer.join(call.costs()), call })
         } else {
-          expect pacer.join(call.cost, call.names()) fails :too_many_waiting(_)
+          expect pacer.join(call.costs()) fails :too_many_waiting(_)
         }
 
         delay = call.delay
@@ -432,18 +451,17 @@ test "a short queue does as a longer one would, unless that leaves too many wait
 
     pacer.advance(pacer.now + call.delay)
     var longer = Pacer { ..pacer, places: max_waiting }
-    expect pacer.forecast_new(call.cost, call.names())
-      == longer.forecast_new(call.cost, call.names())
+    expect pacer.forecast_new(call.costs()) == longer.forecast_new(call.costs())
 
-    ticket = longer.join(call.cost, call.names())
+    ticket = longer.join(call.costs())
     grants = longer.grant_all()
     if longer.waiting_count() > places {
       expect not grants.any(grant => grant.ticket == ticket)
-      expect pacer.join(call.cost, call.names()) fails :too_many_waiting(_)
+      expect pacer.join(call.costs()) fails :too_many_waiting(_)
       continue
     }
 
-    expect pacer.join(call.cost, call.names()) == ticket
+    expect pacer.join(call.costs()) == ticket
     if pacer.waiting_count() > places {
       expect pacer.grant_all() == grants
       held.append(grants)

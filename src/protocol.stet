@@ -1,4 +1,5 @@
 // The lines that go over the socket. A connection carries one request, and then its replies.
+import ./pacer { Costs }
 import ./window { Cost, max_span }
 
 pub const max_line_bytes = 16_384
@@ -12,9 +13,51 @@ fn is_name(text: Str) -> Bool {
     and text.bytes.all(byte => byte.is_letter() or byte.is_digit() or byte is '.' | '_' | '-')
 }
 
+// A limit as a call names it. Without a cost of its own, it takes the call's.
+pub data Term { name: Name, cost: Cost? = none }
+pub type Terms = List<Term> where it.size > 0, "name at least one limit"
+
+pub Term is Shown {
+  fn text(self) -> Text {
+    if @cost is some(cost) { "{@name}={cost}" } else { @name }
+  }
+}
+
+pub Term is FromText {
+  misfit = "must be NAME or NAME=COST. A name is 1 to 64 letters, digits and . _ -, and a cost is from 1 to 10^15"
+
+  fn read(text: Str) -> Term? {
+    (name, cost) = text.cut('=')
+    var term = Term { name: try Name.of(name) }
+    if cost is some(digits) { term.cost = try parse_cost(digits) }
+    term
+  }
+}
+
+// A request names this limit twice, and the costs don't agree.
+pub data TwoCosts { name: Text }
+
+pub fn costs_of(call_cost: Cost, terms: [Term]) -> Costs {
+  claim if succeeds {
+    every term in terms { result.get(term.name) == (term.cost else call_cost) }
+  }
+
+  claim if succeeds {
+    every name, _ in result { terms.any(term => term.name == name) }
+  }
+
+  var costs = Map<Text, Cost>()
+  for term in terms {
+    cost = term.cost else call_cost
+    if costs.get_or_insert(term.name, cost) != cost { fail TwoCosts { name: term.name } }
+  }
+
+  costs
+}
+
 pub type Request =
-  | acquire(Cost, Names)
-  | estimate(Cost, Names)
+  | acquire(Cost, Terms)
+  | estimate(Cost, Terms)
   | refused(PauseMs, Names)
   | resume(Names)
   | status
@@ -30,19 +73,21 @@ pub type Reply =
 
 pub fn Request.line(self) -> Text {
   match self {
-    :acquire(cost, names) => "acquire {cost} {names.join(" ")}\n"
-    :estimate(cost, names) => "estimate {cost} {names.join(" ")}\n"
+    :acquire(cost, terms) => "acquire {cost} {as_words(terms)}\n"
+    :estimate(cost, terms) => "estimate {cost} {as_words(terms)}\n"
     :refused(pause, names) => "refused {pause} {names.join(" ")}\n"
     :resume(names) => "resume {names.join(" ")}\n"
     :status => "status\n"
   }
 }
 
+fn as_words<T: Shown>(items: [T]) -> Text { items.map(item => "{item}").join(" ") }
+
 pub fn parse_request(line: [u8]) -> Request? {
   words = (try line.utf8()).words().list()
   match words {
-    ["acquire", cost, ..] => :acquire(try parse_cost(cost), try parse_names(words[2..]))
-    ["estimate", cost, ..] => :estimate(try parse_cost(cost), try parse_names(words[2..]))
+    ["acquire", cost, ..] => :acquire(try parse_cost(cost), try parse_terms(words[2..]))
+    ["estimate", cost, ..] => :estimate(try parse_cost(cost), try parse_terms(words[2..]))
     ["refused", pause, ..] => :refused(try parse_pause(pause), try parse_names(words[2..]))
     ["resume", ..] => :resume(try parse_names(words[1..]))
     ["status"] => :status
@@ -58,6 +103,12 @@ fn parse_names(words: [Str]) -> Names? {
   var names = List<Name>()
   for word in words { names.push(try Name.of(word)) }
   Names.of(names)
+}
+
+fn parse_terms(words: [Str]) -> Terms? {
+  var terms = List<Term>()
+  for word in words { terms.push(try Term.read(word)) }
+  Terms.of(terms)
 }
 
 pub fn Reply.line(self) -> Text {

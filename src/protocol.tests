@@ -7,7 +7,8 @@ test "each reply is read back as it was written" (reply: Reply) {
 }
 
 test "a request's words may have any spaces around them" {
-  expect parse_request(" acquire  3\tapi.s api.h ") == :acquire(3, ["api.s", "api.h"])
+  expect parse_request(" acquire  3\tapi.s api.h=7 ")
+    == :acquire(3, [Term { name: "api.s" }, Term { name: "api.h", cost: 7 }])
 }
 
 test "a wrong request is refused" {
@@ -22,6 +23,14 @@ test "a wrong request is refused" {
     "acquire 99999999999999999999 api",
     "acquire 1 a/b",
     "refused 99999999999999 api",
+    "acquire 1 api=",
+    "acquire 1 =1",
+    "acquire 1 api=0",
+    "acquire 1 api=1=1",
+    "acquire 0 api=1",
+    "estimate 1 api=1000000000000001",
+    "refused 0 api=1",
+    "resume api=1",
     "resume",
     "status api",
   )

@@ -4,9 +4,8 @@ import server/listener { Connection, EndReason }
 import server/wal
 import ./desk { Desk, EntryNumber }
 import ./estimates
-import ./pacer { Refusal, Ticket }
-import ./protocol { Reply, Request }
-import ./window { Cost }
+import ./pacer { Costs, Refusal, Ticket }
+import ./protocol { Reply, Request, TwoCosts }
 
 // A caller that's still waiting this long after its estimate gets a new one.
 const estimate_slack = 1s
@@ -32,16 +31,20 @@ pub fn handle(edit connection: Connection) fails EndReason {
     return send(edit connection, :invalid(reason))
   }
 
-  answer(edit connection, request) catch Refusal(refusal) {
-    send(edit connection, explain(refusal))
+  answer(edit connection, request) catch e {
+    match e {
+      Refusal(refusal) => send(edit connection, explain(refusal))
+      TwoCosts(limit) => send(edit connection, :invalid("{limit.name} has two different costs"))
+      EndReason(reason) => fail reason
+    }
   }
 }
 
 fn answer(edit connection: Connection, request: Request) {
   match request {
-    :acquire(cost, names) => acquire(edit connection, cost, names)
-    :estimate(cost, names) => {
-      wait = estimates.for_new_call(cost, names) else fail EndReason.draining
+    :acquire(cost, terms) => acquire(edit connection, protocol.costs_of(cost, terms))
+    :estimate(cost, terms) => {
+      wait = estimates.for_new_call(protocol.costs_of(cost, terms)) else fail EndReason.draining
       send(edit connection, wait_reply(wait))
     }
     :refused(pause, names) => confirm(edit connection, Desk.slow_down(names, pause))
@@ -67,13 +70,12 @@ fn confirm(edit connection: Connection, entry: EntryNumber) {
 // However a connection ends, its call leaves. If it had a grant, that may have been sent.
 unique type Place { ticket: Ticket } cleanup Desk.leave(ticket, true)
 
-fn acquire(edit connection: Connection, cost: Cost, names: [Text]) {
+fn acquire(edit connection: Connection, costs: Costs) {
   // `go` is sent only once the log has synced this call's own grant.
   claim before send(_, reply) {
     reply is not :go
-      or (any Desk.join(joined_cost, joined_names) returned ticket {
-        joined_cost == cost
-          and joined_names == names
+      or (any Desk.join(joined) returned ticket {
+        joined == costs
           and any Desk.entry_of(asked) returned entry {
             asked == ticket and entry is some(number) and wal.wait_synced(number) returned true
           }
@@ -86,9 +88,9 @@ fn acquire(edit connection: Connection, cost: Cost, names: [Text]) {
   claim if succeeds or fails { not send(_, :go) called or not Desk.leave(_, false) called }
 
   // However it ends, the call leaves.
-  claim after Desk.join(_, _) returned ticket { Desk.leave(ticket, _) called }
+  claim after Desk.join(_) returned ticket { Desk.leave(ticket, _) called }
 
-  place = Place { ticket: Desk.join(cost, names) }
+  place = Place { ticket: Desk.join(costs) }
   wait_for_turn(edit connection, place.ticket) catch e {
     Desk.leave(place.ticket, false)
     fail e

@@ -10,6 +10,7 @@ pub type Time = Int where 0 <= it <= 1 << 60
 // A length of time, in microseconds.
 pub type Span = Int where 1 <= it <= max_span
 pub type Cost = Int where 1 <= it <= max_cost
+pub type Amount = Int where 0 <= it <= max_cost
 
 pub const max_span = 3650 * 86_400 * 1_000_000  // ten years
 pub const max_cost = 1_000_000_000_000_000
