@@ -59,7 +59,7 @@
   a full queue. It's charged as usual.
 - Use is remembered by a limit's name, even if the limit is lowered or left out for a while. If a
   window is lengthened, use that had already left it may be gone, and so may any that's older than
-  its newest 10^15 of cost.
+  its newest 10^16 of cost. While a window has that much, a report frees nothing in it.
 - Pauses and paces are remembered in the same way. A run's `--recovery` applies to earlier runs'
   refusals too.
 - A limit that a request names twice counts once if its costs agree. Otherwise the request is

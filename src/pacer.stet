@@ -60,6 +60,13 @@ pub type Pacer {
     }
   }
 
+  // Nothing else refunds a charge.
+  claim every method except [refund] {
+    @limits.size == (old @limits).size and every position, before in old @limits {
+      @limits[position].window.refunds == before.window.refunds
+    }
+  }
+
   // Only `resume` cuts a pause short.
   claim every method except [resume] {
     @limits.size == (old @limits).size and every position, before in old @limits {
@@ -551,6 +558,30 @@ pub fn Pacer.settle(edit self, grant: Grant, was_sent: Bool) {
       }
     }
   }
+}
+
+// Gives back what a grant didn't spend of each limit, unless it has left that window.
+pub fn Pacer.refund(edit self, unspent: Costs, charged_at: Time) {
+  claim @now == old @now and @lines == old @lines and @limits.size == (old @limits).size
+  claim every position, before in old @limits {
+    limit = @limits[position]
+    if unspent.get(before.name) is some(cost) and before.window.can_refund(charged_at) {
+      limit.window.used == before.window.used - cost
+        and window.is_refunded(limit.window.uses, before.window.uses, Use { at: charged_at, cost })
+        and (limit.window.held, limit.slowdown) == (before.window.held, before.slowdown)
+    } else {
+      identical(limit, before)
+    }
+  }
+
+  for edit limit in @limits {
+    if refund_to(limit, unspent, charged_at) is some(use) { limit.window.refund(use) }
+  }
+}
+
+pub fn refund_to(limit: Limit, unspent: Costs, charged_at: Time) -> Use? {
+  cost = try unspent.get(limit.name)
+  if limit.window.can_refund(charged_at) { Use { at: charged_at, cost } } else { none }
 }
 
 // Nothing differs from `before`, apart from the slowdowns of the named limits.

@@ -340,16 +340,20 @@ test "a call that's granted at another's turn still gets a forecast" {
 
 // The rules for turns, on plain lists of the calls that wait and the calls that went.
 data Waiting { ticket: Int, call: Call }
-data Went { at: Int, call: Call }
+data Went { at: Int, call: Call, spent: [Int; 3]? = none }
 type Model { now: Int = 0, waiting: List<Waiting> = [], went: List<Went> = [] }
 
 fn Call.positions(self) -> List<Int> { [0, 1, 2].filter(position => @uses(position)) }
+
+fn Went.cost_in(self, position: Int) -> Int {
+  if @spent is some(spent) { spent[position] } else { @call.cost_in[position] }
+}
 
 fn Model.fits_at(self, call: Call, time: Int) -> Bool {
   call.positions().all(position => {
     (_, capacity, span) = three_limits[position]
     inside = @went.filter(went => went.call.uses(position) and went.at + span > time)
-    inside.sum(went => went.call.cost_in[position]) + call.cost_in[position] <= capacity
+    inside.sum(went => went.cost_in(position)) + call.cost_in[position] <= capacity
   })
 }
 
@@ -382,7 +386,7 @@ fn Model.would_go_at_once(self, call: Call) -> Bool {
   Model { ..self, waiting: @waiting + [newcomer] }.next() == newcomer
 }
 
-type Step = join(Call) | withdraw(u8) | lose_next_grant
+type Step = join(Call) | withdraw(u8) | lose_next_grant | report(u8, [u8; 3])
 type Steps = List<Step> where it.size <= 24
 type FewPlaces = Int where 0 <= it <= 4
 
@@ -406,6 +410,19 @@ test "turns come just as they do in a plain model" (steps: Steps, few_places: Fe
         model.waiting.retain(waiting => waiting.ticket != ticket % 8)
       }
       :lose_next_grant => is_next_lost = true
+      :report(choice, draws) => if not model.went.is_empty() {
+        edit went = model.went[choice % model.went.size]
+        if went.spent is not none { continue }
+        var spent = [0; 3], unspent = Map<Text, Cost>()
+        for position in went.call.positions() {
+          cost = went.call.cost_in[position]
+          spent[position] = draws[position] % (cost + 1)
+          if spent[position] < cost { unspent[three_limits[position].0] = cost - spent[position] }
+        }
+
+        went.spent = spent
+        pacer.refund(unspent, went.at)
+      }
     }
 
     for time in model.now..=model.now + delay {

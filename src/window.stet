@@ -2,7 +2,7 @@
 //
 // A grant takes two steps. Its cost is *held* while the grant is saved and sent, and is *charged*
 // once it has been sent. So its time in the window starts no earlier than the script could hear of
-// it, however slow the disk is.
+// it, however slow the disk is. What it didn't spend may be *refunded* later.
 
 // Microseconds on a clock that never goes back.
 pub type Time = Int where 0 <= it <= 1 << 60
@@ -19,6 +19,10 @@ pub const max_cost = 1_000_000_000_000_000
 // a window's memory, and delays a call by less than a thousandth of the span.
 const slots = 1000
 
+// Only a window that has been lengthened can have this much use, and it leaves out any that's
+// older.
+const most_kept = 10 * max_cost
+
 pub data Use { at: Time, cost: Size }
 
 pub type Window {
@@ -32,20 +36,25 @@ pub type Window {
   pub readonly charges: ProofOnly<List<Use>> = proof_only([]),
   // All the use that it was given from earlier runs.
   pub readonly earlier: ProofOnly<List<Use>>,
+  // Every refund, with the time of the use that it was taken from.
+  pub readonly refunds: ProofOnly<List<Use>> = proof_only([]),
 }
-  // No stretch of time as long as the span has charges that add up to more than the capacity.
-  claim every end: Int { cost_between(@charges, end - @span, end) <= @capacity }
+  // No stretch of time as long as the span has charges that add up to more than the capacity, less
+  // what was refunded.
+  claim every end: Int {
+    cost_between(@charges, end - @span, end) - cost_between(@refunds, end - @span, end) <= @capacity
+  }
 
   // Nor do they together with the earlier use. That alone may, if the capacity has been lowered.
   claim every end: Int {
     charged = cost_between(@charges, end - @span, end)
-    charged == 0 or charged + cost_between(@earlier, end - @span, end) <= @capacity
+    refunded = cost_between(@refunds, end - @span, end)
+    charged == 0 or charged + cost_between(@earlier, end - @span, end) - refunded <= @capacity
   }
 
   // The rest is why that stays true.
-  claim @held + cost_after(@charges, @now - @span) <= @capacity
-  claim @held == 0 or @held + cost_after(@earlier + @charges, @now - @span) <= @capacity
-  claim counts(@uses, @earlier + @charges, @now - @span)
+  claim @held == 0 or @held + @used <= @capacity
+  claim counts(@uses, @earlier + @charges, @refunds, @now - @span)
   claim @used == @uses.sum(use => use.cost)
   claim every use in @uses { @now - @span < use.at <= @now }
   claim is_in_order(@uses)
@@ -59,12 +68,13 @@ pub spec fn cost_after(uses: [Use], start: Int) -> Int {
   uses.sum(use => if start < use.at { use.cost } else { 0 })
 }
 
-// From `oldest` on, `uses` has all the cost in `history`, and lets none of it expire sooner. It can
-// stop at `max_cost`, which fills any window.
-pub spec fn counts(uses: [Use], history: [Use], oldest: Int) -> Bool {
+// From `oldest` on, `uses` has all the cost in `history` that wasn't refunded, and lets none of it
+// expire sooner. It can stop at `most_kept`, which fills any window.
+pub spec fn counts(uses: [Use], history: [Use], refunds: [Use], oldest: Int) -> Bool {
   every start: Int {
     if start >= oldest {
-      cost_after(uses, start) >= min(cost_after(history, start), max_cost)
+      cost_after(uses, start)
+        >= min(cost_after(history, start) - cost_after(refunds, start), most_kept)
     }
   }
 }
@@ -79,7 +89,7 @@ spec fn is_in_order(uses: [Use]) -> Bool {
 // since.
 pub fn Window.new(capacity: Cost, span: Span, now: Time, earlier: [Use] = []) -> Window {
   require earlier.all(use => use.at <= now)
-  claim result.earlier == earlier and result.held == 0
+  claim result.earlier == earlier and result.held == 0 and result.refunds.size == 0
 
   recent = newest_of(earlier)
   var uses = List<Use>()
@@ -105,17 +115,17 @@ pub fn Window.new(capacity: Cost, span: Span, now: Time, earlier: [Use] = []) ->
   }
 }
 
-// Leaves out the uses that are older than `max_cost` worth of others. They can't matter to any
+// Leaves out the uses that are older than `most_kept` worth of others. They can't matter to any
 // capacity, and in a window that has been lengthened they could add up to more than an Int holds.
 fn newest_of(uses: [Use]) -> List<Use> {
   claim every use in result { uses.has(use) }
   claim every start: Int {
-    cost_after(result, start) >= min(cost_after(uses, start), max_cost)
+    cost_after(result, start) >= min(cost_after(uses, start), most_kept)
   }
 
   sorted = uses.sorted_by(use => use.at)
   var first = sorted.size, total = 0
-  while first > 0 and total < max_cost {
+  while first > 0 and total < most_kept {
     invariant total == sorted[first..].sum(use => use.cost)
 
     first -= 1
@@ -143,13 +153,15 @@ pub spec fn Window.has_same_history(self, other: Window) -> Bool {
   (@capacity, @span, @held) == (other.capacity, other.span, other.held)
     and @charges == other.charges
     and @earlier == other.earlier
+    and @refunds == other.refunds
 }
 
-// This is the same window as `before`, with any later charges added.
+// This is the same window as `before`, with any later charges and refunds added.
 pub spec fn Window.continues(self, before: Window) -> Bool {
   (@capacity, @span) == (before.capacity, before.span)
     and @earlier == before.earlier
     and before.charges.is_prefix_of(@charges)
+    and before.refunds.is_prefix_of(@refunds)
 }
 
 // Moves the window forward, and forgets what has left it.
@@ -218,4 +230,63 @@ pub fn Window.charge(edit self, cost: Cost) {
   @used += cost
   @held -= cost
   @charges = proof_only(@charges + [use])
+}
+
+// Returns whether a charge that was made at this time can still be refunded. If `new` may have left
+// some use out, there's no telling what a refund would leave.
+pub fn Window.can_refund(self, charged_at: Time) -> Bool {
+  charged_at + @span > @now and @used < most_kept
+}
+
+// Gives back a part of the charge that was made at `unspent.at`.
+pub fn Window.refund(edit self, unspent: Use) {
+  require @can_refund(unspent.at)
+  require unspent.cost <= @uses.sum(use => if unspent.at - 1 < use.at { use.cost } else { 0 })
+  claim @used == old @used - unspent.cost
+  claim is_refunded(@uses, old @uses, unspent)
+  claim @continues(old self) and (@now, @held) == (old @now, old @held)
+  claim @charges == old @charges
+  claim @refunds.sum(use => use.cost) == (old @refunds).sum(use => use.cost) + unspent.cost
+
+  taken = take_back(edit @uses, unspent)
+  @used -= unspent.cost
+  @refunds = proof_only(@refunds + taken)
+}
+
+// The refund has come out of the oldest use that's no older than its charge. Later use is only
+// touched once that has run out.
+pub spec fn is_refunded(uses: [Use], before: [Use], refund: Use) -> Bool {
+  available = cost_after(before, refund.at - 1)
+  taken = min(refund.cost, available)
+  every start: Int {
+    had = cost_after(before, start)
+    cost_after(uses, start)
+      == if start < refund.at { had - taken } else { min(had, available - taken) }
+  }
+}
+
+// A refund frees no other use, and lets none expire sooner, even if they were kept as one.
+pub proof fn refund_keeps_others(uses: [Use], before: [Use], refund: Use, others: [Use]) {
+  require is_refunded(uses, before, refund)
+  require every start: Int {
+    cost_after(before, start) >= cost_after(others + [refund], start)
+  }
+
+  claim every start: Int { cost_after(uses, start) >= cost_after(others, start) }
+}
+
+// Takes a refund out of `uses`, which are oldest first, and returns what it took from each. A
+// charge is only ever moved to a later time, so it's in the first use that's no older than it.
+pub fn take_back(edit uses: List<Use>, refund: Use) -> List<Use> {
+  var taken = List<Use>(), left = refund.cost
+  for edit use in uses {
+    if use.at >= refund.at and left > 0 {
+      part = min(use.cost, left)
+      use.cost -= part
+      left -= part
+      taken.push(Use { at: use.at, cost: part })
+    }
+  }
+
+  taken
 }

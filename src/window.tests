@@ -78,4 +78,41 @@ test "a window that's lengthened over more use than a count can hold is full unt
   earlier = List.filled_by(10_000, at => Use { at, cost: max_cost })
   window = Window(max_cost, 20_000, 10_000, earlier)
   expect not window.has_room(1) and window.room_at(1) == 9999 + 20_000
+  expect not window.can_refund(each(0, 9999))
+}
+
+test "a refund is free at once, and the rest leaves when the charge would have" {
+  var window = Window(10, 100, 0)
+  window.grant(6)
+  window.advance(30)
+  window.grant(4)
+  window.refund(Use { at: 0, cost: 5 })
+  expect [5, 6, 7].map(cost => window.room_at(cost)) == [30, 100, 130]
+
+  window.advance(100)
+  expect not window.can_refund(0) and window.can_refund(30)
+}
+
+test "refunds change only their own charges, even where uses are kept as one" (
+  steps: List<(u8, SmallCost, u8?)>,
+) {
+  span = 200_000
+  var window = Window(max_cost, span, 0), log = List<Use>()
+  for (pause, cost, choice) in steps {
+    window.advance(window.now + pause)
+    window.grant(cost)
+    log.push(Use { at: window.now, cost })
+
+    edit charge = log[(choice else continue) % log.size]
+    if not window.can_refund(charge.at) { continue }
+    unspent = min(charge.cost, cost)
+    window.refund(Use { at: charge.at, cost: unspent })
+    charge.cost -= unspent
+  }
+
+  slot_size = span / 1000
+  for use in window.uses {
+    own = log.filter(charge => charge.at / slot_size == use.at / slot_size)
+    expect use.cost == own.sum(charge => charge.cost)
+  }
 }
