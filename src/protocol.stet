@@ -6,11 +6,16 @@ pub const max_line_bytes = 16_384
 
 pub type Name = Text where is_name(it), "a limit's name is 1 to 64 letters, digits and . _ -"
 pub type Names = List<Name> where it.size > 0, "name at least one limit"
+pub type Receipt = Text where is_receipt(it), "a receipt is 1 to 64 letters and digits"
 pub type PauseMs = Int where 0 <= it <= max_span / 1000
 
 fn is_name(text: Str) -> Bool {
   1 <= text.size <= 64
     and text.bytes.all(byte => byte.is_letter() or byte.is_digit() or byte is '.' | '_' | '-')
+}
+
+fn is_receipt(text: Str) -> Bool {
+  1 <= text.size <= 64 and text.bytes.all(byte => byte.is_letter() or byte.is_digit())
 }
 
 // A limit as a call names it. Without a cost of its own, it takes the call's.
