@@ -76,7 +76,10 @@ pub fn State.new(take remembered: Memory, rules: [Rule], recovery: Span, places:
       unsettled = if held > 0 { [Use { at: result.pacer.now, cost: held }] } else { [] }
       limit.name == rule.name
         and (limit.window.capacity, limit.window.span) == (rule.capacity, rule.span)
-        and limit.window.earlier == (old remembered).uses_of(rule.name) + unsettled
+        and limit.window.earlier == memory.after_refunds(
+          (old remembered).uses_of(rule.name) + unsettled,
+          (old remembered).refunds_of(rule.name),
+        )
         and limit.slowdown == (old remembered).slowdown_of(rule.name)
     }
   }
@@ -146,6 +149,7 @@ fn State.snapshot(edit self) -> Entry {
     (change.name, change.span, change.slowdown) == (limit.name, limit.window.span, limit.slowdown)
       and change.uses == limit.window.uses
       and change.held == limit.window.held
+      and change.refunds.is_empty()
   }
 
   claim identical(self, State { ..old self, unrecorded: [] })

@@ -1,17 +1,33 @@
 // The entries of the daemon's log, and how a new run rebuilds its limits from them.
 import bytes { Bytes }
 import ./limit { Limit }
+import ./protocol { Receipt }
+import ./receipts { ReceiptChange, Reservation }
 import ./rule { Rule }
 import ./slowdown { Slowdown }
 import ./timeline { Stamp }
 import ./window { Span, Time, Use, Window }
 
-// What happened to one limit. `held` and `uses` add to those of earlier changes, and the other
-// fields replace them. So a limit's whole state is also a Change, from nothing.
-pub data Change { name: Text, span: Span, slowdown: Slowdown, held: Int = 0, uses: List<Use> = [] }
+// What happened to one limit. `held`, `uses` and `refunds` add to those of earlier changes, and the
+// other fields replace them. So a limit's whole state is also a Change, from nothing.
+pub data Change {
+  name: Text,
+  span: Span,
+  slowdown: Slowdown,
+  held: Int = 0,
+  uses: List<Use> = [],
+  refunds: List<Use> = [],
+}
 
-// An entry is saved whole or not at all, so a grant is in all of its limits or in none.
-pub data Entry { stamp: Stamp, changes: List<Change> }
+// An entry is saved whole or not at all, so a grant is in all of its limits or in none, and a
+// refund is never without the closing of its receipt.
+pub data Entry {
+  stamp: Stamp,
+  changes: List<Change>,
+  receipts: List<ReceiptChange> = [],
+  next_receipt: Size = 0,
+}
+
 pub Entry is Bytes { is_saved = true }
 
 pub fn change_to(limit: Limit, held: Int = 0, uses: [Use] = []) -> Change {
@@ -23,11 +39,20 @@ pub fn whole_state_of(limit: Limit) -> Change {
 }
 
 // The sum of a log's entries.
-pub type Memory { pub readonly last_stamp: Stamp? = none, limits: Map<Text, Change> = Map() }
+pub type Memory {
+  pub readonly last_stamp: Stamp? = none,
+  limits: Map<Text, Change> = Map(),
+  pub readonly reservations: Map<Receipt, Reservation> = Map(),
+  pub readonly next_receipt: Size = 0,
+}
   claim every name, total in @limits { total.name == name }
 
 pub spec fn Memory.uses_of(self, name: Text) -> [Use] {
   if @limits.get(name) is some(total) { total.uses } else { [] }
+}
+
+pub spec fn Memory.refunds_of(self, name: Text) -> [Use] {
+  if @limits.get(name) is some(total) { total.refunds } else { [] }
 }
 
 pub spec fn Memory.held_of(self, name: Text) -> Int {
@@ -47,6 +72,7 @@ spec fn Memory.follows(self, before: Memory, changes: [Change]) -> Bool {
   every name: Text {
     own = changes_to(changes, name)
     @uses_of(name) == before.uses_of(name) + own.flat_map(change => change.uses)
+      and @refunds_of(name) == before.refunds_of(name) + own.flat_map(change => change.refunds)
       and @held_of(name) == before.held_of(name) + own.sum(change => change.held)
       and @slowdown_of(name)
         == if own.last() is some(last) { last.slowdown } else { before.slowdown_of(name) }
@@ -59,14 +85,24 @@ pub fn Memory.apply(edit self, entry: Entry) {
   claim @follows(old self, entry.changes)
 
   @last_stamp = entry.stamp
+  @next_receipt = entry.next_receipt
+  for change in entry.receipts {
+    match change {
+      :kept(reservation) => @reservations[reservation.receipt] = reservation
+      :closed(receipt) => @reservations.swap_remove(receipt)
+    }
+  }
+
   for index, change in entry.changes {
     invariant @follows(old self, entry.changes[..index])
 
-    edit total = @limits.get_or_insert(change.name, Change { ..change, held: 0, uses: [] })
+    edit total =
+      @limits.get_or_insert(change.name, Change { ..change, held: 0, uses: [], refunds: [] })
     total.span = change.span
     total.slowdown = change.slowdown
     total.held += change.held
     total.uses.extend(change.uses)
+    total.refunds.extend(change.refunds)
   }
 }
 
@@ -101,19 +137,47 @@ pub fn Memory.opening_entry(self, stamp: Stamp, rules: [Rule]) -> Entry {
     changes.push(Change { name, span, slowdown: total.slowdown, held: -total.held, uses })
   }
 
-  Entry { stamp, changes }
+  Entry { stamp, changes, receipts: @opening_receipts(stamp.time), next_receipt: @next_receipt }
+}
+
+// A receipt that has run out is closed now, so that a longer window doesn't open it again.
+fn Memory.opening_receipts(self, now: Time) -> List<ReceiptChange> {
+  spans = Map.of_pairs(@limits.map((name, total) => (name, total.span)))
+  var changes = List<ReceiptChange>()
+  for receipt, reservation in @reservations {
+    if reservation.charged_at is none {
+      changes.push(:kept(Reservation { ..reservation, charged_at: now }))
+    } else if reservation.ends_at(spans) <= now {
+      changes.push(:closed(receipt))
+    }
+  }
+
+  changes
+}
+
+pub fn after_refunds(uses: [Use], refunds: [Use]) -> List<Use> {
+  // No use is lost but what was refunded.
+  claim if refunds.is_empty() { result == uses }
+  claim every start: Int {
+    window.cost_after(result, start)
+      >= window.cost_after(uses, start) - refunds.sum(refund => refund.cost)
+  }
+
+  var kept = copy uses
+  for refund in refunds { _ = window.take_back(edit kept, refund) }
+  kept
 }
 
 // Rebuilds a limit, once the opening entry has been applied.
 pub fn Memory.restore(self, rule: Rule, recovery: Span, now: Time) -> Limit {
   claim result.name == rule.name and result.slowdown == @slowdown_of(rule.name)
   claim (result.window.capacity, result.window.span) == (rule.capacity, rule.span)
-  claim result.window.earlier == @uses_of(rule.name)
+  claim result.window.earlier == after_refunds(@uses_of(rule.name), @refunds_of(rule.name))
 
   total = @limits.get(rule.name)
     else return Limit { name: rule.name, window: Window(rule.capacity, rule.span, now), recovery }
 
-  window = Window(rule.capacity, rule.span, now, total.uses)
+  window = Window(rule.capacity, rule.span, now, after_refunds(total.uses, total.refunds))
   Limit { name: rule.name, window, recovery, slowdown: total.slowdown }
 }
 
@@ -121,7 +185,7 @@ pub fn Memory.restore(self, rule: Rule, recovery: Span, now: Time) -> Limit {
 pub fn Memory.left_out_of(self, rules: [Rule], now: Time) -> List<Change> {
   claim every change in result { not rules.any(rule => rule.name == change.name) }
   claim every name, total in @limits {
-    inside = total.uses.filter(use => use.at > now - total.span)
+    inside = after_refunds(total.uses, total.refunds).filter(use => use.at > now - total.span)
 
     // The run that brings it back may have any length of recovery.
     is_slowed = any recovery: Span { total.slowdown.percent_at(now, recovery) < 100 }
@@ -130,6 +194,7 @@ pub fn Memory.left_out_of(self, rules: [Rule], now: Time) -> List<Change> {
       any change in result {
         (change.name, change.span, change.slowdown) == (name, total.span, total.slowdown)
           and change.uses == inside
+          and change.refunds.is_empty()
       }
     }
   }
@@ -137,9 +202,9 @@ pub fn Memory.left_out_of(self, rules: [Rule], now: Time) -> List<Change> {
   var kept = List<Change>()
   for name, total in @limits {
     if rules.any(rule => rule.name == name) { continue }
-    uses = total.uses.filter(use => use.at + total.span > now)
+    uses = after_refunds(total.uses, total.refunds).filter(use => use.at + total.span > now)
     if not uses.is_empty() or total.slowdown.paused_until > now or total.slowdown.percent < 100 {
-      kept.push(Change { ..total, uses })
+      kept.push(Change { ..total, uses, refunds: [] })
     }
   }
 

@@ -6,8 +6,8 @@ fn stamp_at(time: Time) -> Stamp {
   Stamp { time, reading: Reading { boot: none, since_boot: 0, date: Moment.epoch() } }
 }
 
-fn Memory.record(edit self, time: Time, held: Int, uses: [Use] = []) {
-  change = Change { name: "api", span: 100, slowdown: Slowdown {}, held, uses }
+fn Memory.record(edit self, time: Time, held: Int, uses: [Use] = [], refunds: [Use] = []) {
+  change = Change { name: "api", span: 100, slowdown: Slowdown {}, held, uses, refunds }
   @apply(Entry { stamp: stamp_at(time), changes: [change] })
 }
 
@@ -49,4 +49,35 @@ test "a limit that's left out is kept until its uses have expired" {
   memory.record(10, 0, [Use { at: 10, cost: 3 }])
   expect memory.left_out_of([], 109).size == 1
   expect memory.left_out_of([], 110).is_empty() and memory.left_out_of([api], 109).is_empty()
+}
+
+test "a refund comes out of its own charge once, whether the limit is served or left out" {
+  var memory = Memory()
+  memory.record(20, 0, [(5, 1), (10, 2), (10, 4), (20, 3)].map(((at, cost)) => Use { at, cost }))
+  memory.record(30, 0, refunds: [Use { at: 10, cost: 3 }])
+
+  var compacted = Memory()
+  compacted.apply(Entry { stamp: stamp_at(40), changes: memory.left_out_of([], 40) })
+  expected = [(5, 1), (10, 3), (20, 3)].map(((at, cost)) => Use { at, cost })
+  expect memory.reopen(50).window.uses == expected and compacted.reopen(50).window.uses == expected
+}
+
+test "the receipt of a grant that wasn't settled runs from the next start, as its use does" {
+  var memory = Memory()
+  memory.record(10, 7)
+  reservation = Reservation { receipt: "r", number: 0, costs: Map.of_pairs([("api", 7)]) }
+  memory.apply(Entry {
+    stamp: stamp_at(10),
+    changes: [],
+    receipts: [:kept(reservation)],
+    next_receipt: 1,
+  })
+
+  for now in [500, 599] {
+    _ = memory.reopen(now)
+    expect memory.reservations["r"].charged_at == 500
+  }
+
+  _ = memory.reopen(600)
+  expect memory.reservations.is_empty() and memory.next_receipt == 1
 }
