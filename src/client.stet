@@ -22,7 +22,9 @@ pub fn run(socket: Path, request: Request, is_quiet: Bool = false) -> u8 {
 
 fn converse(socket: Path, request: Request, is_quiet: Bool) -> u8 {
   // Nothing but `go` lets a script make its call.
-  claim if succeeds and result == 0 and request is :acquire(_, _) { next_reply returned :go }
+  claim if succeeds and result == 0 and request is :acquire(_, _) | :reserve(_, _) {
+    next_reply returned :go(_)
+  }
 
   connection = net.connect_at(socket)
   tasks.limit_waits(patience, () => connection.add(request.line()))
@@ -31,7 +33,7 @@ fn converse(socket: Path, request: Request, is_quiet: Bool) -> u8 {
   loop {
     reply = tasks.limit_waits(announced + patience, () => next_reply(connection, edit lines))
     match (request, reply) {
-      (:acquire(_, _), :wait(ms)) => {
+      (:acquire(_, _) | :reserve(_, _), :wait(ms)) => {
         announced = Duration.from_ms(ms)
         if not is_quiet { io.print_error("pacer: waiting about {in_seconds(ms)}s") }
       }
@@ -40,7 +42,11 @@ fn converse(socket: Path, request: Request, is_quiet: Bool) -> u8 {
         return 0
       }
       (:status, :limit(line)) => Console.print(line)
-      (:acquire(_, _), :go) | (:refused(_, _) | :resume(_) | :status, :ok) => return 0
+      (:reserve(_, _), :go(some(receipt))) => {
+        Console.print(receipt)
+        return 0
+      }
+      (:acquire(_, _), :go(none)) | (:refused(_, _) | :resume(_) | :status, :ok) => return 0
       (_, :impossible(reason)) => return report(exit_impossible, reason)
       (_, :invalid(reason)) => return report(exit_invalid, reason)
       (_, :unavailable(reason)) => return report(exit_unavailable, reason)

@@ -6,7 +6,8 @@ import time
 import server/wal
 import ./memory { Change, Entry, Memory }
 import ./pacer { Costs, Grant, Pacer, Refusal, Ticket }
-import ./protocol { PauseMs }
+import ./protocol { PauseMs, Receipt }
+import ./receipts { Book, ReceiptChange, Reservation }
 import ./rule { Rule }
 import ./timeline { Stamp, Timeline }
 import ./window { Span, Time, Use }
@@ -38,6 +39,7 @@ pub shared port Desk = State {
   status,
   grant_all_due,
   entry_of,
+  receipt_of,
   snapshot,
   refused_entries,
   check_date,
@@ -54,12 +56,15 @@ type Estimate = wanted | due_at(Time)
 
 pub type State {
   pacer: Pacer,
+  book: Book,
   timeline: Timeline,
   last_stamp: Stamp,              // that of the last entry
   left_out: List<Change>,         // limits that an earlier run had, and this one doesn't
   unrecorded: List<Change> = [],  // settlements that the log refused, for its next entry
-  refused_count: Size = 0,        // how many entries the log has refused
+  unrecorded_receipts: List<ReceiptChange> = [],
+  refused_count: Size = 0,  // how many entries the log has refused
   outcomes: Map<Ticket, Outcome> = Map(),
+  drafts: Map<Ticket, Reservation> = Map(),  // of the calls that reserve, until they leave
   estimates: Map<Ticket, Estimate> = Map(),
   was_closed: Bool = false,
 }
@@ -91,12 +96,26 @@ pub fn State.new(take remembered: Memory, rules: [Rule], recovery: Span, places:
 
   now = opening.stamp.time
   limits = rules.map(rule => remembered.restore(rule, recovery, now))
+  left_out = remembered.left_out_of(rules, now)
+  var book = Book(spans_of(rules, left_out), remembered.next_receipt)
+  var closed = List<ReceiptChange>()
+  for _, reservation in remembered.reservations { closed.append(book.add(reservation, now)) }
+
   State {
     pacer: Pacer(limits, now, places),
+    book,
     timeline,
     last_stamp: opening.stamp,
-    left_out: remembered.left_out_of(rules, now),
+    left_out,
+    unrecorded_receipts: closed,
   }
+}
+
+fn spans_of(rules: [Rule], left_out: [Change]) -> receipts.Spans {
+  var spans = Map<Text, Span>()
+  for rule in rules { spans[rule.name] = rule.span }
+  for change in left_out { spans[change.name] = change.span }
+  spans
 }
 
 fn State.catch_up(edit self) { @pacer.advance(@timeline.now()) }
@@ -106,20 +125,29 @@ fn State.changes(self, positions: [Size]) -> List<Change> {
   positions.map(position => memory.change_to(@pacer.limits[position]))
 }
 
-fn State.record(edit self, changes: [Change]) -> EntryNumber {
+fn State.record(edit self, changes: [Change], to_receipts: [ReceiptChange] = []) -> EntryNumber {
   // Changes reach the log in order, and only once. A settlement that came late would bring back an
   // old slowdown, and one that came twice would cancel a later grant.
   claim before wal.write(record) {
-    bytes.try_decode<Entry>(record) is some(entry) and entry.changes == old @unrecorded + changes
+    bytes.try_decode<Entry>(record) is some(entry)
+      and entry.changes == old @unrecorded + changes
+      and entry.receipts == old @unrecorded_receipts + to_receipts
+      and entry.next_receipt == old @book.next_number
   }
 
   claim if result is some(number) {
-    wal.write returned number and @unrecorded.is_empty()
+    wal.write returned number and @unrecorded.is_empty() and @unrecorded_receipts.is_empty()
   } else {
-    @unrecorded == old @unrecorded
+    @unrecorded == old @unrecorded and @unrecorded_receipts == old @unrecorded_receipts
   }
 
-  entry = Entry { stamp: @timeline.stamp(), changes: @unrecorded + changes }
+  entry = Entry {
+    stamp: @timeline.stamp(),
+    changes: @unrecorded + changes,
+    receipts: @unrecorded_receipts + to_receipts,
+    next_receipt: @book.next_number,
+  }
+
   number = wal.write(bytes.encode(entry)) catch e {
     Log.line("the log refused an entry: {e}")
     @refused_count += 1
@@ -128,6 +156,7 @@ fn State.record(edit self, changes: [Change]) -> EntryNumber {
   }
 
   @unrecorded.clear()
+  @unrecorded_receipts.clear()
   @last_stamp = entry.stamp
   number
 }
@@ -152,31 +181,42 @@ fn State.snapshot(edit self) -> Entry {
       and change.refunds.is_empty()
   }
 
-  claim identical(self, State { ..old self, unrecorded: [] })
+  claim identical(self, State { ..old self, unrecorded: [], unrecorded_receipts: [] })
+  claim result.next_receipt == @book.next_number
 
   // It leaves any change of date to `check_date`, which can't tell whether a snapshot was saved.
   claim result.stamp.reading.date == @last_stamp.date_at(result.stamp.time)
 
   @unrecorded.clear()  // The snapshot has their effect, so they mustn't follow it.
+  @unrecorded_receipts.clear()
   changes = @pacer.limits.map(limit => memory.whole_state_of(limit)) + @left_out
+  var kept = @book.snapshot(@pacer.now)
+  for ticket, draft in @drafts {
+    if @is_held(ticket) { kept.push(:kept(draft)) }
+  }
 
   var stamp = @timeline.stamp()
   stamp.reading.date = @last_stamp.date_at(stamp.time)
-  Entry { stamp, changes }
+  Entry { stamp, changes, receipts: kept, next_receipt: @book.next_number }
 }
 
 fn State.time_until(self, at: Int) -> Duration { (at - @pacer.now) * 1us }
 
-fn State.join(edit self, costs: Costs) -> Ticket fails Refusal {
+fn State.join(edit self, costs: Costs, wants_receipt: Bool) -> Ticket fails Refusal {
   @catch_up()
   changed.wake_all()
   ticket = @pacer.join(costs)
+  if wants_receipt { @drafts[ticket] = @book.draft(costs) }
   if @pacer.waiting_count() > @pacer.places and @pacer.grant_next() is some(grant) { @issue(grant) }
 
   ticket
 }
 
 fn State.is_waiting(self, ticket: Ticket) -> Bool { not @outcomes.has(ticket) }
+
+fn State.is_held(self, ticket: Ticket) -> Bool { @outcomes.get(ticket) is some(:held(_, _)) }
+
+fn State.receipt_of(self, ticket: Ticket) -> Receipt? { @drafts.get(ticket)?.receipt }
 
 fn State.entry_of(self, ticket: Ticket) -> EntryNumber {
   if @outcomes[ticket] is :held(_, entry) { entry } else { none }
@@ -229,8 +269,9 @@ fn State.hand_out(edit self, forecast: Map<Ticket, Time>) {
 fn State.leave(edit self, ticket: Ticket, was_sent: Bool) {
   @catch_up()
   _ = @estimates.swap_remove(ticket)
+  draft = @drafts.swap_remove(ticket)
   match @outcomes.swap_remove(ticket) {
-    some(:held(grant, _)) => @settle(grant, was_sent)
+    some(:held(grant, _)) => @settle(grant, draft, was_sent)
     some(:unsaved) => {}
     none => @pacer.withdraw(ticket)
   }
@@ -238,7 +279,7 @@ fn State.leave(edit self, ticket: Ticket, was_sent: Bool) {
   changed.wake_all()
 }
 
-fn State.settle(edit self, grant: Grant, was_sent: Bool) {
+fn State.settle(edit self, grant: Grant, draft: Reservation?, was_sent: Bool) {
   @pacer.settle(grant, was_sent)
 
   changes = grant.limits.map(position => {
@@ -247,13 +288,29 @@ fn State.settle(edit self, grant: Grant, was_sent: Bool) {
     memory.change_to(@pacer.limits[position], -cost, uses)
   })
 
+  to_receipts: List<ReceiptChange> = if draft is some(own) {
+    @settle_draft(own, was_sent)
+  } else {
+    []
+  }
+
   // Nobody waits for this entry. If it's lost, the next run charges the grant as it starts.
-  if @record(changes) is none { @unrecorded.append(changes) }
+  if @record(changes, to_receipts) is none {
+    @unrecorded.append(changes)
+    @unrecorded_receipts.append(to_receipts)
+  }
+}
+
+// A receipt only opens as its grant is charged, so one that's never sent closes no other.
+fn State.settle_draft(edit self, draft: Reservation, was_sent: Bool) -> List<ReceiptChange> {
+  if not was_sent { return [:closed(draft.receipt)] }
+  reservation = Reservation { ..draft, charged_at: @pacer.now }
+  [ReceiptChange.kept(reservation)] + @book.add(reservation, @pacer.now)
 }
 
 fn State.slow_down(edit self, names: [Text], pause: PauseMs) -> EntryNumber fails Refusal {
   // The entry has the whole pause of every limit that was named.
-  claim before State.record(state, changes) {
+  claim before State.record(state, changes, _) {
     every limit in state.pacer.limits {
       if names.has(limit.name) {
         any change in changes {
@@ -303,7 +360,13 @@ fn State.issue(edit self, grant: Grant) {
     memory.change_to(@pacer.limits[position], grant.costs[position])
   })
 
-  if @record(changes) is some(entry) {
+  to_receipts: List<ReceiptChange> = if @drafts.get(grant.ticket) is some(draft) {
+    [:kept(draft)]
+  } else {
+    []
+  }
+
+  if @record(changes, to_receipts) is some(entry) {
     @outcomes[grant.ticket] = :held(grant, entry)
   } else {
     @pacer.settle(grant, false)

@@ -16,6 +16,7 @@ data Options {
 type Command =
   | serve(Serve)                       // run the daemon
   | acquire(limits: Terms, Acquire)    // wait until a call may be made
+  | reserve(limits: Terms, Acquire)    // acquire, and print a receipt
   | estimate(limits: Terms, Estimate)  // print how many seconds a call would wait
   | refused(limits: Names, Refused)    // report that the service refused a call
   | resume(limits: Names)              // lift a pause and a slowdown
@@ -65,6 +66,7 @@ fn main() -> u8 {
   match options.command {
     :serve(serve) => daemon.run(socket, serve.state.path(), serve.limits, serve.recovery.micros())
     :acquire(limits, call) => client.run(socket, :acquire(call.cost, limits), call.quiet)
+    :reserve(limits, call) => client.run(socket, :reserve(call.cost, limits), call.quiet)
     :estimate(limits, call) => client.run(socket, :estimate(call.cost, limits))
     :refused(limits, report) => {
       client.run(socket, :refused(report.retry_after.round_up(1ms).ms(), limits))

@@ -899,7 +899,8 @@ test "each limit goes by its own cost" with scenarios {
 
 test "a limit's own cost has to fit, and to agree with any other that it's given" with scenarios {
   with_metered(() => {
-    expect exchange("acquire 1 requests tokens=1001\n")
+    command = each("acquire", "reserve", "estimate")
+    expect exchange("{command} 1 requests tokens=1001\n")
       == "impossible tokens allows a cost of at most 1000\n"
     expect is_invalid("acquire 1 tokens=0") and is_invalid("refused 0 tokens=5")
     expect is_invalid("acquire 1 tokens tokens=5") and is_invalid("estimate 1 tokens=1001 tokens")
@@ -909,5 +910,42 @@ test "a limit's own cost has to fit, and to agree with any other that it's given
 
     expect exchange("acquire 500 requests=1 tokens tokens=500\n") == "go\n"
     expect used("requests") == 1 and used("tokens") == 500
+  })
+}
+
+// Returns the receipt of a call that has to go at once.
+fn reserve(arguments: Str) -> Text {
+  reply = exchange("reserve {arguments}\n")
+  reply.trim().strip_prefix("go ") else panic("the reply is {reply}")
+}
+
+test "reserve waits as acquire does, and prints just its receipt" with scenarios {
+  with_metered(() => {
+    first = reserve("80 burst")
+    result = pacer("reserve --cost 30 burst requests=1")
+    expect result.exit_code == 0 and result.stderr.starts_with("pacer: waiting about 3.9")
+    expect result.stdout.lines() is [receipt]
+      and receipt != first
+      and 1 <= receipt.size <= 64
+      and receipt.bytes.all(byte => byte.is_letter() or byte.is_digit())
+    expect used("burst") == 30 and used("requests") == 1
+    expect pacer("reserve burst=101").exit_code == 1
+  })
+}
+
+test "a full queue treats reserve as it does acquire" with scenarios {
+  with_batch_waiting(2000, () => {
+    _ = reserve("1 second search=100")
+    expect exchange("reserve 1 search\n") == turned_away and used("search") == 100
+  })
+}
+
+test "a receipt's number is never given twice, even without its random part" with scenarios {
+  with_metered(() => {
+    first = reserve("1 burst")
+    wait(each(0s, 2h))  // The longer wait has a compaction.
+    each(Ending.all).happen()
+    start_metered()
+    expect reserve("1 burst").cut('x').0 != first.cut('x').0
   })
 }

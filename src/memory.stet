@@ -134,7 +134,14 @@ pub fn Memory.opening_entry(self, stamp: Stamp, rules: [Rule]) -> Entry {
     span =
       rules.first_where(rule => rule.name == name and rule.span > total.span)?.span else total.span
     uses: List<Use> = if total.held > 0 { [Use { at: stamp.time, cost: total.held }] } else { [] }
-    changes.push(Change { name, span, slowdown: total.slowdown, held: -total.held, uses })
+    changes.push(Change {
+      name,
+      span,
+      slowdown: total.slowdown,
+      held: -total.held,
+      uses,
+      refunds: [],
+    })
   }
 
   Entry { stamp, changes, receipts: @opening_receipts(stamp.time), next_receipt: @next_receipt }

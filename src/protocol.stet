@@ -62,6 +62,7 @@ pub fn costs_of(call_cost: Cost, terms: [Term]) -> Costs {
 
 pub type Request =
   | acquire(Cost, Terms)
+  | reserve(Cost, Terms)
   | estimate(Cost, Terms)
   | refused(PauseMs, Names)
   | resume(Names)
@@ -69,7 +70,7 @@ pub type Request =
 
 pub type Reply =
   | wait(ms: Size)
-  | go
+  | go(Receipt?)
   | ok
   | limit(Text)        // one line of the status
   | impossible(Text)   // the call could never fit
@@ -79,6 +80,7 @@ pub type Reply =
 pub fn Request.line(self) -> Text {
   match self {
     :acquire(cost, terms) => "acquire {cost} {as_words(terms)}\n"
+    :reserve(cost, terms) => "reserve {cost} {as_words(terms)}\n"
     :estimate(cost, terms) => "estimate {cost} {as_words(terms)}\n"
     :refused(pause, names) => "refused {pause} {names.join(" ")}\n"
     :resume(names) => "resume {names.join(" ")}\n"
@@ -92,6 +94,7 @@ pub fn parse_request(line: [u8]) -> Request? {
   words = (try line.utf8()).words().list()
   match words {
     ["acquire", cost, ..] => :acquire(try parse_cost(cost), try parse_terms(words[2..]))
+    ["reserve", cost, ..] => :reserve(try parse_cost(cost), try parse_terms(words[2..]))
     ["estimate", cost, ..] => :estimate(try parse_cost(cost), try parse_terms(words[2..]))
     ["refused", pause, ..] => :refused(try parse_pause(pause), try parse_names(words[2..]))
     ["resume", ..] => :resume(try parse_names(words[1..]))
@@ -119,7 +122,8 @@ fn parse_terms(words: [Str]) -> Terms? {
 pub fn Reply.line(self) -> Text {
   match self {
     :wait(ms) => "wait {ms}\n"
-    :go => "go\n"
+    :go(none) => "go\n"
+    :go(some(receipt)) => "go {receipt}\n"
     :ok => "ok\n"
     :limit(text) => "limit {text}\n"
     :impossible(reason) => "impossible {reason}\n"
@@ -131,7 +135,8 @@ pub fn Reply.line(self) -> Text {
 pub fn parse_reply(line: [u8]) -> Reply? {
   match (try line.utf8()).cut(' ') {
     ("wait", some(ms)) => :wait(try Size.of(try ms.parse_digits(10)))
-    ("go", none) => :go
+    ("go", none) => :go(none)
+    ("go", some(receipt)) => :go(try Receipt.of(receipt))
     ("ok", none) => :ok
     ("limit", some(text)) => :limit(text)
     ("impossible", some(reason)) => :impossible(reason)

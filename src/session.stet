@@ -27,7 +27,7 @@ pub fn handle(edit connection: Connection) fails EndReason {
   connection.mark_idle()
   line = connection.read_line(protocol.max_line_bytes)
   request = protocol.parse_request(line) else {
-    reason = "expected acquire, estimate, refused, resume or status, with its arguments"
+    reason = "expected acquire, reserve, estimate, refused, resume or status, with its arguments"
     return send(edit connection, :invalid(reason))
   }
 
@@ -42,7 +42,8 @@ pub fn handle(edit connection: Connection) fails EndReason {
 
 fn answer(edit connection: Connection, request: Request) {
   match request {
-    :acquire(cost, terms) => acquire(edit connection, protocol.costs_of(cost, terms))
+    :acquire(cost, terms) => acquire(edit connection, protocol.costs_of(cost, terms), false)
+    :reserve(cost, terms) => acquire(edit connection, protocol.costs_of(cost, terms), true)
     :estimate(cost, terms) => {
       wait = estimates.for_new_call(protocol.costs_of(cost, terms)) else fail EndReason.draining
       send(edit connection, wait_reply(wait))
@@ -70,11 +71,11 @@ fn confirm(edit connection: Connection, entry: EntryNumber) {
 // However a connection ends, its call leaves. If it had a grant, that may have been sent.
 unique type Place { ticket: Ticket } cleanup Desk.leave(ticket, true)
 
-fn acquire(edit connection: Connection, costs: Costs) {
+fn acquire(edit connection: Connection, costs: Costs, wants_receipt: Bool) {
   // `go` is sent only once the log has synced this call's own grant.
   claim before send(_, reply) {
-    reply is not :go
-      or (any Desk.join(joined) returned ticket {
+    reply is not :go(_)
+      or (any Desk.join(joined, _) returned ticket {
         joined == costs
           and any Desk.entry_of(asked) returned entry {
             asked == ticket and entry is some(number) and wal.wait_synced(number) returned true
@@ -84,13 +85,17 @@ fn acquire(edit connection: Connection, costs: Costs) {
 
   // A grant stays held until `go` has been sent, and is never given back after that, even if the
   // sending fails. Only a panic is left out.
-  claim before send(_, reply) { reply is not :go or not Desk.leave called }
-  claim if succeeds or fails { not send(_, :go) called or not Desk.leave(_, false) called }
+  claim before send(_, reply) { reply is not :go(_) or not Desk.leave called }
+  claim if succeeds or fails {
+    not Desk.leave(_, false) called
+      or not ((any send(_, reply) returned _ { reply is :go(_) })
+        or (any send(_, reply) failed { reply is :go(_) }))
+  }
 
   // However it ends, the call leaves.
-  claim after Desk.join(_) returned ticket { Desk.leave(ticket, _) called }
+  claim after Desk.join(_, _) returned ticket { Desk.leave(ticket, _) called }
 
-  place = Place { ticket: Desk.join(costs) }
+  place = Place { ticket: Desk.join(costs, wants_receipt) }
   wait_for_turn(edit connection, place.ticket) catch e {
     Desk.leave(place.ticket, false)
     fail e
@@ -101,7 +106,7 @@ fn acquire(edit connection: Connection, costs: Costs) {
     return send(edit connection, :unavailable("the grant couldn't be saved"))
   }
 
-  send(edit connection, :go)
+  send(edit connection, :go(Desk.receipt_of(place.ticket)))
   Desk.leave(place.ticket, true)
 }
 
