@@ -46,7 +46,9 @@ fn converse(socket: Path, request: Request, is_quiet: Bool) -> u8 {
         Console.print(receipt)
         return 0
       }
-      (:acquire(_, _), :go(none)) | (:refused(_, _) | :resume(_) | :status, :ok) => return 0
+      (:acquire(_, _), :go(none)) | (:spent(_, _) | :refused(_, _) | :resume(_) | :status, :ok) =>
+        return 0
+      (:spent(_, _), :stale) => return report(0, "the receipt is stale, so nothing was given back")
       (_, :impossible(reason)) => return report(exit_impossible, reason)
       (_, :invalid(reason)) => return report(exit_invalid, reason)
       (_, :unavailable(reason)) => return report(exit_unavailable, reason)

@@ -7,7 +7,7 @@ import server/wal
 import ./memory { Change, Entry, Memory }
 import ./pacer { Costs, Grant, Pacer, Refusal, Ticket }
 import ./protocol { PauseMs, Receipt }
-import ./receipts { Book, ReceiptChange, Reservation }
+import ./receipts { BadReport, Book, ReceiptChange, Reservation, Spent }
 import ./rule { Rule }
 import ./timeline { Stamp, Timeline }
 import ./window { Span, Time, Use }
@@ -34,6 +34,7 @@ pub shared port Desk = State {
   queue,
   hand_out,
   leave,
+  report,
   slow_down,
   resume,
   status,
@@ -54,6 +55,10 @@ type Outcome = held(Grant, entry: Int) | unsaved
 // What a waiting call that has asked for an estimate is to be told.
 type Estimate = wanted | due_at(Time)
 
+// A receipt may be stale because of a report that's still being saved, which is `last_report` at
+// the latest.
+pub type Reported = taken(entry: Int) | stale(last_report: Int?) | unsaved
+
 pub type State {
   pacer: Pacer,
   book: Book,
@@ -66,6 +71,7 @@ pub type State {
   outcomes: Map<Ticket, Outcome> = Map(),
   drafts: Map<Ticket, Reservation> = Map(),  // of the calls that reserve, until they leave
   estimates: Map<Ticket, Estimate> = Map(),
+  last_report: Int? = none,  // the number of its entry
   was_closed: Bool = false,
 }
   // No more calls are ever left waiting than the queue has places.
@@ -306,6 +312,60 @@ fn State.settle_draft(edit self, draft: Reservation, was_sent: Bool) -> List<Rec
   if not was_sent { return [:closed(draft.receipt)] }
   reservation = Reservation { ..draft, charged_at: @pacer.now }
   [ReceiptChange.kept(reservation)] + @book.add(reservation, @pacer.now)
+}
+
+// Gives back what a grant didn't spend, and closes its receipt.
+fn State.report(edit self, receipt: Receipt, spent: Spent) -> Reported fails Refusal | BadReport {
+  @catch_up()
+
+  // A report can come before the connection that sent the receipt has settled its grant.
+  sending = @drafts.filter_map((ticket, draft) => if draft.receipt == receipt and @is_held(ticket) {
+    some(ticket)
+  } else {
+    none
+  })
+
+  for ticket in sending { @leave(ticket, true) }
+
+  @refund(receipt, spent)
+}
+
+fn State.refund(edit self, receipt: Receipt, spent: Spent) -> Reported fails Refusal | BadReport {
+  // Only an open receipt is taken, and it's then closed. Any other report changes nothing.
+  claim if succeeds and result is :taken(_) {
+    (old @book).open.has(receipt) and not @book.open.has(receipt)
+  } else {
+    identical(@pacer, old @pacer) and identical(@book, old @book)
+  }
+
+  // What's given back is what that receipt's grant didn't spend, once the log has taken its
+  // closing.
+  claim before Pacer.refund(_, unspent, charged_at) {
+    reservation = (old @book).open[receipt].reservation
+    reservation.charged_at == charged_at
+      and reservation.is_unspent(unspent, spent)
+      and any State.record(_, _, to_receipts) returned entry {
+        entry is not none and to_receipts == [ReceiptChange.closed(receipt)]
+      }
+  }
+
+  claim if succeeds and result is :taken(_) { Pacer.refund.calls.size == 1 }
+
+  positions = @pacer.positions_of(spent.keys())
+  reservation = @book.find(receipt, @pacer.now) else return :stale(@last_report)
+  unspent = reservation.unspent(spent)
+  changes = positions.filter_map(position => {
+    limit = @pacer.limits[position]
+    pacer.refund_to(limit, unspent, reservation.time())
+      .map(refund => Change { ..memory.change_to(limit), refunds: [refund] })
+  })
+
+  entry = @record(changes, [:closed(receipt)]) else return :unsaved
+  @book.close(receipt)
+  @pacer.refund(unspent, reservation.time())
+  @last_report = entry
+  changed.wake_all()
+  :taken(entry)
 }
 
 fn State.slow_down(edit self, names: [Text], pause: PauseMs) -> EntryNumber fails Refusal {

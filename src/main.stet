@@ -3,7 +3,7 @@ import cli
 import settings
 import ./client
 import ./daemon
-import ./protocol { Names, Terms }
+import ./protocol { Expenses, Names, Receipt, Terms }
 import ./rule { Rule }
 import ./window { Cost, max_span }
 
@@ -14,13 +14,14 @@ data Options {
 }
 
 type Command =
-  | serve(Serve)                       // run the daemon
-  | acquire(limits: Terms, Acquire)    // wait until a call may be made
-  | reserve(limits: Terms, Acquire)    // acquire, and print a receipt
-  | estimate(limits: Terms, Estimate)  // print how many seconds a call would wait
-  | refused(limits: Names, Refused)    // report that the service refused a call
-  | resume(limits: Names)              // lift a pause and a slowdown
-  | status                             // print each limit's use
+  | serve(Serve)                              // run the daemon
+  | acquire(limits: Terms, Acquire)           // wait until a call may be made
+  | reserve(limits: Terms, Acquire)           // acquire, and print a receipt
+  | spent(receipt: Receipt, costs: Expenses)  // report what a reserved call really cost
+  | estimate(limits: Terms, Estimate)         // print how many seconds a call would wait
+  | refused(limits: Names, Refused)           // report that the service refused a call
+  | resume(limits: Names)                     // lift a pause and a slowdown
+  | status                                    // print each limit's use
 
 data Serve {
   state: cli.File,          // the folder where use is remembered
@@ -67,6 +68,7 @@ fn main() -> u8 {
     :serve(serve) => daemon.run(socket, serve.state.path(), serve.limits, serve.recovery.micros())
     :acquire(limits, call) => client.run(socket, :acquire(call.cost, limits), call.quiet)
     :reserve(limits, call) => client.run(socket, :reserve(call.cost, limits), call.quiet)
+    :spent(receipt, costs) => client.run(socket, :spent(receipt, costs))
     :estimate(limits, call) => client.run(socket, :estimate(call.cost, limits))
     :refused(limits, report) => {
       client.run(socket, :refused(report.retry_after.round_up(1ms).ms(), limits))

@@ -949,3 +949,98 @@ test "a receipt's number is never given twice, even without its random part" wit
     expect reserve("1 burst").cut('x').0 != first.cut('x').0
   })
 }
+
+fn spent(receipt: Str, costs: Str) -> Text { exchange("spent {receipt} {costs}\n").trim() }
+
+test "a report lets the calls that now fit go in order, unless there's a pause" with scenarios {
+  with_metered(() => {
+    receipt = copy pacer("reserve requests tokens=900").stdout.trim()
+    expensive = start_command("acquire requests tokens=700")
+    wait(1s)
+    cheap = start_command("acquire requests tokens=50")
+    wait(1s)
+    is_paused = each(false, true)
+    if is_paused { expect exchange("refused 60000 tokens\n") == "ok\n" }
+
+    expect pacer("spent {receipt} tokens=280") == CommandResult {}
+    if is_paused {
+      expect expensive.wait_for_exit(1s) is none and used("requests") == 1 and used("tokens") == 280
+    } else {
+      expect expensive.wait_for_exit(100ms) == 0 and used("requests") == 2 and used("tokens") == 980
+    }
+
+    expect cheap.wait_for_exit(1s) is none
+  })
+}
+
+test "a report doesn't shorten the gap of a slowed pace" with scenarios {
+  with_metered(() => {
+    _ = time_of("refused burst")
+    wait(1s)
+    expect spent(reserve("100 burst"), "burst=0") == "ok" and used("burst") == 0
+    expect seconds_to_wait("burst") == 8
+  })
+}
+
+test "a wrong report leaves its receipt open, and a right one counts once" with scenarios {
+  with_metered(() => {
+    expect exchange("acquire 300 tokens\n") == "go\n"
+    receipt = reserve("1 requests tokens=600")
+    for wrong in ["requests=0 tokens=601", "burst=0", "tokens", "", "nope=0", "tokens=1 tokens=2"] {
+      expect is_invalid("spent {receipt} {wrong}")
+        and pacer("spent {receipt} {wrong}").exit_code == 2
+    }
+
+    expect used("requests") == 1 and used("tokens") == 900
+    expect spent(receipt, each("tokens=100", "tokens=100 requests=1 tokens=100")) == "ok"
+    expect used("requests") == 1 and used("tokens") == 400
+
+    expect spent(receipt, "tokens=0") == "stale"
+    expect pacer("spent nonesuch tokens=0")
+      == CommandResult { stderr: "pacer: the receipt is stale, so nothing was given back\n" }
+    expect used("requests") == 1 and used("tokens") == 400
+  })
+}
+
+test "what was spent leaves its window when the grant would have" with scenarios {
+  with_metered(() => {
+    receipt = reserve("80 burst")
+    wait(2s)
+    expect spent(receipt, "burst=30") == "ok" and used("burst") == 30
+    wait(1.5s)
+    expect used("burst") == 30
+    wait(1s)
+    expect used("burst") == 0
+  })
+}
+
+test "a report doesn't change a window that its grant has left" with scenarios {
+  with_metered(() => {
+    (receipt, run_out) = (reserve("80 burst tokens"), reserve("10 burst"))
+    wait(5s)
+    expect exchange("acquire 100 burst\n") == "go\n"
+    expect spent(receipt, "burst=0 tokens=10") == "ok" and spent(run_out, "burst=0") == "stale"
+    expect used("burst") == 100 and used("tokens") == 10
+  })
+}
+
+test "receipts and reports outlast a shutdown, a kill and a power cut" with scenarios {
+  with_metered(() => {
+    wait(each(0s, 59m))  // After the longer wait, the log is compacted while they're open.
+    (first, second) = (reserve("600 tokens"), reserve("300 tokens"))
+    expect spent(first, "tokens=100") == "ok"
+    wait(each(0s, 5m))
+    ending = each(Ending.all)
+    ending.happen()
+    start_metered()
+    expect used("tokens") == 400
+
+    third = reserve("50 tokens")
+    expect third != first and third != second
+    expect spent(first, "tokens=0") == "stale" and spent(second, "tokens=0") == "ok"
+    expect used("tokens") == 150
+    ending.happen()
+    start_metered()
+    expect spent(second, "tokens=0") == "stale" and used("tokens") == 150
+  })
+}

@@ -163,7 +163,7 @@ pub fn Pacer.waiting_for(self, position: Size) -> Int {
 }
 
 // Returns the positions of the named limits, in order and without repeats.
-fn Pacer.positions_of(self, names: [Text]) -> List<Size> {
+pub fn Pacer.positions_of(self, names: [Text]) -> List<Size> {
   claim fails == names.any(name => not @limits.any(limit => limit.name == name))
   claim if succeeds { are_named(@limits, result, names) }
 

@@ -1,6 +1,7 @@
 // The lines that go over the socket. A connection carries one request, and then its replies.
 import ./pacer { Costs }
-import ./window { Cost, max_span }
+import ./receipts { Spent }
+import ./window { Amount, Cost, max_span }
 
 pub const max_line_bytes = 16_384
 
@@ -39,6 +40,23 @@ pub Term is FromText {
   }
 }
 
+// What a call really took from one limit.
+pub data Expense { name: Name, amount: Amount }
+pub type Expenses = List<Expense> where it.size > 0, "name at least one limit"
+
+pub Expense is Shown {
+  fn text(self) -> Text { "{@name}={@amount}" }
+}
+
+pub Expense is FromText {
+  misfit = "must be NAME=COST, as in tokens=500"
+
+  fn read(text: Str) -> Expense? {
+    (name, some(digits)) = text.cut('=') else return none
+    Expense { name: try Name.of(name), amount: try Amount.of(try digits.parse_digits(10)) }
+  }
+}
+
 // A request names this limit twice, and the costs don't agree.
 pub data TwoCosts { name: Text }
 
@@ -60,9 +78,21 @@ pub fn costs_of(call_cost: Cost, terms: [Term]) -> Costs {
   costs
 }
 
+pub fn spent_of(expenses: [Expense]) -> Spent {
+  var spent = Map<Text, Amount>()
+  for expense in expenses {
+    if spent.get_or_insert(expense.name, expense.amount) != expense.amount {
+      fail TwoCosts { name: expense.name }
+    }
+  }
+
+  spent
+}
+
 pub type Request =
   | acquire(Cost, Terms)
   | reserve(Cost, Terms)
+  | spent(Receipt, Expenses)
   | estimate(Cost, Terms)
   | refused(PauseMs, Names)
   | resume(Names)
@@ -72,6 +102,7 @@ pub type Reply =
   | wait(ms: Size)
   | go(Receipt?)
   | ok
+  | stale              // the receipt isn't open
   | limit(Text)        // one line of the status
   | impossible(Text)   // the call could never fit
   | invalid(Text)      // the request is wrong
@@ -81,6 +112,7 @@ pub fn Request.line(self) -> Text {
   match self {
     :acquire(cost, terms) => "acquire {cost} {as_words(terms)}\n"
     :reserve(cost, terms) => "reserve {cost} {as_words(terms)}\n"
+    :spent(receipt, expenses) => "spent {receipt} {as_words(expenses)}\n"
     :estimate(cost, terms) => "estimate {cost} {as_words(terms)}\n"
     :refused(pause, names) => "refused {pause} {names.join(" ")}\n"
     :resume(names) => "resume {names.join(" ")}\n"
@@ -95,6 +127,7 @@ pub fn parse_request(line: [u8]) -> Request? {
   match words {
     ["acquire", cost, ..] => :acquire(try parse_cost(cost), try parse_terms(words[2..]))
     ["reserve", cost, ..] => :reserve(try parse_cost(cost), try parse_terms(words[2..]))
+    ["spent", receipt, ..] => :spent(try Receipt.of(receipt), try parse_expenses(words[2..]))
     ["estimate", cost, ..] => :estimate(try parse_cost(cost), try parse_terms(words[2..]))
     ["refused", pause, ..] => :refused(try parse_pause(pause), try parse_names(words[2..]))
     ["resume", ..] => :resume(try parse_names(words[1..]))
@@ -107,16 +140,16 @@ pub fn parse_cost(word: Str) -> Cost? { Cost.of(try word.parse_digits(10)) }
 
 fn parse_pause(word: Str) -> PauseMs? { PauseMs.of(try word.parse_digits(10)) }
 
-fn parse_names(words: [Str]) -> Names? {
-  var names = List<Name>()
-  for word in words { names.push(try Name.of(word)) }
-  Names.of(names)
-}
+fn parse_names(words: [Str]) -> Names? { Names.of(try parse_all(words, word => Name.of(word))) }
 
-fn parse_terms(words: [Str]) -> Terms? {
-  var terms = List<Term>()
-  for word in words { terms.push(try Term.read(word)) }
-  Terms.of(terms)
+fn parse_terms(words: [Str]) -> Terms? { Terms.of(try parse_all(words, Term.read)) }
+
+fn parse_expenses(words: [Str]) -> Expenses? { Expenses.of(try parse_all(words, Expense.read)) }
+
+fn parse_all<T>(words: [Str], parse: fn(Str) -> T?) -> List<T>? {
+  var items = List<T>()
+  for word in words { items.push(try parse(word)) }
+  items
 }
 
 pub fn Reply.line(self) -> Text {
@@ -125,6 +158,7 @@ pub fn Reply.line(self) -> Text {
     :go(none) => "go\n"
     :go(some(receipt)) => "go {receipt}\n"
     :ok => "ok\n"
+    :stale => "stale\n"
     :limit(text) => "limit {text}\n"
     :impossible(reason) => "impossible {reason}\n"
     :invalid(reason) => "invalid {reason}\n"
@@ -138,6 +172,7 @@ pub fn parse_reply(line: [u8]) -> Reply? {
     ("go", none) => :go(none)
     ("go", some(receipt)) => :go(try Receipt.of(receipt))
     ("ok", none) => :ok
+    ("stale", none) => :stale
     ("limit", some(text)) => :limit(text)
     ("impossible", some(reason)) => :impossible(reason)
     ("invalid", some(reason)) => :invalid(reason)

@@ -32,6 +32,11 @@ test "a wrong request is refused" {
     "refused 0 api=1",
     "resume api=1",
     "resume",
+    "spent r",
+    "spent r api",
+    "spent r api=-1",
+    "spent r-1 api=1",
+    "spent api=1",
     "status api",
   )
   expect parse_request(line) is none

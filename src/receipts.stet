@@ -38,27 +38,22 @@ pub fn Reservation.ends_at(self, spans: Spans) -> Int {
   @costs.map((name, _) => @leaves_at(name, spans)).max() else panic("a call names a limit")
 }
 
+// It's the whole difference on each limit that the report names, and nothing on any other.
+pub spec fn Reservation.is_unspent(self, unspent: Costs, spent: Spent) -> Bool {
+  every name: Text {
+    if @costs.has(name) and spent.has(name) and spent[name] < @costs[name] and not @left.has(name) {
+      unspent.has(name) and unspent[name] + spent[name] == @costs[name]
+    } else {
+      not unspent.has(name)
+    }
+  }
+}
+
 pub fn Reservation.unspent(self, spent: Spent) -> Costs {
   claim fails
     == spent.any((name, amount) => not (@costs.get(name) is some(cost) and amount <= cost))
 
-  // It's the whole difference on each limit that the report names, and nothing on any other.
-  claim if succeeds {
-    every name, cost in result {
-      @costs.get(name) is some(reserved)
-        and spent.get(name) is some(amount)
-        and cost + amount == reserved
-        and not @left.has(name)
-    }
-  }
-
-  claim if succeeds {
-    every name, amount in spent {
-      result.has(name)
-        or @left.has(name)
-        or (@costs.get(name) is some(reserved) and reserved == amount)
-    }
-  }
+  claim if succeeds { @is_unspent(result, spent) }
 
   var unspent = Map<Text, Cost>()
   for name, amount in spent {

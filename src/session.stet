@@ -5,7 +5,8 @@ import server/wal
 import ./desk { Desk, EntryNumber }
 import ./estimates
 import ./pacer { Costs, Refusal, Ticket }
-import ./protocol { Reply, Request, TwoCosts }
+import ./protocol { Receipt, Reply, Request, TwoCosts }
+import ./receipts { BadReport, Spent }
 
 // A caller that's still waiting this long after its estimate gets a new one.
 const estimate_slack = 1s
@@ -27,13 +28,15 @@ pub fn handle(edit connection: Connection) fails EndReason {
   connection.mark_idle()
   line = connection.read_line(protocol.max_line_bytes)
   request = protocol.parse_request(line) else {
-    reason = "expected acquire, reserve, estimate, refused, resume or status, with its arguments"
+    reason =
+      "expected acquire, reserve, spent, estimate, refused, resume or status, with its arguments"
     return send(edit connection, :invalid(reason))
   }
 
   answer(edit connection, request) catch e {
     match e {
       Refusal(refusal) => send(edit connection, explain(refusal))
+      BadReport(mistake) => send(edit connection, explain_report(mistake))
       TwoCosts(limit) => send(edit connection, :invalid("{limit.name} has two different costs"))
       EndReason(reason) => fail reason
     }
@@ -44,6 +47,7 @@ fn answer(edit connection: Connection, request: Request) {
   match request {
     :acquire(cost, terms) => acquire(edit connection, protocol.costs_of(cost, terms), false)
     :reserve(cost, terms) => acquire(edit connection, protocol.costs_of(cost, terms), true)
+    :spent(receipt, expenses) => report(edit connection, receipt, protocol.spent_of(expenses))
     :estimate(cost, terms) => {
       wait = estimates.for_new_call(protocol.costs_of(cost, terms)) else fail EndReason.draining
       send(edit connection, wait_reply(wait))
@@ -66,6 +70,24 @@ fn confirm(edit connection: Connection, entry: EntryNumber) {
 
   reason = "the change is in force, but it couldn't be saved"
   send(edit connection, if is_saved(entry) { :ok } else { :unavailable(reason) })
+}
+
+fn report(edit connection: Connection, receipt: Receipt, spent: Spent) {
+  // `ok` is sent only once the log has synced this report.
+  claim before send(_, reply) {
+    reply is not :ok
+      or any Desk.report(_, _) returned reported {
+        reported is :taken(entry) and wal.wait_synced(entry) returned true
+      }
+  }
+
+  reply: Reply = match Desk.report(receipt, spent) {
+    :taken(entry) if is_saved(entry) => :ok
+    :stale(last_report) if last_report is none or is_saved(last_report) => :stale
+    else => :unavailable("the report couldn't be saved")
+  }
+
+  send(edit connection, reply)
 }
 
 // However a connection ends, its call leaves. If it had a grant, that may have been sent.
@@ -143,6 +165,13 @@ fn explain(refusal: Refusal) -> Reply {
     :unknown_limit(name) => :invalid("there is no limit named {name}")
     :never_fits(name, capacity) => :impossible("{name} allows a cost of at most {capacity}")
     :too_many_waiting(count) => :unavailable("{count} calls are waiting already")
+  }
+}
+
+fn explain_report(mistake: BadReport) -> Reply {
+  match mistake {
+    :not_reserved(name) => :invalid("nothing was reserved on {name}")
+    :above_reserved(name, reserved) => :invalid("only {reserved} was reserved on {name}")
   }
 }
 
