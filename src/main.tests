@@ -756,7 +756,8 @@ fn Setup.start(self) {
 }
 
 type Action =
-  | acquire(SmallAmount, only: Quota?)
+  | acquire(SmallAmount, only: Quota?, wants_receipt: Bool)
+  | report(choice: u8, Quota, amount: u8)
   | refuse(Quota)
   | resume(Quota)
   | pass_two_hours
@@ -765,8 +766,14 @@ type Action =
 type Actions = List<Action> where it.size <= 16
 
 // What the scripts were told, which knows nothing of runs or of the log.
-data Told { quota: Quota, hour: Int, cost: Int }
-type Ledger { hour: Int = 0, grants: List<Told> = [], paused_until: Map<Quota, Int> = Map() }
+data Told { quota: Quota, hour: Int, cost: Int, receipt: Text? }
+
+type Ledger {
+  hour: Int = 0,
+  grants: List<Told> = [],
+  paused_until: Map<Quota, Int> = Map(),
+  reported: List<Text> = [],
+}
 
 fn Ledger.used(self, quota: Quota) -> Int {
   @grants
@@ -790,6 +797,20 @@ fn Ledger.exit_code_of(self, setup: Setup, cost: Int, quotas: [Quota]) -> Int? {
   if has_to_wait { none } else { 0 }
 }
 
+// Returns the first word of the reply.
+fn Ledger.report(edit self, setup: Setup, receipt: Text, quota: Quota, amount: Int) -> Str {
+  if setup.capacity_of(quota) is none { return "invalid" }
+  is_inside = @grants.any(told => told.receipt == receipt and told.hour + told.quota.hours > @hour)
+  if @reported.has(receipt) or not is_inside { return "stale" }
+
+  edit own = @grants.first_where(told => told.receipt == receipt and told.quota == quota)
+    else return "invalid"
+  if amount > own.cost { return "invalid" }
+  own.cost = amount
+  @reported.push(receipt)
+  "ok"
+}
+
 fn hours_paused(name: Str) -> Int {
   line = pacer("status").stdout.lines().first_where(line => line.starts_with(name))
   ms = line?.cut_last('=').1?.to_int() else panic("the status lacks {name}")
@@ -804,15 +825,30 @@ test "over any restarts, the daemon agrees with a ledger of what scripts were to
     setup.start()
     for action in actions + [:pass_two_hours, :restart(:power_cut, :usual)] {
       match action {
-        :acquire(cost, only) => {
+        :acquire(cost, only, wants_receipt) => {
           quotas: List<Quota> = if only is some(quota) { [quota] } else { setup.quotas() }
-          script = start_command("acquire -c {cost} {quotas.map(quota => quota.name).join(" ")}")
+          command = if wants_receipt { "reserve" } else { "acquire" }
+          script = start_command("{command} -c {cost} {quotas.map(quota => quota.name).join(" ")}")
           exit_code = script.wait_for_exit(1s)
           expect exit_code == ledger.exit_code_of(setup, cost, quotas)
           if exit_code is none { script.signal(:kill) }
           if exit_code == 0 {
-            for quota in quotas { ledger.grants.push(Told { quota, hour: ledger.hour, cost }) }
+            receipt: Text? = if wants_receipt { script.stdout().trim() } else { none }
+            for quota in quotas {
+              ledger.grants.push(Told { quota, hour: ledger.hour, cost, receipt })
+            }
           }
+        }
+        :report(choice, quota, draw) => {
+          receipts = ledger.grants.filter_map(told => told.receipt)
+          receipt: Text = if receipts.is_empty() {
+            "nonesuch"
+          } else {
+            receipts[choice % receipts.size]
+          }
+
+          reply = spent(receipt, "{quota.name}={draw % 3}")
+          expect reply.cut(' ').0 == ledger.report(setup, receipt, quota, draw % 3)
         }
         :refuse(quota) => if setup.quotas().has(quota) {
           _ = time_of("refused --retry-after 5h {quota.name}")
@@ -1042,5 +1078,116 @@ test "receipts and reports outlast a shutdown, a kill and a power cut" with scen
     ending.happen()
     start_metered()
     expect spent(second, "tokens=0") == "stale" and used("tokens") == 150
+  })
+}
+
+test "a report frees nobody else's use in a window that has been lengthened" with scenarios {
+  with_metered(() => {
+    (receipt, run_out) = (reserve("30 burst tokens"), reserve("5 burst"))
+    wait(5s)
+
+    // Once a failing disk is back there's a snapshot, which drops the use that has left.
+    if each(false, true) { start_metered(burst: none) }
+    is_dropped = each(false, true)
+    if is_dropped {
+      set_disk_fault(:error)
+      expect pacer("acquire big").exit_code == 3
+      set_disk_fault(:ok)
+      wait(1m)
+    }
+
+    start_metered(burst: "100/1h")
+    expect exchange("acquire 60 burst\n") == "go\n"
+    expect spent(receipt, "burst=0 tokens=10") == "ok" and spent(run_out, "burst=0") == "stale"
+    for _ in 0..2 {
+      expect used("burst") == (if is_dropped { 60 } else { 65 }) and used("tokens") == 10
+      kill()
+      start_metered(burst: "100/1h")
+    }
+  })
+}
+
+test "a receipt stays open while its limit is left out, or for a longer window" with scenarios {
+  with_metered(() => {
+    receipt = reserve("80 burst")
+    start_metered(burst: "100/1d")
+    start_metered(burst: none)
+    expect is_invalid("spent {receipt} burst=0")
+    wait(2h)  // The log is compacted meanwhile.
+    start_metered(burst: "100/1d")
+    expect spent(receipt, "burst=30") == "ok" and used("burst") == 30
+  })
+}
+
+test "scripts that reserve together, and each report twice at once, are refunded once"
+    with scenarios {
+  with_metered(() => {
+    sim.set_max_delay(5ms)
+    replies = simulate(only: [], () => tasks.map_index(3, _ => {
+      receipt = reserve("300 tokens")
+      tasks.map_index(2, _ => spent(receipt, "tokens=200")).sorted()
+    }))
+
+    expect replies.all(pair => pair == ["ok", "stale"]) and used("tokens") == 600
+  })
+}
+
+test "a report that can't be saved is safe to send again" with scenarios {
+  with_metered(() => {
+    _ = time_of("acquire tokens=400")
+    receipt = reserve("600 tokens")
+    wait(1s)
+    set_disk_fault(each(:full, :error, :error_after(0)))
+    for _ in 0..2 {
+      expect spent(receipt, "tokens=300") == "unavailable the report couldn't be saved"
+    }
+
+    set_disk_fault(:ok)
+    if each(false, true) {
+      wait(1m)
+    } else {
+      power_loss()
+      start_metered()
+    }
+
+    is_in_force = used("tokens") == 700
+    expect spent(receipt, "tokens=300") == if is_in_force { "stale" } else { "ok" }
+    power_loss()
+    start_metered()
+    expect used("tokens") == 700
+  })
+}
+
+test "whatever fails, a receipt that was heard is refunded once, and a report that was isn't lost"
+    with scenarios {
+  with_daemon(() => {
+    _ = time_of("acquire day=40")
+    (grant, report) = simulate(() => {
+      result = pacer("reserve day=30")
+      (result, pacer("spent {result.stdout.trim()} day=10"))
+    })
+
+    power_loss()
+    start([])
+
+    if grant.exit_code != 0 {
+      expect used("day") is 40 | 70
+      return
+    }
+
+    if report.exit_code == 0 { expect used("day") == 50 }
+    expect pacer("spent {grant.stdout.trim()} day=10").exit_code == 0 and used("day") == 50
+  })
+}
+
+test "a receipt outlasts a snapshot that's taken while its grant is being saved" with scenarios {
+  with_daemon(() => {
+    wait(59m + 50s + each(0..8) * 2s)
+    set_disk_fault(:slow(3s))
+    receipt = reserve("30 day")
+    power_loss()
+    set_disk_fault(:ok)
+    start([])
+    expect spent(receipt, "day=10") == "ok" and used("day") == 10
   })
 }

@@ -1,5 +1,6 @@
 #!/usr/bin/env python3
-"""Runs the built daemon, $PROGRAM, with busy scripts, its longest queues and a compaction."""
+"""Runs the built daemon, $PROGRAM, with busy scripts, its longest queues, a compaction and
+the most receipts."""
 import contextlib
 import os
 import resource
@@ -143,6 +144,21 @@ def compaction():
         assert sum(f" used={grants}/" in line for line in replies("status")) == len(names)
 
 
+def most_receipts():
+    """One receipt too many closes the oldest for good, and the others outlast a kill."""
+    limits = ["big=1000000/1h"]
+    with daemon("receipts", limits, signal.SIGKILL):
+        receipts = [replies("reserve 2 big")[0].removeprefix("go ") for _ in range(10_001)]
+        assert len(set(receipts)) == len(receipts)
+        assert replies(f"spent {receipts[0]} big=0") == ["stale"]
+        assert replies(f"spent {receipts[1]} big=0") == ["ok"]
+        assert " used=20000/1000000 " in replies("status")[0]
+    with daemon("receipts", limits), ThreadPoolExecutor(16) as pool:
+        answers = list(pool.map(lambda receipt: replies(f"spent {receipt} big=1"), receipts))
+        assert answers == [["stale"]] * 2 + [["ok"]] * 9999
+        assert " used=10001/1000000 " in replies("status")[0]
+
+
 _, max_files = resource.getrlimit(resource.RLIMIT_NOFILE)
 resource.setrlimit(resource.RLIMIT_NOFILE, (max_files, max_files))
 busy_scripts()
@@ -151,3 +167,4 @@ tangled_queue()
 for files in [128, 256, 512, 1024, 2048, 4096]:
     few_connections(min(files, max_files))
 compaction()
+most_receipts()
