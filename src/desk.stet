@@ -101,6 +101,10 @@ pub fn State.new(take remembered: Memory, rules: [Rule], recovery: Span, places:
   remembered.apply(opening)
 
   now = opening.stamp.time
+  prove every name: Text {
+    remembered.refunds_of(name) == (old remembered).refunds_of(name)
+  }
+
   limits = rules.map(rule => remembered.restore(rule, recovery, now))
   left_out = remembered.left_out_of(rules, now)
   var book = Book(spans_of(rules, left_out), remembered.next_receipt)

@@ -112,6 +112,7 @@ spec fn settles(changes: [Change], memory: Memory, name: Text, now: Time) -> Boo
   if not memory.limits.has(name) { return changes.size == 0 }
   changes.size == 1
     and (changes[0].held, changes[0].slowdown) == (-held, memory.slowdown_of(name))
+    and changes[0].refunds.is_empty()
     and changes[0].uses == if held > 0 { [Use { at: now, cost: held }] } else { [] }
 }
 
@@ -171,7 +172,15 @@ pub fn after_refunds(uses: [Use], refunds: [Use]) -> List<Use> {
   }
 
   var kept = copy uses
-  for refund in refunds { _ = window.take_back(edit kept, refund) }
+  for index, refund in refunds {
+    invariant every start: Int {
+      window.cost_after(kept, start)
+        >= window.cost_after(uses, start) - refunds[..index].sum(each => each.cost)
+    }
+
+    _ = window.take_back(edit kept, refund)
+  }
+
   kept
 }
 

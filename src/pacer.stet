@@ -259,6 +259,10 @@ fn Pacer.line_up(edit self, costs: Costs) -> Ticket {
 
   by_position: List<Amount> = @limits.map(limit => cost_of(costs, limit.name))
   waiter = Waiter { ticket: @next_ticket, costs: Frozen.of(by_position) }
+  prove every position in limits {
+    costs.get(@limits[position].name) is some(cost) and cost == waiter.costs[position]
+  }
+
   @next_ticket += 1
   if @lines.find_where(line => line.limits == limits) is some(position) {
     // It shares a limit with this line, so its way isn't clear.
@@ -522,6 +526,7 @@ pub fn Pacer.grant_next(edit self) -> Grant? {
 }
 
 fn hold(edit limits: List<Limit>, grant: Grant) {
+  proved require fits(limits, grant.limits, grant.costs)
   claim limits.size == (old limits).size
   claim every position, before in old limits {
     if grant.limits.has(position) {
@@ -538,6 +543,7 @@ fn hold(edit limits: List<Limit>, grant: Grant) {
 
 // Charges a grant that may have been sent, or gives back the cost of one that never was.
 pub fn Pacer.settle(edit self, grant: Grant, was_sent: Bool) {
+  require grant.costs.size == @limits.size
   claim @limits.size == (old @limits).size
   claim every position, limit in old @limits {
     window = @limits[position].window

@@ -59,6 +59,7 @@ pub type Window {
   claim every use in @uses { @now - @span < use.at <= @now }
   claim is_in_order(@uses)
   claim every charge in @charges { charge.at <= @now }
+  claim every refund in @refunds { refund.at <= @now }
 
 pub spec fn cost_between(uses: [Use], start: Int, end: Int) -> Int {
   uses.sum(use => if start < use.at <= end { use.cost } else { 0 })
@@ -225,6 +226,23 @@ pub fn Window.charge(edit self, cost: Cost) {
   require cost <= @held
   claim @charges == old @charges + [Use { at: @now, cost }]
 
+  // A stretch that ends now or later has only what `uses` counts.
+  prove every end: Int {
+    start = end - @span
+    if end >= @now {
+      cost_between(@charges, start, end) == cost_after(@charges, start)
+        and cost_between(@refunds, start, end) == cost_after(@refunds, start)
+        and cost_between(@earlier, start, end) <= cost_after(@earlier, start)
+    }
+  }
+
+  prove every end: Int {
+    start = end - @span
+    if end >= @now {
+      cost_after(@earlier + @charges, start) - cost_after(@refunds, start) <= @used
+    }
+  }
+
   use = Use { at: @now, cost }
   add_use(edit @uses, use, @span)
   @used += cost
@@ -278,13 +296,45 @@ pub proof fn refund_keeps_others(uses: [Use], before: [Use], refund: Use, others
 // Takes a refund out of `uses`, which are oldest first, and returns what it took from each. A
 // charge is only ever moved to a later time, so it's in the first use that's no older than it.
 pub fn take_back(edit uses: List<Use>, refund: Use) -> List<Use> {
+  claim uses.size == (old uses).size and every index, use in old uses { uses[index].at == use.at }
+  claim every part in result { (old uses).any(use => use.at == part.at) }
+  claim result.sum(use => use.cost) == min(refund.cost, cost_after(old uses, refund.at - 1))
+  claim uses.sum(use => use.cost) + result.sum(use => use.cost) == (old uses).sum(use => use.cost)
+  claim every start: Int {
+    cost_after(uses, start) + cost_after(result, start) == cost_after(old uses, start)
+  }
+
+  claim if is_in_order(old uses) { is_refunded(uses, old uses, refund) }
+
   var taken = List<Use>(), left = refund.cost
-  for edit use in uses {
+  for index, edit use in uses {
+    invariant left == refund.cost - min(refund.cost, cost_after((old uses)[..index], refund.at - 1))
+    invariant left + taken.sum(each => each.cost) == refund.cost
+    invariant every start: Int {
+      cost_after(uses, start) + cost_after(taken, start) == cost_after(old uses, start)
+    }
+
+    invariant every start: Int {
+      if is_in_order(old uses) {
+        cost_after(taken, start)
+          == max(refund.cost - left - cost_between((old uses)[..index], refund.at - 1, start), 0)
+      }
+    }
+
     if use.at >= refund.at and left > 0 {
       part = min(use.cost, left)
       use.cost -= part
       left -= part
       taken.push(Use { at: use.at, cost: part })
+    }
+  }
+
+  prove every start: Int {
+    between = cost_between(old uses, refund.at - 1, start)
+    if start < refund.at {
+      between == 0
+    } else {
+      between + cost_after(old uses, start) == cost_after(old uses, refund.at - 1)
     }
   }
 
