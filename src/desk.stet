@@ -323,13 +323,9 @@ fn State.report(edit self, receipt: Receipt, spent: Spent) -> Reported fails Ref
   @catch_up()
 
   // A report can come before the connection that sent the receipt has settled its grant.
-  sending = @drafts.filter_map((ticket, draft) => if draft.receipt == receipt and @is_held(ticket) {
-    some(ticket)
-  } else {
-    none
-  })
-
-  for ticket in sending { @leave(ticket, true) }
+  for ticket in @drafts.keys() {
+    if @drafts[ticket].receipt == receipt and @is_held(ticket) { @leave(ticket, true) }
+  }
 
   @refund(receipt, spent)
 }

@@ -253,6 +253,9 @@ pub fn Window.charge(edit self, cost: Cost) {
 // Returns whether a charge that was made at this time can still be refunded. If `new` may have left
 // some use out, there's no telling what a refund would leave.
 pub fn Window.can_refund(self, charged_at: Time) -> Bool {
+  claim if result { charged_at > @now - @span }
+  claim if charged_at > @now - @span and @used <= max_cost { result }
+
   charged_at + @span > @now and @used < most_kept
 }
 
