@@ -1,8 +1,10 @@
 # Notes
 
 ## Open questions
-- Is a report `invalid` or `stale` if it names a limit that isn't served, and its receipt isn't open
-  either? It's `invalid` for now, as in every other request, so that a misspelled name is noticed.
+- May a `try` take room that's free now, but that a waiting call will need at its turn? For now it
+  gets `busy`, since a stream of them could starve that call (rule 3). With `day=5000/1d` and 600
+  waiting, a lookup goes if the 4,500 were used at once. But if they were used one by one, the export
+  goes the moment that 600 are free, so any lookup would delay it, and the 500 still stand idle.
 
 ## Rules that always hold
 1. The costs granted in any sliding window never add up to more than that window's limit,
@@ -20,12 +22,19 @@
 10. A report gives back only its own grant's unspent cost, and at most once. It never frees another
     call's use, whatever restarts come between, and shortens no pause or gap.
 11. No receipt is given twice for one state folder, and at most 10,000 are open.
+12. A `try` never waits for room, and one that gets `busy` changes nothing.
+13. A `try` that gets `go` is a grant like any other, so all these rules hold for it.
 
 ## Other rules
-- Calls that name the very same limits go in the order that they arrived, whatever their costs.
+- A limit can spare a `try` its cost if that fits now, and every waiting call would still have room
+  at its planned turn, outside any gap that the `try` leaves. That goes for calls far back in the
+  queue too. Room that a waiting call needs isn't spare just because a grant that's still being saved
+  might leave the window first.
+- Apart from a `try`, calls that name the very same limits go in the order that they arrived,
+  whatever their costs.
 - A call that waits for a limit holds back later calls on that limit, even cheap ones that would
   fit. But a later call may go first if its cost will have left the shared windows before the earlier
-  one could go.
+  one could go, or if it's a `try` that they can spare.
 - Cheap calls may delay a call that's giving way to an older one, but never starve it. Room is kept
   for it at its planned time. If the older call is then put off, its turn could come sooner, and
   cheap calls may have used that room.
@@ -64,6 +73,7 @@
   refusals too.
 - A limit that a request names twice counts once if its costs agree. Otherwise the request is
   `invalid`. That goes for `spent` too.
+- A report that names a limit that isn't served is `invalid`, whether or not its receipt is open.
 - The oldest receipt is the one that was sent first. A `reserve` that fails closes none.
 - A receipt goes by the windows as they're served now, and by the last length of one that's left
   out. If a lengthened window takes back use that had left it, that may stay charged in full.
