@@ -1038,6 +1038,17 @@ test "a wrong report leaves its receipt open, and a right one counts once" with 
   })
 }
 
+test "a report on a limit that isn't served is invalid, even if its receipt isn't open"
+    with scenarios {
+  with_metered(() => {
+    (open, closed) = (reserve("1 tokens"), reserve("1 tokens"))
+    expect spent(closed, "tokens=1") == "ok"
+    for receipt in [open, closed, "nonesuch"] {
+      expect spent(receipt, "tokens=0 nope=0") == "invalid there is no limit named nope"
+    }
+  })
+}
+
 test "what was spent leaves its window when the grant would have" with scenarios {
   with_metered(() => {
     receipt = reserve("80 burst")
