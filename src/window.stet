@@ -32,6 +32,7 @@ pub type Window {
   pub readonly uses: List<Use> = [],  // oldest first
   pub readonly used: Size = 0,
   pub readonly held: Size = 0,
+  pinned_until: Time? = none,  // use up to this time isn't kept as one with later use
   // Every charge since this window was made, with its exact time.
   pub readonly charges: ProofOnly<List<Use>> = proof_only([]),
   // All the use that it was given from earlier runs.
@@ -136,14 +137,17 @@ fn newest_of(uses: [Use]) -> List<Use> {
   sorted[first..]
 }
 
-fn add_use(edit uses: List<Use>, use: Use, span: Span) {
+fn add_use(edit uses: List<Use>, use: Use, span: Span, pinned_until: Time? = none) {
   claim uses.sum(each => each.cost) == (old uses).sum(each => each.cost) + use.cost
   claim every start: Int {
     cost_after(uses, start) >= cost_after(old uses + [use], start)
   }
 
   slot_size = span.ceil_div(slots)
-  if uses.last() is some(last) and last.at <= use.at and last.at / slot_size == use.at / slot_size {
+  if uses.last() is some(last)
+      and last.at <= use.at
+      and last.at / slot_size == use.at / slot_size
+      and not (pinned_until is some(pin) and last.at <= pin < use.at) {
     uses[uses.size - 1] = Use { at: use.at, cost: last.cost + use.cost }
   } else {
     uses.push(use)
@@ -208,6 +212,12 @@ pub fn Window.room_at(self, cost: Cost) -> Int {
   @now + @span
 }
 
+// Sees that the use that will have left by `turn` still does, even if a later charge falls in its
+// slot. That takes at most one more entry for each turn.
+pub fn Window.pin(edit self, turn: Time) {
+  if 0 <= turn - @span <= @now { @pinned_until = max(@pinned_until else 0, turn - @span) }
+}
+
 pub fn Window.hold(edit self, cost: Cost) {
   require @has_room(cost)
 
@@ -244,7 +254,7 @@ pub fn Window.charge(edit self, cost: Cost) {
   }
 
   use = Use { at: @now, cost }
-  add_use(edit @uses, use, @span)
+  add_use(edit @uses, use, @span, @pinned_until)
   @used += cost
   @held -= cost
   @charges = proof_only(@charges + [use])

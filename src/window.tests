@@ -49,6 +49,19 @@ test "a busy window stays small" {
   expect 10_000 <= window.used <= 10_010
 }
 
+test "a pinned use leaves on time, and the later ones in its slot are still kept as one" {
+  var window = Window(1000, 100_000, 0)
+  window.grant(900)
+  for time in 1..=50 {
+    window.advance(time)
+    window.pin(100_000)
+    window.pin(200_000)  // All of these will have left by then anyway.
+    window.grant(1)
+  }
+
+  expect window.uses == [Use { at: 0, cost: 900 }, Use { at: 50, cost: 50 }]
+}
+
 type SmallCost = Int where 1 <= it <= 10
 
 test "room comes no earlier than an exact log says, and less than a slot later" (
