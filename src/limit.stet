@@ -22,6 +22,16 @@ pub fn Limit.clear_at(self, cost: Cost, time: Int) -> Int {
   max(time + @window.span, @next_grant_after(cost, time))
 }
 
+// Returns whether waiting calls could still have taken `wanted` by `turn`, after a grant now. All
+// that's held counts until then, since nobody knows which of those grants will be charged first.
+pub fn Limit.can_spare(self, cost: Cost, wanted: Int, turn: Int) -> Bool {
+  if @clear_at(cost, @window.now) < turn { return true }
+
+  @next_grant_after(cost, @window.now) <= turn
+    and @window.held + cost + wanted <= @window.capacity
+    and @window.room_at(cost + wanted) <= turn
+}
+
 fn Limit.next_grant_after(self, cost: Cost, time: Int) -> Int {
   even_gap = @window.span.mul_div(cost, @window.capacity, :ceiling)
     else panic("a cost is at most the capacity")

@@ -1,7 +1,8 @@
 // Decides who goes next. It uses no ports: the caller says what time it is.
 //
-// Calls that share a limit go in the order that they arrived, with one exception. A later call may
+// Calls that share a limit go in the order that they arrived, with two exceptions. A later call may
 // go first if its cost will have left the shared windows before the earlier one could go anyway.
+// And a `try` may take room that no waiting call will need at its turn.
 import ./limit { Limit }
 import ./slowdown { Slowdown }
 import ./window { Amount, Cost, Time, Use }
@@ -75,7 +76,7 @@ pub type Pacer {
   }
 
   // The gap that a grant leaves stays until the next grant, or a `resume`.
-  claim every method except [resume, grant_next] {
+  claim every method except [resume, grant_next, try_grant] {
     @limits.size == (old @limits).size and every position, before in old @limits {
       @limits[position].slowdown.next_grant_at == before.slowdown.next_grant_at
     }
@@ -250,6 +251,22 @@ fn Pacer.line_up(edit self, costs: Costs) -> Ticket {
     }
   }
 
+  Line { limits, first: waiter, .. } = @line_of(costs)
+  @next_ticket += 1
+  if @lines.find_where(line => line.limits == limits) is some(position) {
+    // It shares a limit with this line, so its way isn't clear.
+    prove if not limits.is_empty() { limits.has(limits[0]) and costs.has(@limits[limits[0]].name) }
+
+    @lines[position].rest.push(waiter)
+  } else {
+    @lines.push(Line { limits, first: waiter })
+  }
+
+  waiter.ticket
+}
+
+// Returns a line that has just this call, with the next ticket.
+fn Pacer.line_of(self, costs: Costs) -> Line {
   limits = @positions_of(costs.keys())
   for limit in @limits {
     if costs.get(limit.name) is some(cost) and cost > limit.window.capacity {
@@ -263,17 +280,7 @@ fn Pacer.line_up(edit self, costs: Costs) -> Ticket {
     costs.get(@limits[position].name) is some(cost) and cost == waiter.costs[position]
   }
 
-  @next_ticket += 1
-  if @lines.find_where(line => line.limits == limits) is some(position) {
-    // It shares a limit with this line, so its way isn't clear.
-    prove if not limits.is_empty() { limits.has(limits[0]) and costs.has(@limits[limits[0]].name) }
-
-    @lines[position].rest.push(waiter)
-  } else {
-    @lines.push(Line { limits, first: waiter })
-  }
-
-  waiter.ticket
+  Line { limits, first: waiter }
 }
 
 fn cost_of(costs: Costs, name: Text) -> Amount {
@@ -523,6 +530,98 @@ pub fn Pacer.grant_next(edit self) -> Grant? {
   @remove_first(turn.line)
   hold(edit @limits, grant)
   grant
+}
+
+// Holds a call's costs without lining it up, if its limits can spare them now.
+pub fn Pacer.try_grant(edit self, costs: Costs) -> Grant? {
+  call = @line_of(costs)
+  if ready_at(@limits, call, @now) > @now or not @spares_fronts(call) { return none }
+  turns = try @turns_beside(call)
+
+  grant = Grant { ticket: call.first.ticket, costs: call.first.costs, limits: call.limits }
+  @next_ticket += 1
+  hold(edit @limits, grant)
+  pin(edit @limits, grant.limits, turns)
+  grant
+}
+
+fn pin(edit limits: List<Limit>, positions: [Size], turns: [Time]) {
+  for position in positions {
+    for turn in turns { limits[position].window.pin(turn) }
+  }
+}
+
+// Returns whether a call could go now and delay no line's first call, unless that's giving way to
+// an older one. It's the quick part of judging a `try`, and the part that's proved.
+fn Pacer.spares_fronts(self, call: Line) -> Bool {
+  // For each limit, the earliest that one of the lines so far is ready for it.
+  var needed_at: List<Int?> = List.filled(@limits.size, none)
+  for line in @lines {
+    ready = ready_at(@limits, line, @now)
+    gives_way = line.limits.any(position => {
+      needed_at[position] is some(needed)
+        and @limits[position].clear_at(line.first.costs[position], ready) >= needed
+    })
+
+    if not gives_way
+        and not line.limits.all(
+          position => @can_spare(call, position, line.first.costs[position], ready)
+        ) {
+      return false
+    }
+
+    for position in line.limits {
+      needed_at[position] = min(needed_at[position] else ready, ready)
+    }
+  }
+
+  true
+}
+
+// Plays the queue forward for as long as a call that went now could matter to it. Returns the times
+// of the turns until then, or none if the call would be in the way of one.
+fn Pacer.turns_beside(self, call: Line) -> List<Time>? {
+  wanted = @waiting_costs()
+  if call.limits.all(position => wanted[position] == 0) { return List<Time>() }
+
+  var future = copy self, taken = List.filled(@limits.size, 0), turns = List<Time>()
+  future.charge_all_held()
+  while future.next_turn() is some(turn) {
+    turns.push(turn.at)
+    has_room_for_rest = call.limits.all(position => {
+      taken[position] == wanted[position] or @can_spare(call, position, wanted[position], turn.at)
+    })
+
+    if has_room_for_rest { break }
+
+    future.advance(turn.at)
+    grant = future.grant_next() else continue
+    future.settle(grant, true)
+    for position in grant.limits {
+      taken[position] += grant.costs[position]
+      if not @can_spare(call, position, taken[position], turn.at) { return none }
+    }
+  }
+
+  turns
+}
+
+fn Pacer.can_spare(self, call: Line, position: Size, wanted: Int, turn: Int) -> Bool {
+  cost = call.first.costs[position]
+  cost == 0 or @limits[position].can_spare(cost, wanted, turn)
+}
+
+// Returns what all the waiting calls will take from each limit.
+fn Pacer.waiting_costs(self) -> List<Int> {
+  var totals = List.filled(@limits.size, 0)
+  for line in @lines {
+    for position in line.limits {
+      totals[position] += line.first.costs[position]
+        + line.rest.sum(waiter => waiter.costs[position])
+    }
+  }
+
+  totals
 }
 
 fn hold(edit limits: List<Limit>, grant: Grant) {

@@ -1,4 +1,4 @@
-import ./window { Span, Window }
+import ./window { Span, Window, max_cost }
 
 // Times in these tests are small numbers, so that no two uses share a slot.
 fn pacer_with(rules: [(Str, Cost, Span)], places: Size = max_waiting) -> Pacer {
@@ -198,6 +198,92 @@ test "a refusal that names an unknown limit slows none" {
   expect pacer.limits[0].slowdown == Slowdown {}
 }
 
+// Charges a try at once if it's granted, and returns whether it was.
+fn Pacer.tries(edit self, costs: Costs) -> Bool {
+  grant = (@try_grant(costs) catch e { panic("{e}") }) else return false
+  @settle(grant, true)
+  true
+}
+
+// Has 900 tokens used at 0, and calls with these costs waiting.
+fn with_waiting(costs: [Cost], span: Span = 60) -> Pacer {
+  var pacer = pacer_with([("tokens", 1000, span)])
+  _ = pacer.join(flat(900, ["tokens"]))
+  for cost in costs { _ = pacer.join(flat(cost, ["tokens"])) }
+  _ = pacer.run_until(1)
+  pacer
+}
+
+fn Pacer.spare(self, name: Text) -> Int {
+  var most = 0
+  for cost in 1..=100 {
+    var trial = copy self
+    if trial.tries(flat(cost, [name])) { most = cost }
+  }
+
+  most
+}
+
+test "a try may take just the room that no waiting call needs at its turn" {
+  expect with_waiting([]).spare("tokens") == 100
+  expect with_waiting([200]).spare("tokens") == 100
+  expect with_waiting([990]).spare("tokens") == 10
+  expect with_waiting([1000]).spare("tokens") == 0
+  expect with_waiting([200, 770]).spare("tokens") == 30
+  expect with_waiting([200, 1000]).spare("tokens") == 100  // The second goes a window later.
+}
+
+test "a try leaves room for a call behind the oldest, even one that's giving way" {
+  var pacer = pacer_with([("gate", 1, 55), ("shared", 20, 100), ("a", 100, 10)])
+  expect pacer.tries(flat(1, ["gate"]))
+  _ = pacer.join(flat(1, ["gate", "shared"]))
+  _ = pacer.join(Map.of_pairs([("shared", 1), ("a", 97)]))
+  expect pacer.run_until(44).is_empty() and pacer.spare("a") == 100
+  expect pacer.run_until(46).is_empty() and pacer.spare("a") == 3
+}
+
+test "a try leaves no gap that would last past a waiting call's turn" {
+  var pacer = pacer_with([("gate", 1, 1_200_000), ("api", 100, second)])
+  expect pacer.tries(flat(1, ["gate"]))
+  _ = pacer.slow_down(["api"], 0)
+  _ = pacer.join(flat(1, ["gate", "api"]))
+  expect pacer.spare("api") == 0
+  expect pacer.run_until(second).is_empty() and pacer.spare("api") == 10
+}
+
+test "tries don't put off the use in their slot that a call is waiting for" {
+  var pacer = with_waiting([990], 60 * second), granted = 0
+  for time in 2..50 {
+    pacer.advance(time)
+    if pacer.tries(flat(1, ["tokens"])) { granted += 1 }
+  }
+
+  expect granted == 10 and pacer.run_until(60 * second) == [(1, 60 * second)]
+}
+
+test "tries that overlap as they're saved don't starve an expensive call" {
+  var pacer = pacer_with([("tokens", 1000, 60)]), held = List<Grant>()
+  for _ in 0..3 {
+    held.push(pacer.try_grant(flat(1, ["tokens"])) else panic("there's room"))
+  }
+
+  _ = pacer.join(flat(each(997, 998, 999, 1000), ["tokens"]))
+  while not pacer.can_grant() {
+    expect pacer.now < 63
+    if pacer.try_grant(flat(1, ["tokens"])) is some(grant) { held.push(grant) }
+    pacer.advance(pacer.now + 1)
+    if not held.is_empty() { pacer.settle(held.remove(0), true) }
+  }
+}
+
+test "a try is judged beside the most calls, each of the largest cost" {
+  var pacer = pacer_with([("a", max_cost, 60)])
+  expect pacer.tries(flat(2, ["a"]))
+  pacer.advance(1)
+  for _ in 0..max_waiting { _ = pacer.join(flat(max_cost - 1, ["a"])) }
+  expect pacer.tries(flat(1, ["a"])) and not pacer.tries(flat(1, ["a"]))
+}
+
 type SmallCost = Int where 1 <= it <= 4
 type LimitMask = Int where 1 <= it <= 7
 type Delay = Int where 0 <= it <= 20
@@ -317,6 +403,38 @@ test "later calls never delay the oldest beyond its forecast" (
   expect granted.has((ticket, due))
 }
 
+test "tries never delay the oldest call, or any call in a queue of one line" (
+  calls: FewCalls,
+  tries: FewCalls,
+  only_mask: LimitMask?,
+) {
+  var pacer = pacer_with(three_limits)
+  for call in calls {
+    _ = pacer.join(Call { ..call, mask: only_mask else call.mask }.costs())
+  }
+
+  for call in tries {
+    _ = pacer.run_until(pacer.now + call.delay)
+    oldest = (pacer.lines.first() else return).first.ticket
+    before = pacer.forecast()
+    _ = pacer.tries(call.costs())
+    expect pacer.forecast()[oldest] == before[oldest]
+    if only_mask is not none { expect pacer.forecast() == before }
+  }
+}
+
+test "a try can let a call go sooner that was giving way needlessly" {
+  var pacer = pacer_with(three_limits)
+  for (cost_in, mask) in [([3, 1, 4], 5), ([2, 1, 2], 5), ([1, 1, 4], 6), ([1, 1, 1], 2)] {
+    _ = pacer.join(Call { delay: 0, cost_in: [cost_in[0], cost_in[1], cost_in[2]], mask }.costs())
+  }
+
+  _ = pacer.run_until(0)
+  expect pacer.forecast().values() == [10, 10, 200]
+  expect pacer.tries(flat(2, ["c"]))
+  expect pacer.run_until(200) == [(3, 0), (1, 10), (2, 200)]
+}
+
 test "a call that's granted at another's turn still gets a forecast" {
   var pacer = pacer_with([
     ("soon", 1, 60),
@@ -386,8 +504,30 @@ fn Model.would_go_at_once(self, call: Call) -> Bool {
   Model { ..self, waiting: @waiting + [newcomer] }.next() == newcomer
 }
 
-type Step = join(Call) | withdraw(u8) | lose_next_grant | report(u8, [u8; 3])
-type Steps = List<Step> where it.size <= 24
+// A try has to fit now, and beside each waiting call that goes before it has left that window.
+fn Model.can_spare(self, call: Call) -> Bool {
+  if not @fits_at(call, @now) { return false }
+
+  var future = copy self
+  for time in @now..=@now + 200 {
+    future.now = time
+    while future.next() is some(next) {
+      future.waiting.retain(waiting => waiting.ticket != next.ticket)
+      future.went.push(Went { at: time, call: next.call })
+      for position in call.positions() {
+        is_shared = next.call.uses(position) and time <= @now + three_limits[position].2
+        if is_shared and not future.fits_at(Call { ..call, mask: 1 << position }, time) {
+          return false
+        }
+      }
+    }
+  }
+
+  true
+}
+
+type Step = join(Call) | try(Call) | withdraw(u8) | lose_next_grant | report(u8, [u8; 3])
+type Steps = List<Step> where it.size <= 30
 type FewPlaces = Int where 0 <= it <= 4
 
 test "turns come just as they do in a plain model" (steps: Steps, few_places: FewPlaces?) {
@@ -403,6 +543,12 @@ test "turns come just as they do in a plain model" (steps: Steps, few_places: Fe
           expect pacer.join(call.costs()) fails :too_many_waiting(_)
         }
 
+        delay = call.delay
+      }
+      :try(call) => {
+        is_granted = pacer.tries(call.costs())
+        expect is_granted == model.can_spare(call)
+        if is_granted { model.went.push(Went { at: model.now, call }) }
         delay = call.delay
       }
       :withdraw(ticket) => {
