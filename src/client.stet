@@ -13,6 +13,7 @@ const patience = 1m
 const exit_impossible: u8 = 1
 const exit_invalid: u8 = 2
 const exit_unavailable: u8 = 3
+const exit_busy: u8 = 5
 
 pub fn run(socket: Path, request: Request, is_quiet: Bool = false) -> u8 {
   converse(socket, request, is_quiet) catch e {
@@ -22,7 +23,7 @@ pub fn run(socket: Path, request: Request, is_quiet: Bool = false) -> u8 {
 
 fn converse(socket: Path, request: Request, is_quiet: Bool) -> u8 {
   // Nothing but `go` lets a script make its call.
-  claim if succeeds and result == 0 and request is :acquire(_, _) | :reserve(_, _) {
+  claim if succeeds and result == 0 and request is :acquire(_, _) | :reserve(_, _) | :try(_, _) {
     next_reply returned :go(_)
   }
 
@@ -46,8 +47,9 @@ fn converse(socket: Path, request: Request, is_quiet: Bool) -> u8 {
         Console.print(receipt)
         return 0
       }
-      (:acquire(_, _), :go(none)) | (:spent(_, _) | :refused(_, _) | :resume(_) | :status, :ok) =>
-        return 0
+      (:acquire(_, _) | :try(_, _), :go(none)) => return 0
+      (:try(_, _), :busy) => return report(exit_busy, "busy, as the limits can't spare that now")
+      (:spent(_, _) | :refused(_, _) | :resume(_) | :status, :ok) => return 0
       (:spent(_, _), :stale) => return report(0, "the receipt is stale, so nothing was given back")
       (_, :impossible(reason)) => return report(exit_impossible, reason)
       (_, :invalid(reason)) => return report(exit_invalid, reason)

@@ -49,6 +49,9 @@ pub shared port Desk = State {
 // An entry's number in the log, or none if the log refused it.
 pub type EntryNumber = Int?
 
+// The request that a call was made with.
+pub type CallKind = acquire | reserve | try
+
 // How a call's wait ended. A grant that the log refused has been given back already.
 type Outcome = held(Grant, entry: Int) | unsaved
 
@@ -212,11 +215,19 @@ fn State.snapshot(edit self) -> Entry {
 
 fn State.time_until(self, at: Int) -> Duration { (at - @pacer.now) * 1us }
 
-fn State.join(edit self, costs: Costs, wants_receipt: Bool) -> Ticket fails Refusal {
+// A `try` is granted here and now, or else gets no ticket.
+fn State.join(edit self, costs: Costs, kind: CallKind) -> Ticket? fails Refusal {
   @catch_up()
+  if kind is :try {
+    grant = try @pacer.try_grant(costs)
+    changed.wake_all()
+    @issue(grant)
+    return grant.ticket
+  }
+
   changed.wake_all()
   ticket = @pacer.join(costs)
-  if wants_receipt { @drafts[ticket] = @book.draft(costs) }
+  if kind is :reserve { @drafts[ticket] = @book.draft(costs) }
   if @pacer.waiting_count() > @pacer.places and @pacer.grant_next() is some(grant) { @issue(grant) }
 
   ticket

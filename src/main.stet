@@ -17,6 +17,7 @@ type Command =
   | serve(Serve)                              // run the daemon
   | acquire(limits: Terms, Acquire)           // wait until a call may be made
   | reserve(limits: Terms, Acquire)           // acquire, and print a receipt
+  | try(limits: Terms, Try)                   // acquire now, or else exit with 5
   | spent(receipt: Receipt, costs: Expenses)  // report what a reserved call really cost
   | estimate(limits: Terms, Estimate)         // print how many seconds a call would wait
   | refused(limits: Names, Refused)           // report that the service refused a call
@@ -32,6 +33,10 @@ data Serve {
 data Acquire {
   cost: Cost = 1,  // how much the call takes from each limit that isn't written NAME=COST
   quiet: Bool,     // don't print the estimated wait
+}
+
+data Try {
+  cost: Cost = 1,  // how much the call takes from each limit that isn't written NAME=COST
 }
 
 data Estimate {
@@ -57,6 +62,7 @@ Serve is cli.Cli {
 }
 
 Acquire is cli.Cli { cost as "-c --cost N", quiet as "-q --quiet" }
+Try is cli.Cli { cost as "-c --cost N" }
 Estimate is cli.Cli { cost as "-c --cost N" }
 
 fn main() -> u8 {
@@ -68,6 +74,7 @@ fn main() -> u8 {
     :serve(serve) => daemon.run(socket, serve.state.path(), serve.limits, serve.recovery.micros())
     :acquire(limits, call) => client.run(socket, :acquire(call.cost, limits), call.quiet)
     :reserve(limits, call) => client.run(socket, :reserve(call.cost, limits), call.quiet)
+    :try(limits, call) => client.run(socket, :try(call.cost, limits))
     :spent(receipt, costs) => client.run(socket, :spent(receipt, costs))
     :estimate(limits, call) => client.run(socket, :estimate(call.cost, limits))
     :refused(limits, report) => {

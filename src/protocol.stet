@@ -92,6 +92,7 @@ pub fn spent_of(expenses: [Expense]) -> Spent {
 pub type Request =
   | acquire(Cost, Terms)
   | reserve(Cost, Terms)
+  | try(Cost, Terms)
   | spent(Receipt, Expenses)
   | estimate(Cost, Terms)
   | refused(PauseMs, Names)
@@ -102,6 +103,7 @@ pub type Reply =
   | wait(ms: Size)
   | go(Receipt?)
   | ok
+  | busy               // a try's limits can't spare its costs
   | stale              // the receipt isn't open
   | limit(Text)        // one line of the status
   | impossible(Text)   // the call could never fit
@@ -112,6 +114,7 @@ pub fn Request.line(self) -> Text {
   match self {
     :acquire(cost, terms) => "acquire {cost} {as_words(terms)}\n"
     :reserve(cost, terms) => "reserve {cost} {as_words(terms)}\n"
+    :try(cost, terms) => "try {cost} {as_words(terms)}\n"
     :spent(receipt, expenses) => "spent {receipt} {as_words(expenses)}\n"
     :estimate(cost, terms) => "estimate {cost} {as_words(terms)}\n"
     :refused(pause, names) => "refused {pause} {names.join(" ")}\n"
@@ -127,6 +130,7 @@ pub fn parse_request(line: [u8]) -> Request? {
   match words {
     ["acquire", cost, ..] => :acquire(try parse_cost(cost), try parse_terms(words[2..]))
     ["reserve", cost, ..] => :reserve(try parse_cost(cost), try parse_terms(words[2..]))
+    ["try", cost, ..] => :try(try parse_cost(cost), try parse_terms(words[2..]))
     ["spent", receipt, ..] => :spent(try Receipt.of(receipt), try parse_expenses(words[2..]))
     ["estimate", cost, ..] => :estimate(try parse_cost(cost), try parse_terms(words[2..]))
     ["refused", pause, ..] => :refused(try parse_pause(pause), try parse_names(words[2..]))
@@ -158,6 +162,7 @@ pub fn Reply.line(self) -> Text {
     :go(none) => "go\n"
     :go(some(receipt)) => "go {receipt}\n"
     :ok => "ok\n"
+    :busy => "busy\n"
     :stale => "stale\n"
     :limit(text) => "limit {text}\n"
     :impossible(reason) => "impossible {reason}\n"
@@ -172,6 +177,7 @@ pub fn parse_reply(line: [u8]) -> Reply? {
     ("go", none) => :go(none)
     ("go", some(receipt)) => :go(try Receipt.of(receipt))
     ("ok", none) => :ok
+    ("busy", none) => :busy
     ("stale", none) => :stale
     ("limit", some(text)) => :limit(text)
     ("impossible", some(reason)) => :impossible(reason)

@@ -2,7 +2,7 @@
 import net
 import server/listener { Connection, EndReason }
 import server/wal
-import ./desk { Desk, EntryNumber }
+import ./desk { CallKind, Desk, EntryNumber }
 import ./estimates
 import ./pacer { Costs, Refusal, Ticket }
 import ./protocol { Receipt, Reply, Request, TwoCosts }
@@ -28,9 +28,8 @@ pub fn handle(edit connection: Connection) fails EndReason {
   connection.mark_idle()
   line = connection.read_line(protocol.max_line_bytes)
   request = protocol.parse_request(line) else {
-    reason =
-      "expected acquire, reserve, spent, estimate, refused, resume or status, with its arguments"
-    return send(edit connection, :invalid(reason))
+    commands = "acquire, reserve, try, spent, estimate, refused, resume or status"
+    return send(edit connection, :invalid("expected {commands}, with its arguments"))
   }
 
   answer(edit connection, request) catch e {
@@ -45,8 +44,9 @@ pub fn handle(edit connection: Connection) fails EndReason {
 
 fn answer(edit connection: Connection, request: Request) {
   match request {
-    :acquire(cost, terms) => acquire(edit connection, protocol.costs_of(cost, terms), false)
-    :reserve(cost, terms) => acquire(edit connection, protocol.costs_of(cost, terms), true)
+    :acquire(cost, terms) => acquire(edit connection, protocol.costs_of(cost, terms), :acquire)
+    :reserve(cost, terms) => acquire(edit connection, protocol.costs_of(cost, terms), :reserve)
+    :try(cost, terms) => acquire(edit connection, protocol.costs_of(cost, terms), :try)
     :spent(receipt, expenses) => report(edit connection, receipt, protocol.spent_of(expenses))
     :estimate(cost, terms) => {
       wait = estimates.for_new_call(protocol.costs_of(cost, terms)) else fail EndReason.draining
@@ -93,11 +93,11 @@ fn report(edit connection: Connection, receipt: Receipt, spent: Spent) {
 // However a connection ends, its call leaves. If it had a grant, that may have been sent.
 unique type Place { ticket: Ticket } cleanup Desk.leave(ticket, true)
 
-fn acquire(edit connection: Connection, costs: Costs, wants_receipt: Bool) {
+fn acquire(edit connection: Connection, costs: Costs, kind: CallKind) {
   // `go` is sent only once the log has synced this call's own grant.
   claim before send(_, reply) {
     reply is not :go(_)
-      or (any Desk.join(joined, _) returned ticket {
+      or (any Desk.join(joined, _) returned some(ticket) {
         joined == costs
           and any Desk.entry_of(asked) returned entry {
             asked == ticket and entry is some(number) and wal.wait_synced(number) returned true
@@ -115,9 +115,9 @@ fn acquire(edit connection: Connection, costs: Costs, wants_receipt: Bool) {
   }
 
   // However it ends, the call leaves.
-  claim after Desk.join(_, _) returned ticket { Desk.leave(ticket, _) called }
+  claim after Desk.join(_, _) returned some(ticket) { Desk.leave(ticket, _) called }
 
-  place = Place { ticket: Desk.join(costs, wants_receipt) }
+  place = Place { ticket: Desk.join(costs, kind) else return send(edit connection, :busy) }
   wait_for_turn(edit connection, place.ticket) catch e {
     Desk.leave(place.ticket, false)
     fail e
