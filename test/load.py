@@ -7,6 +7,7 @@ import resource
 import signal
 import socket
 import subprocess
+import threading
 import time
 from concurrent.futures import ThreadPoolExecutor
 
@@ -62,6 +63,26 @@ def busy_scripts():
         print(f"{len(grants)} grants in {time.monotonic() - began:.1f} s")
 
 
+def flood_of_tries():
+    """An expensive call gets its turn, though some try is always being saved when it asks."""
+    is_done = threading.Event()
+
+    def script():
+        while not is_done.is_set():
+            assert replies("try 1 tokens") in (["go"], ["busy"])
+
+    with daemon("flooded", ["tokens=1000000/200ms"]), ThreadPoolExecutor(17) as pool:
+        scripts = [pool.submit(script) for _ in range(16)]
+        try:
+            for cost in [1_000_000, 999_999, 999_990]:
+                time.sleep(0.3)
+                assert pool.submit(replies, f"acquire {cost} tokens").result(20)[-1] == "go"
+        finally:
+            is_done.set()
+        for each in scripts:
+            each.result()
+
+
 def full_queue():
     """Every waiter gets its estimate, one more is turned away, and all else still gets in."""
     with daemon("full", ["hour=1/1h", "second=10/1s"]):
@@ -99,6 +120,8 @@ def tangled_queue():
         assert replies("refused 0 part0") == ["ok"]
         assert replies("resume part0") == ["ok"]
         assert replies("acquire 1 free") == ["go"]
+        assert replies("try 1 part1") == ["go"]
+        assert replies("try 1 hour") == ["busy"]
         assert replies("acquire 11 free") == ["impossible free allows a cost of at most 10"]
         assert replies("status")[-1] == "ok"
         assert estimates[0].readline().startswith("wait ")
@@ -162,6 +185,7 @@ def most_receipts():
 _, max_files = resource.getrlimit(resource.RLIMIT_NOFILE)
 resource.setrlimit(resource.RLIMIT_NOFILE, (max_files, max_files))
 busy_scripts()
+flood_of_tries()
 full_queue()
 tangled_queue()
 for files in [128, 256, 512, 1024, 2048, 4096]:

@@ -43,6 +43,7 @@ for script in $scripts; do wait "$script"; done
 test $(($(date +%s%N) - began)) -ge 2000000000
 
 expect_exit 1 "$PROGRAM" acquire --cost 3 second hour
+expect_exit 5 "$PROGRAM" try --cost 6 hour
 expect_exit 124 timeout 0.5 "$PROGRAM" acquire --cost 6 hour
 "$PROGRAM" acquire hour  # The call that gave up is no longer in the way.
 "$PROGRAM" refused --retry-after 1h second
