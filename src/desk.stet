@@ -217,6 +217,10 @@ fn State.time_until(self, at: Int) -> Duration { (at - @pacer.now) * 1us }
 
 // A `try` is granted here and now, or else gets no ticket.
 fn State.join(edit self, costs: Costs, kind: CallKind) -> Ticket? fails Refusal {
+  claim if succeeds and result is none { kind is :try and State.record never called }
+  claim if kind is :try { @pacer.lines == (old @pacer).lines }
+  claim if succeeds and kind is :try and result is some(ticket) { not @is_waiting(ticket) }
+
   @catch_up()
   if kind is :try {
     grant = try @pacer.try_grant(costs)

@@ -267,6 +267,16 @@ fn Pacer.line_up(edit self, costs: Costs) -> Ticket {
 
 // Returns a line that has just this call, with the next ticket.
 fn Pacer.line_of(self, costs: Costs) -> Line {
+  claim succeeds == @is_possible(costs)
+  claim if succeeds {
+    result.first.ticket == @next_ticket
+      and fits(@limits, result.limits, result.first.costs)
+      and are_named(@limits, result.limits, costs.keys())
+      and every position, limit in @limits {
+        result.first.costs[position] == cost_of(costs, limit.name)
+      }
+  }
+
   limits = @positions_of(costs.keys())
   for limit in @limits {
     if costs.get(limit.name) is some(cost) and cost > limit.window.capacity {
@@ -532,8 +542,47 @@ pub fn Pacer.grant_next(edit self) -> Grant? {
   grant
 }
 
+spec fn Pacer.is_uncontested(self, costs: Costs) -> Bool {
+  every position, limit in @limits {
+    if costs.get(limit.name) is some(cost) {
+      cost <= limit.window.capacity
+        and limit.ready_at(cost) == @now
+        and every line in @lines { not line.limits.has(position) }
+    }
+  }
+}
+
 // Holds a call's costs without lining it up, if its limits can spare them now.
 pub fn Pacer.try_grant(edit self, costs: Costs) -> Grant? {
+  // A full queue is no reason to fail, and a call that isn't granted changes nothing.
+  claim succeeds == (old self).is_possible(costs)
+  claim if fails or result is none { identical(self, old self) }
+  claim @now == old @now and @lines == old @lines and @limits.size == (old @limits).size
+
+  // It's granted if its limits are ready, and nobody is waiting for them.
+  claim if succeeds and (old self).is_uncontested(costs) { result is not none }
+
+  // Each limit that it named holds the cost that it stated, and was neither paused nor in a gap.
+  claim if succeeds and result is some(grant) {
+    every position, before in old @limits {
+      if costs.get(before.name) is some(cost) {
+        grant.cost_in(position) == cost
+          and @limits[position].is_after_holding(before, cost)
+          and before.slowdown.paused_until <= @now
+          and before.slowdown.next_grant_at <= @now
+      } else {
+        grant.cost_in(position) == 0 and @limits[position] == before
+      }
+    }
+  }
+
+  // It delays neither the oldest call, nor any line's first that isn't giving way to an older one.
+  claim every index, line in @lines {
+    if is_unhindered(old @limits, @lines, index, @now) {
+      ready_at(@limits, line, @now) <= ready_at(old @limits, line, @now)
+    }
+  }
+
   call = @line_of(costs)
   if ready_at(@limits, call, @now) > @now or not @spares_fronts(call) { return none }
   turns = try @turns_beside(call)
@@ -546,17 +595,63 @@ pub fn Pacer.try_grant(edit self, costs: Costs) -> Grant? {
 }
 
 fn pin(edit limits: List<Limit>, positions: [Size], turns: [Time]) {
-  for position in positions {
-    for turn in turns { limits[position].window.pin(turn) }
+  claim limits.size == (old limits).size
+  claim every position, before in old limits {
+    limit = limits[position]
+    if positions.has(position) {
+      limit == Limit { ..before, window: limit.window }
+        and limit.window.differs_only_in_pin(before.window)
+    } else {
+      limit == before
+    }
+  }
+
+  for position, edit limit in limits {
+    if positions.has(position) { limit.window.pin(turns) }
+  }
+}
+
+spec fn Pacer.spares(self, call: Line, line: Line) -> Bool {
+  every position in line.limits {
+    if call.limits.has(position) {
+      @limits[position].can_spare(
+        call.first.costs[position],
+        line.first.costs[position],
+        ready_at(@limits, line, @now),
+      )
+    }
   }
 }
 
 // Returns whether a call could go now and delay no line's first call, unless that's giving way to
 // an older one. It's the quick part of judging a `try`, and the part that's proved.
 fn Pacer.spares_fronts(self, call: Line) -> Bool {
+  proved require fits(@limits, call.limits, call.first.costs)
+  claim if result {
+    every index, line in @lines {
+      if is_unhindered(@limits, @lines, index, @now) { @spares(call, line) }
+    }
+  }
+
+  claim result or any line in @lines {
+    any position in line.limits { call.first.costs[position] > 0 }
+  }
+
   // For each limit, the earliest that one of the lines so far is ready for it.
   var needed_at: List<Int?> = List.filled(@limits.size, none)
-  for line in @lines {
+  for index, line in @lines {
+    invariant every position, time in needed_at {
+      if time is some(needed) {
+        any older in 0..index {
+          @lines[older].limits.has(position) and ready_at(@limits, @lines[older], @now) <= needed
+        }
+      }
+    }
+
+    invariant every older in 0..index {
+      if is_unhindered(@limits, @lines, older, @now) { @spares(call, @lines[older]) }
+    }
+
     ready = ready_at(@limits, line, @now)
     gives_way = line.limits.any(position => {
       needed_at[position] is some(needed)
@@ -581,6 +676,10 @@ fn Pacer.spares_fronts(self, call: Line) -> Bool {
 // Plays the queue forward for as long as a call that went now could matter to it. Returns the times
 // of the turns until then, or none if the call would be in the way of one.
 fn Pacer.turns_beside(self, call: Line) -> List<Time>? {
+  claim result is not none or any line in @lines {
+    any position in call.limits { line.limits.has(position) }
+  }
+
   wanted = @waiting_costs()
   if call.limits.all(position => wanted[position] == 0) { return List<Time>() }
 
@@ -613,6 +712,10 @@ fn Pacer.can_spare(self, call: Line, position: Size, wanted: Int, turn: Int) -> 
 
 // Returns what all the waiting calls will take from each limit.
 fn Pacer.waiting_costs(self) -> List<Int> {
+  claim every position, total in result {
+    total == 0 or any line in @lines { line.limits.has(position) }
+  }
+
   var totals = List.filled(@limits.size, 0)
   for line in @lines {
     for position in line.limits {

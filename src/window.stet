@@ -212,10 +212,18 @@ pub fn Window.room_at(self, cost: Cost) -> Int {
   @now + @span
 }
 
-// Sees that the use that will have left by `turn` still does, even if a later charge falls in its
-// slot. That takes at most one more entry for each turn.
-pub fn Window.pin(edit self, turn: Time) {
-  if 0 <= turn - @span <= @now { @pinned_until = max(@pinned_until else 0, turn - @span) }
+pub spec fn Window.differs_only_in_pin(self, other: Window) -> Bool {
+  @has_same_history(other) and (@now, @used) == (other.now, other.used) and @uses == other.uses
+}
+
+// Sees that the use that will have left by each turn still does, even if a later charge falls in
+// its slot. That takes at most one more entry for each.
+pub fn Window.pin(edit self, turns: [Time]) {
+  claim @differs_only_in_pin(old self)
+
+  for turn in turns {
+    if 0 <= turn - @span <= @now { @pinned_until = max(@pinned_until else 0, turn - @span) }
+  }
 }
 
 pub fn Window.hold(edit self, cost: Cost) {

@@ -54,8 +54,7 @@ test "a pinned use leaves on time, and the later ones in its slot are still kept
   window.grant(900)
   for time in 1..=50 {
     window.advance(time)
-    window.pin(100_000)
-    window.pin(200_000)  // All of these will have left by then anyway.
+    window.pin([100_000, 200_000])  // All of these will have left by the second turn anyway.
     window.grant(1)
   }
 
