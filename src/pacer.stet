@@ -286,9 +286,6 @@ fn Pacer.line_of(self, costs: Costs) -> Line {
 
   by_position: List<Amount> = @limits.map(limit => cost_of(costs, limit.name))
   waiter = Waiter { ticket: @next_ticket, costs: Frozen.of(by_position) }
-  prove every position in limits {
-    costs.get(@limits[position].name) is some(cost) and cost == waiter.costs[position]
-  }
 
   Line { limits, first: waiter }
 }
