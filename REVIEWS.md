@@ -63,3 +63,67 @@ I tried these, and each could hurt a user. All but the second are named in READM
   the log's library documents: three grants made straight after the folder was swapped for a copy got
   `go` and were lost, as it takes up to 10 ms to notice.
 - Not tried: a real reboot, a power cut, a change of date or a slow disk.
+
+## 2027-01-07, a second review, of dadd5fe
+Three more bugs. None lets a limit be exceeded or loses data. The first can show in everyday use.
+
+### Bugs
+**1. A backlog on one limit can shut another, idle limit for as long as the backlog lasts.**
+- Input: serve `export=1/10m` and `hour=1000/1h`. Send `acquire 1 export`, and queue 100 more of it.
+  Queue one `acquire 1 export hour`, which is told to wait 16.8 hours. Run `pacer acquire hour`.
+- Right: it goes at once. Nothing of `hour` is used, and its cost will have left that window nearly
+  16 hours before the only other call that names it can go. NOTES.md lets a later call go first "if
+  its cost will have left the shared windows before the earlier one could go". It does go at once if
+  that same earlier call waits just as long for a pause, and not for a backlog.
+- Seen: `wait 60599983` (16.8 hours), with `hour used=0/1000`. `pacer try hour` goes at once. With
+  1,999 in the backlog, `pacer acquire hour` exits with 3, as "2000 calls are waiting already".
+- The wait is real, and not just the estimate. With `export=1/1s`, `api=100/5s`, a backlog of 60 and
+  one `acquire 1 export api`, `pacer acquire api` took 60.1 s.
+
+**2. Estimates are still worked out for callers that have left, so later ones time out.**
+- Input: serve `all=100/1s`, and `c0` to `c1999` at `10/1m`. Send `refused 3600000 all`, and queue
+  `acquire 1 all cN` for each N. Run 500 of `timeout 2 pacer estimate all` together. Once they have
+  all ended, run `pacer estimate all`.
+- Right: an answer in about 0.2 s, as README.md gives for such a queue. Estimates take turns, but no
+  other caller is left, and "closing withdraws the request".
+- Seen: it exited with 3 after 60 s, with "no answer from the daemon", and the next took 10 s more.
+  Before the 500 it took 0.14 s. Other commands stayed prompt.
+
+**3. After a refusal, a fast limit runs well below its stated pace, and its estimates are too short.**
+- Input: serve `a=5000/1s`, send `refused 2000 a`, and queue 2,000 of `acquire 1 a`.
+- Right: the last goes 0.8 s after the pause, as it's told. README.md says half the pace, which is
+  2,500 a second. Without the refusal, all 2,000 go in 0.1 s, so the machine can keep up.
+- Seen: it went after 1.9 s, which is about a fifth of the pace. With `a=1000/1s`, it was told 3.9 s
+  and went after 5.9. With `--recovery 1d`, which holds the pace at 50%, `1000/1s` ran at 335 a second,
+  `500/1s` at 194, and `100/1s` at 47. It errs on the safe side, and hardly shows below 100 a second.
+
+### For the owner to decide
+I tried these, and each could hurt a user. All but the first follow from rules in NOTES.md.
+- **The recovery ends in a burst.** With `hour=1000/1h`, send `refused 0 hour` and queue 1,000 calls.
+  Thirteen go in the first minute, and then 987 within a tenth of a second. That fits the limit, but
+  SPEC.md asks to "recover gradually", and the service had refused a minute before.
+- **A pause on one limit stops calls that don't name it.** With `keyA=10/1s`, `keyB=10/1s` and
+  `day=5000/1d`, pause `keyA` for an hour, and queue one `acquire 1 keyA day`. A call for `keyB day`
+  then has to wait for the hour, with nothing used. README.md gives no warning of this.
+- **Beside a full queue, a burst loses refusals, and calls that could go.** Under `ulimit -n 1024`
+  with 616 waiting, I sent 300 requests together on the socket. 43 of 300 refusals were told
+  `unavailable the daemon has too many connections`, as were 26 of 300 tries on a free limit. With
+  20 ms added to each sync, it was 124 of each. Rule 7 and README.md promise more than that.
+- **A caller that gives up while its grant is being saved is charged in full.** With syncs of 2 s, I
+  sent `acquire 5000 day` and closed it after 0.5 s. `day` was left at 5000/5000, though no `go` could
+  have been heard.
+- **The last review's mistyped window needs hardly any traffic** to wipe a day's use, since the log is
+  also compacted by time. Sixty calls and 320 s were enough.
+
+### What else I tried
+- Real syncs that fail (EIO, ENOSPC) or stall, by `strace`, under ten scripts that mixed `try`,
+  `acquire`, `reserve` and `spent`. No window was exceeded, and the use was exactly what the scripts
+  had been told, before and after a kill. Also a sync of 40 s, and a shutdown during a slow one.
+- 96,000 reservations, with as many withdrawn calls, estimates and tries. Memory stayed under 16 MB,
+  no descriptor leaked, and the use was exact after a kill.
+- 83,000 granted tries beside random queues on three overlapping limits, in a test that I didn't
+  commit. None put a waiting call off by more than a tenth of the longest window, which is all that
+  the test looked for.
+- Closed and full standard streams, SIGHUP, a client that's stopped for 70 s, a socket or state folder
+  that's a plain file or behind a link, odd windows and options, and restarts with the boot id hidden.
+- Not tried: a real reboot, a power cut or a change of date.
