@@ -1,10 +1,7 @@
 # Notes
 
 ## Open questions
-- May a `try` take room that's free now, but that a waiting call will need at its turn? For now it
-  gets `busy`, since a stream of them could starve that call (rule 3). With `day=5000/1d` and 600
-  waiting, a lookup goes if the 4,500 were used at once. But if they were used one by one, the export
-  goes the moment that 600 are free, so any lookup would delay it, and the 500 still stand idle.
+None.
 
 ## Rules that always hold
 1. The costs granted in any sliding window never add up to more than that window's limit,
@@ -24,6 +21,8 @@
 11. No receipt is given twice for one state folder, and at most 10,000 are open.
 12. A `try` never waits for room, and one that gets `busy` changes nothing.
 13. A `try` that gets `go` is a grant like any other, so all these rules hold for it.
+14. A `try` never takes room that a waiting call will need at its turn, even if that room then
+    stands idle.
 
 ## Other rules
 - A limit can spare a `try` its cost if that fits now, and every waiting call would still have room
