@@ -1335,3 +1335,48 @@ test "whatever fails, a try that got go is remembered, in both limits or neither
     expect heard <= used("day") <= 2 and used("week") == used("day")
   })
 }
+
+fn start_with(limits: Str, recovery: Str = "2m") {
+  var arguments: List<Text> = ["serve", "--state=state", "--recovery={recovery}"]
+  for limit in limits.words() { arguments.push("--limit={limit}") }
+  start(arguments)
+}
+
+// Runs the scene while this many callers send the same request, and stay connected.
+fn beside(count: Size, request: Str, scene: fn()) {
+  tasks.cancel_when(
+    scene,
+    () => main_host().run_function(() => run_batch(count, "{request}\n") catch e { panic("{e}") }),
+  )
+}
+
+test "a recovery doesn't end in a burst" with scenarios {
+  with_daemon(() => {
+    start_with("hour=1000/1h", recovery: "20s")
+    expect exchange("refused 0 hour\n") == "ok\n"
+    refused_at = Clock.monotonic()
+    beside(1000, "acquire 1 hour", () => {
+      var total = 0, last = 0
+      for step in 1..=27 {
+        wait(step * 2s - (Clock.monotonic() - refused_at))
+        count = used("hour") - total
+        expect count <= 3 * last + 10
+        total += count
+        last = count
+      }
+
+      expect total == 1000
+    })
+  })
+}
+
+test "a limit that was never refused, or has been resumed, spaces no calls out" with scenarios {
+  with_daemon(() => {
+    start_with("hour=1000/1h", recovery: "20s")
+    if each(false, true) {
+      expect exchange("refused 0 hour\n") == "ok\n" and exchange("resume hour\n") == "ok\n"
+    }
+
+    beside(1000, "acquire 1 hour", () => wait_for(3s, () => used("hour") == 1000))
+  })
+}
