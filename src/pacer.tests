@@ -164,6 +164,40 @@ test "after a refusal, the gaps between grants shrink back to the limit's own" {
   expect gaps.reversed().is_sorted() and Set.of(gaps).size > 20
 }
 
+type Backlog = Int where 1 <= it <= 400
+type Seconds = Int where 0 <= it <= 30
+type LaterRefusals = List<(Seconds, Bool)> where it.size <= 3
+
+test "after any refusals, grants speed up gradually, and are free within three recoveries" (
+  calls: Backlog,
+  recoveries_in_window: u16,
+  later_refusals: LaterRefusals,
+) {
+  recovery = 100 * second
+  span = (Int(recoveries_in_window) + 4) * recovery
+  var pacer = pacer_with([("long", calls, span), ("short", 1, second)])
+  _ = pacer.slow_down(["long"], 0)
+
+  // A refusal that names a shorter limit as well only pauses the long one.
+  for (delay, only_pauses) in later_refusals {
+    pacer.advance(pacer.now + delay * second)
+    _ = pacer.slow_down(if only_pauses { ["long", "short"] } else { ["long"] }, 0)
+  }
+
+  for _ in 0..calls { _ = pacer.join(flat(1, ["long"])) }
+  pacer.advance(pacer.limits[0].slowdown.paused_until)
+
+  // It starts from the pace that it shows.
+  var last = calls * pacer.limits[0].percent() * (recovery / 10) / (100 * span)
+  for _ in 0..30 {
+    count = pacer.run_until(pacer.now + recovery / 10).size
+    expect count <= 3 * last + 10
+    last = count
+  }
+
+  expect pacer.lines.is_empty()
+}
+
 test "each slowed limit leaves the gap of its own cost" {
   var pacer = pacer_with([("requests", 10, second), ("tokens", 1000, second)])
   _ = pacer.slow_down(["requests", "tokens"], 0)
