@@ -23,6 +23,7 @@ None.
 13. A `try` that gets `go` is a grant like any other, so all these rules hold for it.
 14. A `try` never takes room that a waiting call will need at its turn, even if that room then
     stands idle.
+15. A slowdown wears off gradually.
 
 ## Other rules
 - A limit can spare a `try` its cost if that fits now, and every waiting call would still have room
@@ -39,7 +40,9 @@ None.
   cheap calls may have used that room.
 - Turns are planned as if every reservation will be spent in full. So after a report, a call may
   still wait for one that went ahead of it, though no longer than was planned.
-- A refusal pauses every limit that it names, and halves only the pace of the shortest window.
+- A refusal pauses every limit that it names, and halves only the pace of the shortest window. The
+  others aren't spaced out afterwards, unless they were still recovering. They then carry on from
+  the pace that they had.
 - A refusal doesn't take back a grant that's already being saved. On a slow disk, that `go` can come
   seconds after the refusal was sent.
 - The date bridges a reboot. If it jumps forward then, old use expires early. If it goes back, the

@@ -1,5 +1,5 @@
 // A named limit, which is a window together with any slowdown that's in force on it.
-import ./slowdown { Percent, Slowdown }
+import ./slowdown { Slowdown }
 import ./window { Cost, Span, Window }
 
 pub data Limit { name: Text, window: Window, recovery: Span, slowdown: Slowdown = Slowdown {} }
@@ -38,7 +38,7 @@ fn Limit.next_grant_after(self, cost: Cost, time: Int) -> Int {
   @slowdown.next_after(time, even_gap, @recovery)
 }
 
-pub fn Limit.percent(self) -> Percent { @slowdown.percent_at(@window.now, @recovery) }
+pub fn Limit.percent(self) -> Int { @slowdown.pace_at(@window.now, @recovery) }
 
 pub spec fn Limit.is_after_holding(self, before: Limit, cost: Cost) -> Bool {
   window = before.window

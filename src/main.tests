@@ -194,6 +194,8 @@ test "a refusal pauses and slows a limit, until it recovers or is resumed" with 
     expect 0.95s < time_of("acquire second") - first < 1.05s
 
     wait(1m)
+    expect has_status("second used=0/2 window=1s waiting=0 pace=200% ")
+    wait(4m)
     expect pacer("status").stdout.count("pace=100%") == 3
     _ = time_of("refused --retry-after 1h second")
     waiting = start_command("acquire second")
@@ -1378,5 +1380,23 @@ test "a limit that was never refused, or has been resumed, spaces no calls out" 
     }
 
     beside(1000, "acquire 1 hour", () => wait_for(3s, () => used("hour") == 1000))
+  })
+}
+
+test "a limit that's paused as it loosens keeps its pace, even if it's left out" with scenarios {
+  with_daemon(() => {
+    start_with("second=1/1s day=5000/1d", recovery: "100h")
+    _ = time_of("refused day")
+    wait(61h)
+    _ = time_of("refused second day")
+    wait(1m)
+    start_with("other=1/1s")
+    _ = time_of("acquire other")
+    wait(2h)  // The log is compacted meanwhile.
+    start_with("day=5000/1d", recovery: "100h")
+    expect has_status(" pace=400% ")
+
+    _ = time_of("refused day")
+    expect has_status(" pace=50% ")
   })
 }

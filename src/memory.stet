@@ -204,7 +204,7 @@ pub fn Memory.left_out_of(self, rules: [Rule], now: Time) -> List<Change> {
     inside = after_refunds(total.uses, total.refunds).filter(use => use.at > now - total.span)
 
     // The run that brings it back may have any length of recovery.
-    is_slowed = any recovery: Span { total.slowdown.percent_at(now, recovery) < 100 }
+    is_slowed = any recovery: Span { total.slowdown.pace_at(now, recovery) != 100 }
     matters = inside.size > 0 or total.slowdown.paused_until > now or is_slowed
     if matters and not rules.any(rule => rule.name == name) {
       any change in result {
@@ -219,7 +219,7 @@ pub fn Memory.left_out_of(self, rules: [Rule], now: Time) -> List<Change> {
   for name, total in @limits {
     if rules.any(rule => rule.name == name) { continue }
     uses = after_refunds(total.uses, total.refunds).filter(use => use.at + total.span > now)
-    if not uses.is_empty() or total.slowdown.paused_until > now or total.slowdown.percent < 100 {
+    if not uses.is_empty() or total.slowdown.paused_until > now or total.slowdown.points() > 0 {
       kept.push(Change { ..total, uses, refunds: [] })
     }
   }

@@ -147,7 +147,7 @@ const second = 1_000_000
 test "a refusal pauses all of its limits, and slows the shortest" {
   var pacer = pacer_with([("second", 1, second), ("day", 1000, 86_400 * second), ("other", 1, 10)])
   _ = pacer.slow_down(["day", "second"], 5 * second)
-  expect pacer.limits.map(limit => Int(limit.percent())) == [50, 100, 100]
+  expect pacer.limits.map(limit => limit.percent()) == [50, 100, 100]
 
   _ = (pacer.join(flat(1, ["day"])), pacer.join(flat(1, ["other"])))
   expect pacer.run_until(5 * second) == [(1, 0), (0, 5 * second)]

@@ -27,9 +27,33 @@ test "the pace never falls to nothing" {
   expect slowdown.percent == 1
 }
 
-test "grants are spaced out, but not beyond the end of the recovery" {
+test "after the climb, the pace doubles every tenth of a recovery, twenty times" {
+  slowdown = Slowdown {}.refused(0)
+  expect [50, 51, 60, 61, 250, 251].map(at => slowdown.pace_at(at * second, recovery))
+    == [99, 200, 200, 400, 100 << 20, 100]
+  expect slowdown.over_at(recovery) == 251 * second
+}
+
+test "a refusal while the pace loosens brings it to half, or only holds it if it just pauses" {
+  slowdown = Slowdown {}.refused(0)
+  expect slowdown.refused(76 * second).pace_at(77 * second, recovery) == 50
+
+  paused = slowdown.after_refusal(76 * second, 9 * second, false, recovery)
+  expect [76, 89, 90].map(at => paused.pace_at(at * second, recovery)) == [800, 800, 1600]
+  expect paused.over_at(recovery) == 260 * second
+  expect paused.refused(80 * second).pace_at(85 * second, recovery) == 50
+}
+
+test "a limit that was only paused isn't slowed afterwards" {
+  recovered = each(Slowdown {}, Slowdown {}.refused(0))
+  expect recovered.after_refusal(251 * second, 0, false, recovery).over_at(recovery) == 252 * second
+}
+
+test "grants are spaced out, but not beyond the next doubling or the end of the recovery" {
   slowdown = Slowdown {}.refused(0)
   expect slowdown.next_after(second, second, recovery) == 3 * second
   expect slowdown.next_after(second, 3600 * second, recovery) == 51 * second
-  expect slowdown.next_after(51 * second, second, recovery) == 51 * second
+  expect slowdown.next_after(51 * second, second, recovery) == 51 * second + second / 2
+  expect slowdown.next_after(51 * second, 3600 * second, recovery) == 61 * second
+  expect slowdown.next_after(251 * second, 3600 * second, recovery) == 251 * second
 }

@@ -13,7 +13,7 @@ pub data Reading { boot: Text?, since_boot: Size, date: Moment }
 pub data Stamp { time: Time, reading: Reading }
 
 // After this long, every use has expired, and every pause and recovery is over.
-const longest_memory = 2 * max_span
+const longest_memory = 4 * max_span
 
 // Returns the time on the daemon's clock, given the last stamp that an earlier run saved.
 fn time_at(reading: Reading, last: Stamp) -> Time {
