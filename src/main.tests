@@ -1400,3 +1400,18 @@ test "a limit that's paused as it loosens keeps its pace, even if it's left out"
     expect has_status(" pace=50% ")
   })
 }
+
+test "a shorter --recovery leaves no gap from an earlier run" with scenarios {
+  with_daemon(() => {
+    start_with("day=5000/1d", recovery: "1d")
+    expect exchange("refused 0 day\n") == "ok\n"
+    expect exchange("acquire 1000 day\n") == "wait 1000\ngo\n"
+    start_with("day=5000/1d", recovery: "1d")
+    expect (seconds_to_wait("day") + 30) / 60 == 576
+
+    start_with("day=5000/1d", recovery: "2s")
+    wait(8s)
+    expect exchange("estimate 1 day\n") == "wait 0\n" and exchange("try 1 day\n") == "go\n"
+    expect has_status("day used=1001/5000 window=24h0m0s waiting=0 pace=100% ")
+  })
+}
