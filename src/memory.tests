@@ -81,3 +81,39 @@ test "the receipt of a grant that wasn't settled runs from the next start, as it
   _ = memory.reopen(600)
   expect memory.reservations.is_empty() and memory.next_receipt == 1
 }
+
+type Recovery = Int where 1 <= it <= 1_000_000_000
+type SmallCost = Int where 1 <= it <= 4
+type Step = refuse(halves_pace: Bool) | grant(SmallCost) | restart(Recovery)
+type Steps = List<(Step, u16)> where it.size <= 12
+
+test "whatever earlier runs did, a gap ends by this run's next change of pace after the climb" (
+  first_recovery: Recovery,
+  steps: Steps,
+) {
+  rule = Rule { name: "api", capacity: 50, span: 86_400_000_000 }
+  var limit = Memory().restore(rule, first_recovery, 0)
+  for (step, ms) in steps {
+    now = limit.window.now + Int(ms) * 1000
+    limit.window.advance(now)
+    match step {
+      :refuse(halves_pace) => limit.slow_down(0, halves_pace)
+      :grant(cost) => if limit.ready_at(cost) == now { limit.hold(cost) }
+      :restart(recovery) => {
+        var memory = Memory()
+        memory.apply(Entry { stamp: stamp_at(now), changes: [whole_state_of(limit)] })
+        memory.apply(memory.opening_entry(stamp_at(now), [rule]))
+        restored = memory.restore(rule, recovery, now)
+        if recovery >= limit.recovery { expect restored.ready_at(1) == limit.ready_at(1) }
+        limit = restored
+      }
+    }
+
+    // So none outlasts the slowdown, or hides a leap in the pace.
+    last_moment = limit.ready_at(1) - 1
+    if last_moment >= max(now, limit.slowdown.paused_until) {
+      pace = limit.slowdown.pace_at(last_moment, limit.recovery)
+      expect pace < 100 or (pace > 100 and pace == limit.percent())
+    }
+  }
+}
