@@ -23,7 +23,7 @@ None.
 13. A `try` that gets `go` is a grant like any other, so all these rules hold for it.
 14. A `try` never takes room that a waiting call will need at its turn, even if that room then
     stands idle.
-15. A slowdown wears off gradually.
+15. A slowdown wears off gradually, and leaves no gap behind once it's over.
 
 ## Other rules
 - A limit can spare a `try` its cost if that fits now, and every waiting call would still have room
@@ -72,7 +72,7 @@ None.
   window is lengthened, use that had already left it may be gone, and so may any that's older than
   its newest 10^16 of cost. While a window has that much, a report frees nothing in it.
 - Pauses and paces are remembered in the same way. A run's `--recovery` applies to earlier runs'
-  refusals too.
+  refusals too, and a gap that they left ends by the time that its pace next doubles.
 - A limit that a request names twice counts once if its costs agree. Otherwise the request is
   `invalid`. That goes for `spent` too.
 - A report that names a limit that isn't served is `invalid`, whether or not its receipt is open.

@@ -94,7 +94,9 @@ pub fn State.new(take remembered: Memory, rules: [Rule], recovery: Span, places:
           (old remembered).uses_of(rule.name) + unsettled,
           (old remembered).refunds_of(rule.name),
         )
-        and limit.slowdown == (old remembered).slowdown_of(rule.name)
+        and limit.recovery == recovery
+        and limit.slowdown
+          == (old remembered).slowdown_of(rule.name).carried_over(result.pacer.now, recovery)
     }
   }
 

@@ -186,7 +186,8 @@ pub fn after_refunds(uses: [Use], refunds: [Use]) -> List<Use> {
 
 // Rebuilds a limit, once the opening entry has been applied.
 pub fn Memory.restore(self, rule: Rule, recovery: Span, now: Time) -> Limit {
-  claim result.name == rule.name and result.slowdown == @slowdown_of(rule.name)
+  claim result.name == rule.name and result.recovery == recovery
+  claim result.slowdown == @slowdown_of(rule.name).carried_over(now, recovery)
   claim (result.window.capacity, result.window.span) == (rule.capacity, rule.span)
   claim result.window.earlier == after_refunds(@uses_of(rule.name), @refunds_of(rule.name))
 
@@ -194,7 +195,7 @@ pub fn Memory.restore(self, rule: Rule, recovery: Span, now: Time) -> Limit {
     else return Limit { name: rule.name, window: Window(rule.capacity, rule.span, now), recovery }
 
   window = Window(rule.capacity, rule.span, now, after_refunds(total.uses, total.refunds))
-  Limit { name: rule.name, window, recovery, slowdown: total.slowdown }
+  Limit { name: rule.name, window, recovery, slowdown: total.slowdown.carried_over(now, recovery) }
 }
 
 // Returns what still matters of the limits that this run wasn't given, in case they come back.

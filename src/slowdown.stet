@@ -85,6 +85,15 @@ fn Slowdown.next_step_at(self, time: Int, recovery: Span) -> Int {
   )
 }
 
+// Returns what's in force of a slowdown from an earlier run, whose recovery may have been longer.
+pub fn Slowdown.carried_over(self, now: Time, recovery: Span) -> Slowdown {
+  // The pause and the pace stay, and no gap outlasts this run's recovery.
+  claim result == Slowdown { ..self, next_grant_at: result.next_grant_at }
+  claim result.open_at() <= max(now, @over_at(recovery))
+
+  Slowdown { ..self, next_grant_at: min(@next_grant_at, @next_step_at(now, recovery)) }
+}
+
 // Returns the slowdown after a refusal. The pace stays where it is until the pause is over.
 pub fn Slowdown.after_refusal(
   self,
