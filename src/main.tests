@@ -1415,3 +1415,34 @@ test "a shorter --recovery leaves no gap from an earlier run" with scenarios {
     expect has_status("day used=1001/5000 window=24h0m0s waiting=0 pace=100% ")
   })
 }
+
+fn with_key_paused(scene: fn()) {
+  with_daemon(() => {
+    start_with("keyA=10/1s keyB=10/1s day=5000/1d")
+    expect exchange("refused 3600000 keyA\n") == "ok\n"
+    scene()
+  })
+}
+
+test "calls that wait for a paused key don't stop another key, even if they fill the queue"
+    with scenarios {
+  count = each(1, 2000)
+  with_key_paused(() => beside(count, "acquire 1 keyA day", () => {
+    wait_for(1m, () => has_status(" waiting={count} "))
+    expect exchange("estimate 1 keyB day\n") == "wait 0\n"
+    expect exchange("acquire 1 keyB day\n") == "go\n" and used("day") == 1
+  }))
+}
+
+test "another key may take only the room that the paused key's calls leave" with scenarios {
+  with_key_paused(() => {
+    paused = start_command("acquire keyA day=4000")
+    expect paused.wait_for_exit(1s) is none
+    expect exchange("acquire 1 keyB day=1000\n") == "go\n"
+    expect start_command("acquire keyB day").wait_for_exit(1s) is none
+
+    expect exchange("resume keyA\n") == "ok\n"
+    expect paused.wait_for_exit(100ms) == 0
+    expect has_status("day used=5000/5000 window=24h0m0s waiting=1 ")
+  })
+}
