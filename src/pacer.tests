@@ -665,3 +665,35 @@ test "a short queue does as a longer one would, unless that leaves too many wait
     }
   }
 }
+
+fn Pacer.waiters(self) -> List<Waiter> { @lines.flat_map(line => [line.first] + line.rest) }
+
+fn Pacer.has_room_for_all(self, position: Size, last: Ticket) -> Bool {
+  limit = @limits[position]
+  total = @waiters().sum(waiter => if waiter.ticket <= last { waiter.costs[position] } else { 0 })
+  limit.slowdown.paused_until <= @now
+    and limit.percent() == 100
+    and limit.window.used + limit.window.held + total <= limit.window.capacity
+}
+
+test "no call is left waiting whose limits have room for it and all the older ones" (
+  arrivals: List<(Event, Call, u8?)>,
+) {
+  var pacer = pacer_with([("a", 4, 10), ("b", 12, 35 * second), ("c", 20, 900 * second)])
+  for (event, call, leaver) in arrivals {
+    match event {
+      :refuse(report) => _ = pacer.slow_down(report.names(), 20 * second)
+      :resume(report) => _ = pacer.resume(report.names())
+      else => {}
+    }
+
+    _ = pacer.join(call.costs())
+    if leaver is some(choice) { pacer.withdraw(choice % pacer.next_ticket) }
+    _ = pacer.run_until(
+      pacer.now + call.delay * (if event is :pass_second { 9 * second } else { 1 })
+    )
+    for line in pacer.lines {
+      expect not line.limits.all(position => pacer.has_room_for_all(position, line.first.ticket))
+    }
+  }
+}
