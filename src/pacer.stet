@@ -21,7 +21,12 @@ pub data Waiter { ticket: Ticket, costs: Frozen<List<Amount>> }
 
 // The calls that wait for the very same limits. Only the first of them competes with other lines,
 // so choosing a call takes no longer when the lines are long.
-pub data Line { limits: List<Size>, first: Waiter, rest: List<Waiter> = [] }
+pub data Line {
+  limits: List<Size>,
+  ahead: List<Int>,  // for each of those, what the calls older than `first` are waiting to take
+  first: Waiter,
+  rest: List<Waiter> = [],
+}
 
 // A call whose costs are held in its limits, until it's settled.
 pub data Grant { ticket: Ticket, costs: Frozen<List<Amount>>, limits: List<Size> }
@@ -41,6 +46,7 @@ pub type Pacer {
   pub readonly lines: List<Line> = [],
   pub readonly places: Size,  // how many calls may wait at once
   next_ticket: Ticket = 0,
+  wanted: List<Int>,  // for each limit, what all the waiting calls will take
 }
   claim every limit in @limits { limit.window.now == @now }
 
@@ -137,7 +143,7 @@ spec fn are_named(limits: [Limit], positions: [Size], names: [Text]) -> Bool {
 pub fn Pacer.new(take limits: List<Limit>, now: Time, places: Size = max_waiting) -> Pacer {
   require limits.all(limit => limit.window.now == now)
 
-  Pacer { now, limits, places }
+  Pacer { now, wanted: List.filled(limits.size, 0), limits, places }
 }
 
 pub fn Pacer.advance(edit self, now: Time) {
@@ -251,15 +257,16 @@ fn Pacer.line_up(edit self, costs: Costs) -> Ticket {
     }
   }
 
-  Line { limits, first: waiter, .. } = @line_of(costs)
+  Line { limits, ahead, first: waiter, .. } = @line_of(costs)
   @next_ticket += 1
+  for position, edit total in @wanted { total += waiter.costs[position] }
   if @lines.find_where(line => line.limits == limits) is some(position) {
     // It shares a limit with this line, so its way isn't clear.
     prove if not limits.is_empty() { limits.has(limits[0]) and costs.has(@limits[limits[0]].name) }
 
     @lines[position].rest.push(waiter)
   } else {
-    @lines.push(Line { limits, first: waiter })
+    @lines.push(Line { limits, ahead, first: waiter })
   }
 
   waiter.ticket
@@ -287,7 +294,7 @@ fn Pacer.line_of(self, costs: Costs) -> Line {
   by_position: List<Amount> = @limits.map(limit => cost_of(costs, limit.name))
   waiter = Waiter { ticket: @next_ticket, costs: Frozen.of(by_position) }
 
-  Line { limits, first: waiter }
+  Line { ahead: limits.map(position => @wanted[position]), limits, first: waiter }
 }
 
 fn cost_of(costs: Costs, name: Text) -> Amount {
@@ -301,17 +308,14 @@ pub fn Pacer.withdraw(edit self, ticket: Ticket) {
   claim calls_in(@lines) <= calls_in(old @lines)
   claim not has_ticket(@lines, ticket) or calls_in(@lines) == calls_in(old @lines) - 1
 
-  if @lines.find_where(line => line.first.ticket == ticket) is some(position) {
-    @remove_first(position)
-  } else {
-    for index, edit line in @lines {
-      invariant every done in 0..index {
-        every waiter in @lines[done].rest { waiter.ticket != ticket }
-      }
+  position = @lines.find_where(line => {
+    line.first.ticket == ticket or line.rest.any(waiter => waiter.ticket == ticket)
+  }) else return
 
-      line.rest.retain(waiter => waiter.ticket != ticket)
-    }
-  }
+  place = @lines[position].rest.find_where(waiter => waiter.ticket == ticket)
+    else return @remove_first(position)
+  waiter = @lines[position].rest.remove(place)
+  deduct(edit @lines, edit @wanted, waiter)
 }
 
 fn Pacer.remove_first(edit self, position: Size) {
@@ -319,10 +323,37 @@ fn Pacer.remove_first(edit self, position: Size) {
   claim calls_in(@lines) == calls_in(old @lines) - 1
 
   var line = @lines.remove(position)
+  deduct(edit @lines, edit @wanted, line.first)
   if line.rest.is_empty() { return }
-  line.first = line.rest.remove(0)
+
+  gone = replace(edit line.first, line.rest.remove(0))
+  for other in @lines { count_ahead(edit line, other, gone.ticket) }
   place = @lines.find_where(other => other.first.ticket > line.first.ticket) else @lines.size
   @lines.insert(place, line)
+}
+
+// Takes a call that has stopped waiting out of the totals.
+fn deduct(edit lines: List<Line>, edit wanted: List<Int>, waiter: Waiter) {
+  for position, edit total in wanted { total -= waiter.costs[position] }
+  for edit line in lines {
+    if line.first.ticket > waiter.ticket {
+      for index, position in line.limits { line.ahead[index] -= waiter.costs[position] }
+    }
+  }
+}
+
+// Adds to what's ahead of a line the calls of another that came from `since` until its first call.
+fn count_ahead(edit line: Line, other: Line, since: Ticket) {
+  if since <= other.first.ticket < line.first.ticket { add_ahead(edit line, other.first) }
+  start = other.rest.partition_point(waiter => waiter.ticket < since)
+  for waiter in other.rest[start..] {
+    if waiter.ticket >= line.first.ticket { return }
+    add_ahead(edit line, waiter)
+  }
+}
+
+fn add_ahead(edit line: Line, waiter: Waiter) {
+  for index, position in line.limits { line.ahead[index] += waiter.costs[position] }
 }
 
 // Returns when a line's first call could go if nobody else were waiting.
@@ -677,15 +708,14 @@ fn Pacer.turns_beside(self, call: Line) -> List<Time>? {
     any position in call.limits { line.limits.has(position) }
   }
 
-  wanted = @waiting_costs()
-  if call.limits.all(position => wanted[position] == 0) { return List<Time>() }
+  if call.limits.all(position => @wanted[position] == 0) { return List<Time>() }
 
   var future = copy self, taken = List.filled(@limits.size, 0), turns = List<Time>()
   future.charge_all_held()
   while future.next_turn() is some(turn) {
     turns.push(turn.at)
     has_room_for_rest = call.limits.all(position => {
-      taken[position] == wanted[position] or @can_spare(call, position, wanted[position], turn.at)
+      taken[position] == @wanted[position] or @can_spare(call, position, @wanted[position], turn.at)
     })
 
     if has_room_for_rest { break }
@@ -705,23 +735,6 @@ fn Pacer.turns_beside(self, call: Line) -> List<Time>? {
 fn Pacer.can_spare(self, call: Line, position: Size, wanted: Int, turn: Int) -> Bool {
   cost = call.first.costs[position]
   cost == 0 or @limits[position].can_spare(cost, wanted, turn)
-}
-
-// Returns what all the waiting calls will take from each limit.
-fn Pacer.waiting_costs(self) -> List<Int> {
-  claim every position, total in result {
-    total == 0 or any line in @lines { line.limits.has(position) }
-  }
-
-  var totals = List.filled(@limits.size, 0)
-  for line in @lines {
-    for position in line.limits {
-      totals[position] += line.first.costs[position]
-        + line.rest.sum(waiter => waiter.costs[position])
-    }
-  }
-
-  totals
 }
 
 fn hold(edit limits: List<Limit>, grant: Grant) {

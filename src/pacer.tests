@@ -668,9 +668,30 @@ test "a short queue does as a longer one would, unless that leaves too many wait
 
 fn Pacer.waiters(self) -> List<Waiter> { @lines.flat_map(line => [line.first] + line.rest) }
 
+fn Pacer.total_before(self, ticket: Ticket, position: Size) -> Int {
+  @waiters().sum(waiter => if waiter.ticket < ticket { waiter.costs[position] } else { 0 })
+}
+
+test "the totals of what's waiting stay right as calls come and go" (arrivals: List<(Call, u8?)>) {
+  var pacer = pacer_with(three_limits)
+  for (call, leaver) in arrivals {
+    _ = pacer.join(call.costs())
+    if leaver is some(choice) { pacer.withdraw(choice % pacer.next_ticket) }
+    _ = pacer.run_until(pacer.now + call.delay)
+    for position, total in pacer.wanted {
+      expect total == pacer.total_before(pacer.next_ticket, position)
+    }
+
+    for line in pacer.lines {
+      expect line.ahead
+        == line.limits.map(position => pacer.total_before(line.first.ticket, position))
+    }
+  }
+}
+
 fn Pacer.has_room_for_all(self, position: Size, last: Ticket) -> Bool {
   limit = @limits[position]
-  total = @waiters().sum(waiter => if waiter.ticket <= last { waiter.costs[position] } else { 0 })
+  total = @total_before(last + 1, position)
   limit.slowdown.paused_until <= @now
     and limit.percent() == 100
     and limit.window.used + limit.window.held + total <= limit.window.capacity
