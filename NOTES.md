@@ -24,17 +24,20 @@ None.
 14. A `try` never takes room that a waiting call will need at its turn, even if that room then
     stands idle.
 15. A slowdown wears off gradually, and leaves no gap behind once it's over.
+16. A limit that has room for a call and all the older waiting calls together doesn't hold that call
+    back, unless it's paused or slowed.
 
 ## Other rules
 - A limit can spare a `try` its cost if that fits now, and every waiting call would still have room
   at its planned turn, outside any gap that the `try` leaves. That goes for calls far back in the
-  queue too. Room that a waiting call needs isn't spare just because a grant that's still being saved
+  queue too, and a call that will pass older ones by rule 16 needs their room as well. Room that a waiting call needs isn't spare just because a grant that's still being saved
   might leave the window first. A `try` can still change which waiting calls give way to which.
 - Apart from a `try`, calls that name the very same limits go in the order that they arrived,
   whatever their costs.
 - A call that waits for a limit holds back later calls on that limit, even cheap ones that would
-  fit. But a later call may go first if its cost will have left the shared windows before the earlier
-  one could go, or if it's a `try` that they can spare.
+  fit. But a later call may go first if each limit that they share either has room for all (rule 16),
+  or will be clear of its cost before the earlier one could go. So may a `try` that they can spare.
+- A limit counts as slowed until its pace has finished loosening.
 - Cheap calls may delay a call that's giving way to an older one, but never starve it. Room is kept
   for it at its planned time. If the older call is then put off, its turn could come sooner, and
   cheap calls may have used that room.

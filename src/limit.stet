@@ -22,6 +22,13 @@ pub fn Limit.clear_at(self, cost: Cost, time: Int) -> Int {
   max(time + @window.span, @next_grant_after(cost, time))
 }
 
+// Returns when the limit will have room for all of `total` at once, with no pause or slowdown left.
+// From then on, the calls that make it up can go in any order.
+pub fn Limit.all_fit_at(self, total: Int) -> Int? {
+  if total > @window.capacity { return none }
+  max(@window.room_at(total), @slowdown.over_at(@recovery))
+}
+
 // Returns whether waiting calls could still have taken `wanted` by `turn`, after a grant now. All
 // that's held counts until then, since nobody knows which of those grants will be charged first.
 pub fn Limit.can_spare(self, cost: Cost, wanted: Int, turn: Int) -> Bool {

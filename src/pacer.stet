@@ -1,8 +1,9 @@
 // Decides who goes next. It uses no ports: the caller says what time it is.
 //
-// Calls that share a limit go in the order that they arrived, with two exceptions. A later call may
-// go first if its cost will have left the shared windows before the earlier one could go anyway.
-// And a `try` may take room that no waiting call will need at its turn.
+// Calls that share a limit go in the order that they arrived, with three exceptions. A later call
+// may go first if its cost will have left that window before the earlier one could go anyway, or if
+// the limit isn't slowed and has room for it and all the older calls together. And a `try` may take
+// room that no waiting call will need at its turn.
 import ./limit { Limit }
 import ./slowdown { Slowdown }
 import ./window { Amount, Cost, Time, Use }
@@ -394,7 +395,9 @@ spec fn is_unhindered(limits: [Limit], lines: [Line], index: Int, now: Time) -> 
   }
 }
 
-pub data Turn { line: Size, at: Int }
+// If a turn is now, `shared` has the limits on which it only passes older calls because they all
+// fit.
+pub data Turn { line: Size, at: Int, shared: List<Size> = [] }
 
 // Returns which line goes next and when, if nothing changes meanwhile.
 pub fn Pacer.next_turn(self) -> Turn? {
@@ -456,7 +459,15 @@ pub fn Pacer.next_turn(self) -> Turn? {
 
     start = start_of(@limits, line, @now, needed_at)
     prove if is_unhindered(@limits, @lines, index, @now) { start == ready_at(@limits, line, @now) }
-    if start == @now { return Turn { line: index, at: start } }
+    if start == @now {
+      shared = line.limits.filter(position => {
+        needed_at[position] is some(needed)
+          and @limits[position].clear_at(line.first.costs[position], @now) >= needed
+      })
+
+      return Turn { line: index, at: start, shared }
+    }
+
     if next is none or (next is some(turn) and start < turn.at) {
       next = Turn { line: index, at: start }
     }
@@ -486,16 +497,32 @@ fn start_of(limits: [Limit], line: Line, now: Time, needed_at: [Int?]) -> Int {
         >= result
   }
 
-  ready = ready_at(limits, line, now)
-  var start = ready
-  for position in line.limits {
-    needed = needed_at[position] else continue
-    if limits[position].clear_at(line.first.costs[position], ready) >= needed {
-      start = max(start, needed)
-    }
-  }
+  var earliest = ready_at(limits, line, now)
+  loop {
+    var start = earliest, shared_at = earliest
+    for index, position in line.limits {
+      needed = needed_at[position] else continue
+      if needed <= start
+          or limits[position].clear_at(line.first.costs[position], earliest) < needed {
+        continue
+      }
 
-  start
+      if all_fit_at(limits, line, index) is some(time) and time < needed {
+        shared_at = max(shared_at, time)
+      } else {
+        start = needed
+      }
+    }
+
+    if start >= shared_at { return start }
+    earliest = shared_at  // By then, it may be in the way on another limit.
+  }
+}
+
+// Returns when one of a line's limits will have room for its first call and all the older ones.
+fn all_fit_at(limits: [Limit], line: Line, index: Size) -> Int? {
+  position = line.limits[index]
+  limits[position].all_fit_at(line.ahead[index] + line.first.costs[position])
 }
 
 pub fn Pacer.can_grant(self) -> Bool { @next_turn() is some(turn) and turn.at == @now }
@@ -563,9 +590,13 @@ pub fn Pacer.grant_next(edit self) -> Grant? {
   turn = try @next_turn()
   if turn.at > @now { return none }
 
-  line = @lines[turn.line]
+  @grant_first(turn.line)
+}
+
+fn Pacer.grant_first(edit self, position: Size) -> Grant {
+  line = @lines[position]
   grant = Grant { ticket: line.first.ticket, costs: line.first.costs, limits: line.limits }
-  @remove_first(turn.line)
+  @remove_first(position)
   hold(edit @limits, grant)
   grant
 }
@@ -681,10 +712,15 @@ fn Pacer.spares_fronts(self, call: Line) -> Bool {
     }
 
     ready = ready_at(@limits, line, @now)
-    gives_way = line.limits.any(position => {
-      needed_at[position] is some(needed)
-        and @limits[position].clear_at(line.first.costs[position], ready) >= needed
-    })
+    var gives_way = false
+    for place, position in line.limits {
+      if needed_at[position] is some(needed)
+          and @limits[position].clear_at(line.first.costs[position], ready) >= needed
+          and not (all_fit_at(@limits, line, place) is some(time) and time <= ready) {
+        gives_way = true
+        break
+      }
+    }
 
     if not gives_way
         and not line.limits.all(
@@ -719,14 +755,20 @@ fn Pacer.turns_beside(self, call: Line) -> List<Time>? {
     })
 
     if has_room_for_rest { break }
-
-    future.advance(turn.at)
-    grant = future.grant_next() else continue
-    future.settle(grant, true)
-    for position in grant.limits {
-      taken[position] += grant.costs[position]
-      if not @can_spare(call, position, taken[position], turn.at) { return none }
+    if turn.at > future.now {
+      future.advance(turn.at)
+      continue
     }
+
+    // A call that passes older ones because they all fit needs their room too.
+    line = future.lines[turn.line]
+    for index, position in line.limits {
+      taken[position] += line.first.costs[position]
+      passed = if turn.shared.has(position) { line.ahead[index] } else { 0 }
+      if not @can_spare(call, position, taken[position] + passed, turn.at) { return none }
+    }
+
+    future.settle(future.grant_first(turn.line), true)
   }
 
   turns

@@ -94,8 +94,8 @@ test "cheap calls don't starve an expensive one while the oldest waits for anoth
 }
 
 test "cheap calls don't starve an expensive one that's giving way to an older call" {
-  var pacer = pacer_with([("gate", 1, 55), ("shared", 20, 100), ("a", 10, 10)])
-  _ = pacer.join(flat(1, ["gate"]))
+  var pacer = pacer_with([("gate", 1, 55), ("shared", 20, 55), ("a", 10, 10)])
+  _ = pacer.join(Map.of_pairs([("gate", 1), ("shared", 10)]))
   _ = pacer.run_until(0)
   oldest = pacer.join(flat(1, ["gate", "shared"]))
   expensive = pacer.join(flat(10, ["shared", "a"]))
@@ -109,7 +109,8 @@ test "cheap calls can delay a call that's giving way, if its turn then comes soo
   var pacer = pacer_with([("gate", 1, 50), ("slow", 1, 80), ("shared", 20, 40), ("a", 10, 5)])
   _ = pacer.join(flat(1, ["gate", "slow"]))
   _ = pacer.run_until(45)
-  _ = (pacer.join(flat(1, ["gate"])), pacer.join(flat(1, ["gate", "slow", "shared"])))
+  _ = pacer.join(flat(1, ["gate"]))
+  _ = pacer.join(Map.of_pairs([("gate", 1), ("slow", 1), ("shared", 11)]))
 
   // It gives way until 80. But at 50 the older call is put off until 100, and leaves it room.
   expensive = pacer.join(flat(10, ["shared", "a"]))
@@ -124,6 +125,28 @@ test "calls that wait for a long limit don't block a short one that they share" 
   _ = pacer.join(flat(1, ["long", "short"]))  // It would fit, but it's behind the one before.
   _ = pacer.join(flat(2, ["short"]))
   expect pacer.run_until(5000) == [(0, 0), (3, 0), (1, 1000), (2, 2000)]
+}
+
+test "a call passes a paused one as soon as their limit has room for both, and isn't slowed" {
+  var pacer = pacer_with([("paused", 1, 10), ("day", 10, 1000 * second)])
+  expect pacer.tries(flat(5, ["day"]))
+  pacer.advance(900 * second)
+  is_slowed = each(false, true)
+  if is_slowed { _ = pacer.slow_down(["day"], 0) }
+  _ = pacer.slow_down(["paused"], 500 * second)
+  _ = pacer.join(Map.of_pairs([("paused", 1), ("day", 5)]))
+  later = pacer.join(flat(1, ["day"]))
+  expect pacer.run_until(1300 * second) == [(later, (if is_slowed { 1151 } else { 1000 }) * second)]
+}
+
+test "a call that's waiting to share one limit isn't due then if it will be in the way on another" {
+  var pacer = pacer_with([("gate", 1, 120), ("long", 10, 1000), ("short", 1, 50)])
+  expect pacer.tries(flat(5, ["long"]))
+  pacer.advance(900)
+  expect pacer.tries(flat(1, ["gate"]))
+  _ = pacer.join(Map.of_pairs([("gate", 1), ("long", 5), ("short", 1)]))
+  _ = pacer.join(flat(1, ["long", "short"]))
+  expect pacer.next_turn()?.at == 1020 and pacer.run_until(1100) == [(2, 1020), (3, 1070)]
 }
 
 test "those behind a call that withdraws move up" {
@@ -268,12 +291,22 @@ test "a try may take just the room that no waiting call needs at its turn" {
 }
 
 test "a try leaves room for a call behind the oldest, even one that's giving way" {
-  var pacer = pacer_with([("gate", 1, 55), ("shared", 20, 100), ("a", 100, 10)])
-  expect pacer.tries(flat(1, ["gate"]))
+  var pacer = pacer_with([("gate", 1, 55), ("shared", 20, 55), ("a", 100, 10)])
+  expect pacer.tries(Map.of_pairs([("gate", 1), ("shared", 19)]))
   _ = pacer.join(flat(1, ["gate", "shared"]))
   _ = pacer.join(Map.of_pairs([("shared", 1), ("a", 97)]))
   expect pacer.run_until(44).is_empty() and pacer.spare("a") == 100
   expect pacer.run_until(46).is_empty() and pacer.spare("a") == 3
+}
+
+test "a try leaves the room that lets a call pass an older one" {
+  var pacer = pacer_with([("early", 1, 20), ("late", 1, 80), ("day", 100, 100)])
+  expect pacer.tries(flat(30, ["day"]))
+  pacer.advance(50)
+  expect pacer.tries(flat(1, ["early", "late"]))
+  _ = pacer.join(Map.of_pairs([("late", 1), ("day", 40)]))
+  passing = pacer.join(Map.of_pairs([("early", 1), ("day", 25)]))
+  expect pacer.forecast()[passing] == 70 and pacer.spare("day") == 5
 }
 
 test "a try leaves no gap that would last past a waiting call's turn" {
@@ -459,7 +492,7 @@ test "tries never delay the oldest call, or any call in a queue of one line" (
 
 test "a try can let a call go sooner that was giving way needlessly" {
   var pacer = pacer_with(three_limits)
-  for (cost_in, mask) in [([3, 1, 4], 5), ([2, 1, 2], 5), ([1, 1, 4], 6), ([1, 1, 1], 2)] {
+  for (cost_in, mask) in [([3, 1, 4], 5), ([2, 1, 2], 5), ([1, 4, 4], 6), ([1, 3, 1], 2)] {
     _ = pacer.join(Call { delay: 0, cost_in: [cost_in[0], cost_in[1], cost_in[2]], mask }.costs())
   }
 
@@ -474,8 +507,8 @@ test "a call that's granted at another's turn still gets a forecast" {
     ("soon", 1, 60),
     ("later", 1, 100),
     ("last", 1, 1000),
-    ("a", 2, 100),
-    ("b", 2, 950),
+    ("a", 1, 100),
+    ("b", 1, 950),
     ("c", 1, 120),
   ])
   _ = pacer.join(flat(1, ["soon", "later", "last"]))
@@ -509,29 +542,62 @@ fn Model.fits_at(self, call: Call, time: Int) -> Bool {
   })
 }
 
-// Returns the oldest call that may go now.
-fn Model.next(self) -> Waiting? {
+// Returns the first time when a limit has room for this much, if it ever has.
+fn Model.room_at(self, position: Int, total: Int) -> Int? {
+  (_, capacity, span) = three_limits[position]
+  own = @went.filter(went => went.call.uses(position) and went.at + span > @now)
+  ([@now] + own.map(went => went.at + span)).first_where(time => {
+    own.filter(went => went.at + span > time).sum(went => went.cost_in(position)) + total
+      <= capacity
+  })
+}
+
+// Returns what a waiting call and all the older ones will take from a limit.
+fn Model.total_up_to(self, last: Waiting, position: Int) -> Int {
+  @waiting[..=@waiting.find(last) else panic("it's waiting")]
+    .filter(waiting => waiting.call.uses(position))
+    .sum(waiting => waiting.call.cost_in[position])
+}
+
+// Returns the oldest call that may go now, and the limits whose room it shares with older ones.
+fn Model.next_sharing(self) -> (Waiting, List<Int>)? {
   var planned = List<Went>()  // when each of the older calls expects to go
   for waiting in @waiting {
     call = waiting.call
     if planned.any(older => older.call.mask == call.mask) { continue }
 
-    leaving = @went.flat_map(went => three_limits.map(rule => went.at + rule.2))
-    ready = ([@now] + leaving).filter(time => time >= @now and @fits_at(call, time)).min()
+    ready = call.positions()
+        .filter_map(position => @room_at(position, call.cost_in[position]))
+        .max()
       else panic("empty windows have room")
-    var at = ready
-    for position in call.positions() {
-      needed = planned.filter(older => older.call.uses(position)).map(older => older.at).min()
-        else continue
-      if ready + three_limits[position].2 >= needed { at = max(at, needed) }
+
+    // It waits for each older call that it would be in the way of, or else until they all fit.
+    var from = ready, at = ready, shared = List<Int>()
+    loop {
+      var behind = from
+      shared.clear()
+      for position in call.positions() {
+        needed = planned.filter(older => older.call.uses(position)).map(older => older.at).min()
+          else continue
+        if from + three_limits[position].2 < needed { continue }
+        all_fit = @room_at(position, @total_up_to(waiting, position)) else needed
+        if all_fit >= needed { behind = max(behind, needed) }
+        at = max(at, min(needed, all_fit))
+        shared.push(position)
+      }
+
+      if at == behind { break }
+      from = at
     }
 
-    if at == @now { return waiting }
+    if at == @now { return (waiting, shared) }
     planned.push(Went { at, call })
   }
 
   none
 }
+
+fn Model.next(self) -> Waiting? { @next_sharing()?.0 }
 
 fn Model.would_go_at_once(self, call: Call) -> Bool {
   newcomer = Waiting { ticket: -1, call }
@@ -545,7 +611,14 @@ fn Model.can_spare(self, call: Call) -> Bool {
   var future = copy self
   for time in @now..=@now + 200 {
     future.now = time
-    while future.next() is some(next) {
+    while future.next_sharing() is some((next, shared)) {
+      // The call mustn't lose the room that lets it pass older ones either.
+      for position in shared {
+        is_shared = call.uses(position) and time <= @now + three_limits[position].2
+        total = future.total_up_to(next, position) + call.cost_in[position]
+        if is_shared and future.room_at(position, total) != time { return false }
+      }
+
       future.waiting.retain(waiting => waiting.ticket != next.ticket)
       future.went.push(Went { at: time, call: next.call })
       for position in call.positions() {
