@@ -1446,3 +1446,42 @@ test "another key may take only the room that the paused key's calls leave" with
     expect has_status("day used=5000/5000 window=24h0m0s waiting=1 ")
   })
 }
+
+// Runs the scene while a backlog of exports waits, with one more call behind it.
+fn with_exports(count: Size, last: Str, scene: fn()) {
+  with_daemon(() => {
+    start_with("export=1/10m hour=1000/1h")
+    expect exchange("acquire 1 export\n") == "go\n"
+    beside(count, "acquire 1 export", () => {
+      wait_for(1m, () => has_status(" waiting={count} "))
+      beside(1, last, () => {
+        wait_for(1m, () => has_status(" waiting={count + 1} "))
+        scene()
+      })
+    })
+  })
+}
+
+test "a backlog on one limit doesn't shut an idle one" with scenarios {
+  with_exports(each(100, 1999), each("acquire 1 export hour", "acquire 1 export hour=1000"), () => {
+    expect exchange("estimate 1 hour\n") == "wait 0\n"
+    expect exchange("acquire 1 hour\n") == "go\n" and used("hour") == 1
+  })
+}
+
+test "a call still waits if it would delay one that's behind a short backlog" with scenarios {
+  with_daemon(() => {
+    start_with("export=1/10m hour=1000/1h")
+    expect exchange("acquire 1 export\n") == "go\n"
+    scripts = ["export", "export", "export hour=1000", "hour"].map(limits => {
+      script = start_command("acquire {limits}")
+      expect script.wait_for_exit(1s) is none
+      script
+    })
+
+    expect scripts[2].stderr().starts_with("pacer: waiting about 179")
+    expect scripts[3].stderr().starts_with("pacer: waiting about 539")
+    expect scripts[2].wait_for_exit(30m) == 0
+    expect scripts[3].wait_for_exit(59m) is none and scripts[3].wait_for_exit(2m) == 0
+  })
+}
