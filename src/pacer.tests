@@ -791,3 +791,41 @@ test "no call is left waiting whose limits have room for it and all the older on
     }
   }
 }
+
+type IdleSpan = Int where 1 <= it <= 300
+type FewExports = Int where 0 <= it <= 40
+
+test "a call waits for one that's behind a backlog only if it would still be there at its turn" (
+  capacity: SmallCost,
+  backlog: FewExports,
+  idle_span: IdleSpan,
+  arrives_after: Delay,
+) {
+  var pacer = pacer_with([("export", capacity, 10), ("idle", 9, idle_span)])
+  for _ in 0..backlog + capacity { _ = pacer.join(flat(1, ["export"])) }
+  last = pacer.join(Map.of_pairs([("export", 1), ("idle", 9)]))
+  _ = pacer.run_until(arrives_after)
+
+  turn = pacer.forecast().get(last) else return
+  expect (pacer.forecast_new(flat(1, ["idle"])) == pacer.now) == (pacer.now + idle_span < turn)
+}
+
+type Exports = List<(SmallCost, Bool)> where it.size <= 12
+
+test "cheap calls don't delay one that's behind a backlog, even if that turns out to be stuck" (
+  exports: Exports,
+  cost: SmallCost,
+  idle_span: IdleSpan,
+  key_capacity: SmallCost,
+) {
+  var pacer = pacer_with([("export", 4, 10), ("key", key_capacity, 900), ("idle", 9, idle_span)])
+  for (amount, needs_key) in exports {
+    var costs = flat(amount, ["export"])
+    if needs_key { costs["key"] = 1 }
+    _ = pacer.join(costs)
+  }
+
+  last = pacer.join(Map.of_pairs([("export", cost), ("idle", 9)]))
+  turn = pacer.forecast()[last]
+  expect pacer.flood(["idle"], turn + 1).has((last, turn))
+}
