@@ -39,8 +39,8 @@ None.
   or will be clear of its cost before the earlier one could go. So may a `try` that they can spare.
 - A limit counts as slowed until its pace has finished loosening.
 - Cheap calls may delay a call that's giving way to an older one, but never starve it. Room is kept
-  for it at its planned time. If the older call is then put off, its turn could come sooner, and
-  cheap calls may have used that room.
+  for it at its planned time. If the older call is then put off, or a backlog is withdrawn, its turn
+  could come sooner, and cheap calls may have used that room.
 - Turns are planned as if every reservation will be spent in full. So after a report, a call may
   still wait for one that went ahead of it, though no longer than was planned.
 - A refusal pauses every limit that it names, and halves only the pace of the shortest window. The

@@ -22,6 +22,16 @@ pub fn Limit.clear_at(self, cost: Cost, time: Int) -> Int {
   max(time + @window.span, @next_grant_after(cost, time))
 }
 
+// Returns the soonest that the limit could let all of `total` through, a window at a time, if none
+// of it goes before `start`.
+pub fn Limit.drained_at(self, total: Int, start: Int) -> Int {
+  require total >= 1
+  claim result >= start
+
+  windows = (total - 1) / @window.capacity
+  max(start, @ready_at(total - windows * @window.capacity)) + windows * @window.span
+}
+
 // Returns when the limit will have room for all of `total` at once, with no pause or slowdown left.
 // From then on, the calls that make it up can go in any order.
 pub fn Limit.all_fit_at(self, total: Int) -> Int? {

@@ -423,6 +423,9 @@ pub fn Pacer.next_turn(self) -> Turn? {
 
   // For each limit, the earliest time that one of the lines so far could need it.
   var needed_at: List<Int?> = List.filled(@limits.size, none)
+
+  // And its backlog, which is what's ahead of the first line that names it along with another.
+  var backlogs: List<Int?> = List.filled(@limits.size, none)
   var next: Turn? = none
   for index, line in @lines {
     invariant every time in needed_at {
@@ -457,7 +460,7 @@ pub fn Pacer.next_turn(self) -> Turn? {
       }
     }
 
-    start = start_of(@limits, line, @now, needed_at)
+    start = start_of(@limits, line, @now, needed_at, backlogs)
     prove if is_unhindered(@limits, @lines, index, @now) { start == ready_at(@limits, line, @now) }
     if start == @now {
       shared = line.limits.filter(position => {
@@ -472,8 +475,11 @@ pub fn Pacer.next_turn(self) -> Turn? {
       next = Turn { line: index, at: start }
     }
 
-    for position in line.limits {
+    for place, position in line.limits {
       needed_at[position] = min(needed_at[position] else start, start)
+      if backlogs[position] is none and line.limits.size > 1 {
+        backlogs[position] = line.ahead[place]
+      }
     }
   }
 
@@ -482,7 +488,7 @@ pub fn Pacer.next_turn(self) -> Turn? {
 
 // Returns the earliest that a line's first call could go, behind any older call that it would
 // delay.
-fn start_of(limits: [Limit], line: Line, now: Time, needed_at: [Int?]) -> Int {
+fn start_of(limits: [Limit], line: Line, now: Time, needed_at: [Int?], backlogs: [Int?]) -> Int {
   proved require fits(limits, line.limits, line.first.costs) and needed_at.size == limits.size
   claim result >= ready_at(limits, line, now)
   claim every position in line.limits {
@@ -502,15 +508,18 @@ fn start_of(limits: [Limit], line: Line, now: Time, needed_at: [Int?]) -> Int {
     var start = earliest, shared_at = earliest
     for index, position in line.limits {
       needed = needed_at[position] else continue
-      if needed <= start
-          or limits[position].clear_at(line.first.costs[position], earliest) < needed {
-        continue
-      }
+      limit = limits[position]
+      cost = line.first.costs[position]
 
-      if all_fit_at(limits, line, index) is some(time) and time < needed {
+      // Nothing else can hold up a backlog's calls, so this one is sure to go after them all.
+      backlog = backlogs[position] else line.ahead[index]
+      behind = if backlog > 0 { limit.drained_at(backlog + cost, needed) } else { needed }
+      if behind <= start or limit.clear_at(cost, earliest) < needed { continue }
+
+      if all_fit_at(limits, line, index) is some(time) and time < behind {
         shared_at = max(shared_at, time)
       } else {
-        start = needed
+        start = behind
       }
     }
 

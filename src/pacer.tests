@@ -106,10 +106,11 @@ test "cheap calls don't starve an expensive one that's giving way to an older ca
 }
 
 test "cheap calls can delay a call that's giving way, if its turn then comes sooner than planned" {
-  var pacer = pacer_with([("gate", 1, 50), ("slow", 1, 80), ("shared", 20, 40), ("a", 10, 5)])
+  var pacer =
+    pacer_with([("gate", 1, 50), ("slow", 1, 80), ("shared", 20, 40), ("a", 10, 5), ("b", 1, 1)])
   _ = pacer.join(flat(1, ["gate", "slow"]))
   _ = pacer.run_until(45)
-  _ = pacer.join(flat(1, ["gate"]))
+  _ = pacer.join(flat(1, ["gate", "b"]))
   _ = pacer.join(Map.of_pairs([("gate", 1), ("slow", 1), ("shared", 11)]))
 
   // It gives way until 80. But at 50 the older call is put off until 100, and leaves it room.
@@ -502,6 +503,16 @@ test "a try can let a call go sooner that was giving way needlessly" {
   expect pacer.run_until(200) == [(3, 0), (1, 10), (2, 200)]
 }
 
+test "a turn that's planned behind a backlog stays where it is as time passes" {
+  var pacer = pacer_with([("export", 6, 35), ("idle", 1, 60)])
+  expect pacer.tries(flat(3, ["export"]))
+  _ = pacer.join(flat(4, ["export"]))
+  last = pacer.join(Map.of_pairs([("export", 3), ("idle", 1)]))
+  pacer.advance(each(0, 9, 10, 34))
+  expect pacer.forecast()[last] == 70
+  expect pacer.forecast_new(flat(1, ["idle"])) == if pacer.now < 10 { pacer.now } else { 130 }
+}
+
 test "a call that's granted at another's turn still gets a forecast" {
   var pacer = pacer_with([
     ("soon", 1, 60),
@@ -559,6 +570,24 @@ fn Model.total_up_to(self, last: Waiting, position: Int) -> Int {
     .sum(waiting => waiting.call.cost_in[position])
 }
 
+// Returns the soonest that a call could follow those at the head of a limit's queue that name no
+// other limit, if their costs could be split between windows.
+fn Model.after_backlog(self, last: Waiting, position: Int, first_turn: Int) -> Int {
+  (_, capacity, span) = three_limits[position]
+  var total: Int = last.call.cost_in[position], delay = 0
+  for waiting in @waiting.filter(waiting => waiting.call.uses(position)) {
+    if waiting == last or waiting.call.positions().size > 1 { break }
+    total += waiting.call.cost_in[position]
+  }
+
+  while total > capacity {
+    total -= capacity
+    delay += span
+  }
+
+  delay + max(first_turn, @room_at(position, total) else panic("that much fits"))
+}
+
 // Returns the oldest call that may go now, and the limits whose room it shares with older ones.
 fn Model.next_sharing(self) -> (Waiting, List<Int>)? {
   var planned = List<Went>()  // when each of the older calls expects to go
@@ -580,9 +609,10 @@ fn Model.next_sharing(self) -> (Waiting, List<Int>)? {
         needed = planned.filter(older => older.call.uses(position)).map(older => older.at).min()
           else continue
         if from + three_limits[position].2 < needed { continue }
-        all_fit = @room_at(position, @total_up_to(waiting, position)) else needed
-        if all_fit >= needed { behind = max(behind, needed) }
-        at = max(at, min(needed, all_fit))
+        turn = @after_backlog(waiting, position, needed)
+        all_fit = @room_at(position, @total_up_to(waiting, position)) else turn
+        if all_fit >= turn { behind = max(behind, turn) }
+        at = max(at, min(turn, all_fit))
         shared.push(position)
       }
 
