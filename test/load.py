@@ -29,11 +29,11 @@ def daemon(state, limits, ending=signal.SIGTERM, files=None):
         assert process.wait(30) == (0 if ending == signal.SIGTERM else -ending)
 
 
-def ask(request):
+def ask(request, patience=60):
     """Sends a request, and returns a file of its replies. Closing that withdraws the request."""
     with socket.socket(socket.AF_UNIX) as connection:
         connection.connect("pacer.sock")
-        connection.settimeout(60)
+        connection.settimeout(patience)
         connection.sendall(f"{request}\n".encode())
         return connection.makefile()
 
@@ -132,6 +132,45 @@ def tangled_queue():
         assert elapsed < 15
 
 
+def run_within(seconds, arguments):
+    """Runs a command of the client, and returns its exit code."""
+    command = [os.environ["PROGRAM"], "--socket", "pacer.sock"] + arguments.split()
+    return subprocess.run(command, timeout=seconds, capture_output=True).returncode
+
+
+@contextlib.contextmanager
+def waiting(requests):
+    """Keeps these calls in the queue, once each has had its first estimate."""
+    with contextlib.ExitStack() as callers:
+        waiters = [callers.enter_context(ask(request, patience=600)) for request in requests]
+        assert all(waiter.readline().startswith("wait ") for waiter in waiters)
+        yield
+
+
+def subsets(count):
+    """Returns this many different sets of the limits p0 to p10."""
+    return [" ".join(f"p{bit}" for bit in range(11) if number >> bit & 1) for number in range(count)]
+
+
+def parts(count):
+    return [f"p{number}=10/1s" for number in range(count)]
+
+
+def tries_beside_many_sets():
+    """Tries that are slow to judge hold up neither a refusal nor each other."""
+    with daemon("sets", ["sec=1/10s", "day=2000/1d", "free=10/1s"] + parts(11)):
+        assert replies("acquire 1 day") == ["go"]
+        assert replies("refused 600000 sec") == ["ok"]
+        with waiting(f"acquire 1 sec day {own}" for own in subsets(MAX_WAITING)):
+            began = time.monotonic()
+            tries = [ask("try 1 day") for _ in range(400)]
+            assert run_within(2, "refused --retry-after 1h free") == 0
+            assert run_within(2, "status") == 0
+            assert all(each.read() == "busy\n" for each in tries)
+            assert time.monotonic() - began < 5
+            assert " used=1/2000 " in replies("status")[1]
+
+
 def few_connections(files):
     """However few connections the machine allows, waiters leave some for the other requests."""
     limits = ["hour=1/1h", "search=100/1h"]
@@ -184,11 +223,14 @@ def most_receipts():
 
 _, max_files = resource.getrlimit(resource.RLIMIT_NOFILE)
 resource.setrlimit(resource.RLIMIT_NOFILE, (max_files, max_files))
-busy_scripts()
-flood_of_tries()
-full_queue()
-tangled_queue()
-for files in [128, 256, 512, 1024, 2048, 4096]:
-    few_connections(min(files, max_files))
-compaction()
-most_receipts()
+
+if __name__ == "__main__":
+    busy_scripts()
+    flood_of_tries()
+    full_queue()
+    tangled_queue()
+    tries_beside_many_sets()
+    for files in [128, 256, 512, 1024, 2048, 4096]:
+        few_connections(min(files, max_files))
+    compaction()
+    most_receipts()
