@@ -2,6 +2,7 @@
 """Runs the built daemon, $PROGRAM, with busy scripts, its longest queues, a compaction and
 the most receipts."""
 import contextlib
+import multiprocessing
 import os
 import resource
 import signal
@@ -171,6 +172,56 @@ def tries_beside_many_sets():
             assert " used=1/2000 " in replies("status")[1]
 
 
+def send_tries(request, count, results):
+    """Sends tries in bursts until it's killed, and reports each burst's replies and time."""
+    while True:
+        began = time.monotonic()
+        tries = [ask(request) for _ in range(count)]
+        results.put(({each.read() for each in tries}, time.monotonic() - began))
+
+
+def check_flood(request, count):
+    """However many of these tries keep coming, they and the other requests get prompt replies."""
+    results = multiprocessing.Queue()
+    flood = multiprocessing.Process(target=send_tries, args=(request, count, results))
+    flood.start()
+    try:
+        for _ in range(5):
+            time.sleep(0.1)
+            for other in ["refused 0 other", "status", "resume other"]:
+                began = time.monotonic()
+                assert replies(other)[-1] == "ok", (request[:40], other)
+                assert time.monotonic() - began < 2, (request[:40], other)
+        answers, seconds = results.get(timeout=30)
+        assert answers <= {"go\n", "busy\n"} and seconds < 5, (request[:40], answers, seconds)
+    finally:
+        flood.kill()
+        flood.join()
+
+
+def floods_beside(sets, width):
+    """Tries hold nothing up, whatever they name, and whatever the shape of the queue."""
+    limits = ["sec=1/50s", "day=5000/1d", "free=1000000/1s", "other=1/1s"] + parts(11 + width)
+    wide = " ".join(f"p{11 + number}" for number in range(width))
+    own = subsets(sets)
+    with daemon(f"floods{sets}", limits, signal.SIGKILL):
+        assert replies("refused 600000 sec") == ["ok"]
+        calls = (f"acquire 1 sec day=3 {own[place % sets]} {wide}" for place in range(MAX_WAITING))
+        with waiting(calls):
+            for request in ["try 1 day", "try 1 free", "try 1 sec", f"try 1 free p0 {wide}"]:
+                check_flood(request, 2000)
+
+
+def flood_on_few_connections():
+    """Tries that wait to be judged or saved leave connections for the other requests."""
+    limits = ["sec=1/50s", "day=1000/1d", "free=1000000/1s", "other=1/1s"] + parts(11)
+    with daemon("crowded", limits, files=1024):
+        assert replies("refused 600000 sec") == ["ok"]
+        with waiting(f"acquire 1 sec day=2 {own}" for own in subsets(600)):
+            for request in ["try 1 day", "try 1 free"]:
+                check_flood(request, 1000)
+
+
 def few_connections(files):
     """However few connections the machine allows, waiters leave some for the other requests."""
     limits = ["hour=1/1h", "search=100/1h"]
@@ -230,6 +281,9 @@ if __name__ == "__main__":
     full_queue()
     tangled_queue()
     tries_beside_many_sets()
+    for sets, width in [(1, 0), (50, 200), (2000, 0)]:
+        floods_beside(sets, width)
+    flood_on_few_connections()
     for files in [128, 256, 512, 1024, 2048, 4096]:
         few_connections(min(files, max_files))
     compaction()
