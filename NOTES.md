@@ -26,6 +26,7 @@ None.
 15. A slowdown wears off gradually, and leaves no gap behind once it's over.
 16. A limit that has room for a call and all the older waiting calls together doesn't hold that call
     back, unless it's paused or slowed.
+17. No number of tries keeps a refusal from getting in, or any `try` from a prompt reply.
 
 ## Other rules
 - A limit can spare a `try` its cost if that fits now, and every waiting call would still have room
@@ -88,7 +89,8 @@ None.
 - At most 2,000 calls wait at once. Where descriptors or memory are short, it's seven eighths of the
   connections that they allow, so that refusals can still be reported. A grant that's being saved
   and an estimate that's being worked out each keep a connection too. If none is left, any request is
-  told `unavailable the daemon has too many connections`.
+  told `unavailable the daemon has too many connections`. A caller that has connected but sent
+  nothing yet may then be dropped.
 - Calls that reach a full queue together are each judged with the grants before them counted. One
   that goes at once takes no place, and a waiter whose turn has come gives its place to a newcomer.
 - A cost or an amount is from 1 to 10^15, or from 0 in `spent`. A window or a pause is at most ten

@@ -10,6 +10,7 @@ import ./estimates
 import ./memory { Entry, Memory }
 import ./rule { Rule }
 import ./session
+import ./tries
 import ./window { Span }
 
 pub fn run(socket: Path, state_folder: Path, rules: [Rule], recovery: Span) -> u8 {
@@ -19,8 +20,10 @@ pub fn run(socket: Path, state_folder: Path, rules: [Rule], recovery: Span) -> u
     true
   })
 
-  with wal.Wal = edit log, estimates.Trials = Semaphore(1) {
-    with Desk = desk.State(remembered, rules, recovery, session.places()) {
+  connections = session.options.effective_max_connections()
+  with wal.Wal = edit log, estimates.Trials = Semaphore(1), tries.Judge = Semaphore(1) {
+    with Desk = desk.State(remembered, rules, recovery, session.places()),
+        tries.Load = tries.State(connections) {
       has_listened = tasks.cancel_when(() => listen(socket), keep_log)
       if has_listened { 0 } else { 1 }
     }

@@ -15,6 +15,9 @@ import ./window { Span, Time, Use }
 // Timers stand still while the machine sleeps, so no wait for a turn is trusted for longer.
 const longest_sleep = 10s
 
+// Other requests wait while a `try` is judged, so one that takes longer than this is busy.
+const longest_judging = 100ms
+
 const snapshot_retry = 5s
 const date_check_interval = 10s
 
@@ -24,6 +27,7 @@ pub const call_changed = tasks.Notify.new()
 const entry_refused = tasks.Notify.new()
 
 pub shared port Desk = State {
+  is_contested,
   join,
   is_waiting,
   is_closing,
@@ -217,6 +221,11 @@ fn State.snapshot(edit self) -> Entry {
 
 fn State.time_until(self, at: Int) -> Duration { (at - @pacer.now) * 1us }
 
+fn State.is_contested(edit self, costs: Costs) -> Bool fails Refusal {
+  @catch_up()
+  @pacer.is_contested(costs)
+}
+
 // A `try` is granted here and now, or else gets no ticket.
 fn State.join(edit self, costs: Costs, kind: CallKind) -> Ticket? fails Refusal {
   claim if succeeds and result is none { kind is :try and State.record never called }
@@ -225,7 +234,8 @@ fn State.join(edit self, costs: Costs, kind: CallKind) -> Ticket? fails Refusal 
 
   @catch_up()
   if kind is :try {
-    grant = try @pacer.try_grant(costs)
+    deadline = Clock.monotonic() + longest_judging
+    grant = try @pacer.try_grant(costs, () => Clock.monotonic() < deadline)
     changed.wake_all()
     @issue(grant)
     return grant.ticket

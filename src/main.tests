@@ -1485,3 +1485,16 @@ test "a call still waits if it would delay one that's behind a short backlog" wi
     expect scripts[3].wait_for_exit(59m) is none and scripts[3].wait_for_exit(2m) == 0
   })
 }
+
+test "tries that take turns to be judged share just the room that a waiting call leaves"
+    with scenarios {
+  with_lookups(() => {
+    expect exchange("acquire 900 tokens\n") == "go\n"
+    waiting = start_command("acquire -c 970 tokens")
+    wait(1s)
+    sim.set_max_delay(5ms)
+    replies = simulate(only: [], () => tasks.map_index(5, _ => exchange("try 10 tokens\n")))
+    expect replies.sorted() == ["busy\n", "busy\n", "go\n", "go\n", "go\n"]
+    expect waiting.wait_for_exit(59.1s) == 0
+  })
+}

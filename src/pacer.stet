@@ -620,8 +620,23 @@ spec fn Pacer.is_uncontested(self, costs: Costs) -> Bool {
   }
 }
 
-// Holds a call's costs without lining it up, if its limits can spare them now.
-pub fn Pacer.try_grant(edit self, costs: Costs) -> Grant? {
+// Returns whether a `try` can only be judged by looking through the queue, which may be slow.
+pub fn Pacer.is_contested(self, costs: Costs) -> Bool {
+  call = @line_of(costs)
+  ready_at(@limits, call, @now) == @now and not @fits_beside_all(call)
+}
+
+// Returns whether each of a call's limits has no waiters, or else room now for them and the call.
+fn Pacer.fits_beside_all(self, call: Line) -> Bool {
+  call.limits.all(position => {
+    total = @wanted[position] + call.first.costs[position]
+    @wanted[position] == 0 or @limits[position].all_fit_at(total) == @now
+  })
+}
+
+// Holds a call's costs without lining it up, if its limits can spare them now, and that can be told
+// while `has_time` is true.
+pub fn Pacer.try_grant(edit self, costs: Costs, has_time: fn() -> Bool) -> Grant? {
   // A full queue is no reason to fail, and a call that isn't granted changes nothing.
   claim succeeds == (old self).is_possible(costs)
   claim if fails or result is none { identical(self, old self) }
@@ -652,8 +667,13 @@ pub fn Pacer.try_grant(edit self, costs: Costs) -> Grant? {
   }
 
   call = @line_of(costs)
-  if ready_at(@limits, call, @now) > @now or not @spares_fronts(call) { return none }
-  turns = try @turns_beside(call)
+  if ready_at(@limits, call, @now) > @now { return none }
+
+  var turns = List<Time>()
+  if not @fits_beside_all(call) {
+    if not @spares_fronts(call) { return none }
+    turns = try @turns_beside(call, has_time)
+  }
 
   grant = Grant { ticket: call.first.ticket, costs: call.first.costs, limits: call.limits }
   @next_ticket += 1
@@ -701,10 +721,6 @@ fn Pacer.spares_fronts(self, call: Line) -> Bool {
     }
   }
 
-  claim result or any line in @lines {
-    any position in line.limits { call.first.costs[position] > 0 }
-  }
-
   // For each limit, the earliest that one of the lines so far is ready for it.
   var needed_at: List<Int?> = List.filled(@limits.size, none)
   for index, line in @lines {
@@ -747,14 +763,8 @@ fn Pacer.spares_fronts(self, call: Line) -> Bool {
 }
 
 // Plays the queue forward for as long as a call that went now could matter to it. Returns the times
-// of the turns until then, or none if the call would be in the way of one.
-fn Pacer.turns_beside(self, call: Line) -> List<Time>? {
-  claim result is not none or any line in @lines {
-    any position in call.limits { line.limits.has(position) }
-  }
-
-  if call.limits.all(position => @wanted[position] == 0) { return List<Time>() }
-
+// of the turns until then, or none if the call would be in the way of one, or the time runs out.
+fn Pacer.turns_beside(self, call: Line, has_time: fn() -> Bool) -> List<Time>? {
   var future = copy self, taken = List.filled(@limits.size, 0), turns = List<Time>()
   future.charge_all_held()
   while future.next_turn() is some(turn) {
@@ -764,6 +774,7 @@ fn Pacer.turns_beside(self, call: Line) -> List<Time>? {
     })
 
     if has_room_for_rest { break }
+    if not has_time() { return none }
     if turn.at > future.now {
       future.advance(turn.at)
       continue

@@ -258,7 +258,7 @@ test "a refusal that names an unknown limit slows none" {
 
 // Charges a try at once if it's granted, and returns whether it was.
 fn Pacer.tries(edit self, costs: Costs) -> Bool {
-  grant = (@try_grant(costs) catch e { panic("{e}") }) else return false
+  grant = (@try_grant(costs, () => true) catch e { panic("{e}") }) else return false
   @settle(grant, true)
   true
 }
@@ -332,16 +332,29 @@ test "tries don't put off the use in their slot that a call is waiting for" {
 test "tries that overlap as they're saved don't starve an expensive call" {
   var pacer = pacer_with([("tokens", 1000, 60)]), held = List<Grant>()
   for _ in 0..3 {
-    held.push(pacer.try_grant(flat(1, ["tokens"])) else panic("there's room"))
+    held.push(pacer.try_grant(flat(1, ["tokens"]), () => true) else panic("there's room"))
   }
 
   _ = pacer.join(flat(each(997, 998, 999, 1000), ["tokens"]))
   while not pacer.can_grant() {
     expect pacer.now < 63
-    if pacer.try_grant(flat(1, ["tokens"])) is some(grant) { held.push(grant) }
+    if pacer.try_grant(flat(1, ["tokens"]), () => true) is some(grant) { held.push(grant) }
     pacer.advance(pacer.now + 1)
     if not held.is_empty() { pacer.settle(held.remove(0), true) }
   }
+}
+
+test "a try that can't be judged in time is busy, but most need no time" {
+  var pacer = with_waiting([200, 1000])
+  expect pacer.is_contested(flat(30, ["tokens"]))
+  expect pacer.try_grant(flat(30, ["tokens"]), () => false) is none
+  expect pacer.tries(flat(30, ["tokens"])) and not pacer.is_contested(flat(71, ["tokens"]))
+
+  var roomy = pacer_with([("gate", 1, 60), ("tokens", 1000, 60)])
+  for _ in 0..3 { _ = roomy.join(Map.of_pairs([("gate", 1), ("tokens", 300)])) }
+  _ = roomy.run_until(0)
+  expect roomy.is_contested(flat(101, ["tokens"])) and not roomy.is_contested(flat(100, ["tokens"]))
+  expect roomy.try_grant(flat(100, ["tokens"]), () => false) is not none
 }
 
 test "a try is judged beside the most calls, each of the largest cost" {

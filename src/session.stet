@@ -7,6 +7,7 @@ import ./estimates
 import ./pacer { Costs, Refusal, Ticket }
 import ./protocol { Receipt, Reply, Request, TwoCosts }
 import ./receipts { BadReport, Spent }
+import ./tries { Load }
 
 // A caller that's still waiting this long after its estimate gets a new one.
 const estimate_slack = 1s
@@ -15,6 +16,7 @@ pub const options = listener.Options {
   files_per_connection: 0,
   memory_per_connection: 96 << 10,  // A waiting connection buffers up to 64 KB of stray input.
   shutdown_timeout: 4s,
+  close_wait: 0s,  // A caller that's slow to read its last reply mustn't keep a connection.
   queues_new_callers: false,  // A refusal mustn't wait in line while estimates are worked out.
 }
 
@@ -24,7 +26,11 @@ pub fn places() -> Size {
   min(pacer.max_waiting, options.effective_max_connections() * 7 / 8)
 }
 
+unique type Visit {} cleanup Load.leave()
+
 pub fn handle(edit connection: Connection) fails EndReason {
+  Load.enter()
+  _visit = Visit {}
   connection.mark_idle()
   line = connection.read_line(protocol.max_line_bytes)
   request = protocol.parse_request(line) else {
@@ -117,7 +123,8 @@ fn acquire(edit connection: Connection, costs: Costs, kind: CallKind) {
   // However it ends, the call leaves.
   claim after Desk.join(_, _) returned some(ticket) { Desk.leave(ticket, _) called }
 
-  place = Place { ticket: Desk.join(costs, kind) else return send(edit connection, :busy) }
+  admitted = if kind is :try { tries.judge(costs) } else { Desk.join(costs, kind) }
+  place = Place { ticket: admitted else return send(edit connection, :busy) }
   wait_for_turn(edit connection, place.ticket) catch e {
     Desk.leave(place.ticket, false)
     fail e
@@ -191,4 +198,16 @@ pub fn send_goodbye(socket: net.Conn, reason: EndReason) {
   }
 
   _ = Net.write(socket, reply.line())
+
+  if reason is :full | :too_long { skip_request(socket) }
+}
+
+// Closing on a caller that's still sending would stop it before it had read the reply. The listener
+// limits how long this may take.
+fn skip_request(socket: net.Conn) {
+  Net.shutdown(socket)
+  loop {
+    chunk = (socket.next() catch _ { none }) else return
+    if chunk.has('\n') { return }
+  }
 }

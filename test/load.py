@@ -172,6 +172,24 @@ def tries_beside_many_sets():
             assert " used=1/2000 " in replies("status")[1]
 
 
+def tries_beside_one_line():
+    """Beside an ordinary queue, even a full one, a burst of tries gets just the room that's spare."""
+    with daemon("line", ["sec=1/50s", "day=1800/1d"]):
+        assert replies("refused 635000 sec") == ["ok"]
+        with waiting(["acquire 1 sec day"] * MAX_WAITING):
+            tries = [ask("try 1 day") for _ in range(200)]
+            answers = [each.read() for each in tries]
+
+            # After the pause, 1,716 calls get their turns within the day.
+            assert sorted(answers) == ["busy\n"] * 116 + ["go\n"] * 84
+
+
+def long_request():
+    """A caller that's still sending a request that's too long gets to hear why it's refused."""
+    with daemon("long", ["sec=1/1s"]):
+        assert replies("x" * 1_000_000) == ["invalid a request is at most 16384 bytes"]
+
+
 def send_tries(request, count, results):
     """Sends tries in bursts until it's killed, and reports each burst's replies and time."""
     while True:
@@ -281,10 +299,12 @@ if __name__ == "__main__":
     full_queue()
     tangled_queue()
     tries_beside_many_sets()
+    tries_beside_one_line()
     for sets, width in [(1, 0), (50, 200), (2000, 0)]:
         floods_beside(sets, width)
     flood_on_few_connections()
     for files in [128, 256, 512, 1024, 2048, 4096]:
         few_connections(min(files, max_files))
+    long_request()
     compaction()
     most_receipts()
