@@ -17,7 +17,7 @@ pub fn Limit.ready_at(self, cost: Cost) -> Int {
 // Returns when a grant at `time` would stop being in anyone's way.
 pub fn Limit.clear_at(self, cost: Cost, time: Int) -> Int {
   claim result >= time + @window.span
-  claim if time >= @slowdown.paused_until + @recovery { result == time + @window.span }
+  claim if time >= @slowdown.over_at(@recovery) { result == time + @window.span }
 
   max(time + @window.span, @next_grant_after(cost, time))
 }
@@ -32,9 +32,23 @@ pub fn Limit.drained_at(self, total: Int, start: Int) -> Int {
   max(start, @ready_at(total - windows * @window.capacity)) + windows * @window.span
 }
 
+// The limit has room for all of `total` now, and is neither paused nor slowed.
+pub spec fn Limit.all_fit(self, total: Int) -> Bool {
+  @window.used + @window.held + total <= @window.capacity
+    and @slowdown.over_at(@recovery) <= @window.now
+}
+
+// No gap outlasts the slowdown that it's part of.
+pub fn Limit.gap_ends_in_time(self) -> Bool {
+  @slowdown.next_grant_at <= max(@window.now, @slowdown.over_at(@recovery))
+}
+
 // Returns when the limit will have room for all of `total` at once, with no pause or slowdown left.
 // From then on, the calls that make it up can go in any order.
 pub fn Limit.all_fit_at(self, total: Int) -> Int? {
+  claim (result is some(time) and time <= @window.now) == @all_fit(total)
+  claim if result is some(time) { time >= @window.now }
+
   if total > @window.capacity { return none }
   max(@window.room_at(total), @slowdown.over_at(@recovery))
 }
@@ -59,15 +73,16 @@ pub fn Limit.percent(self) -> Int { @slowdown.pace_at(@window.now, @recovery) }
 
 pub spec fn Limit.is_after_holding(self, before: Limit, cost: Cost) -> Bool {
   window = before.window
-  @window.held == window.held + cost
+  (@window.held, @window.used) == (window.held + cost, window.used)
     and (@window.now, @window.span, @window.capacity) == (window.now, window.span, window.capacity)
-    and @slowdown.paused_until == before.slowdown.paused_until
+    and @slowdown == Slowdown { ..before.slowdown, next_grant_at: @slowdown.next_grant_at }
+    and @recovery == before.recovery
     and @slowdown.next_grant_at <= before.clear_at(cost, window.now)
     and @slowdown.next_grant_at == before.next_grant_after(cost, window.now)
 }
 
 pub fn Limit.hold(edit self, cost: Cost) {
-  claim @is_after_holding(old self, cost)
+  claim @is_after_holding(old self, cost) and @gap_ends_in_time()
 
   @slowdown.next_grant_at = @next_grant_after(cost, @window.now)
   @window.hold(cost)

@@ -61,6 +61,15 @@ pub type Pacer {
   claim is_by_age(@lines)
   claim every line in @lines { is_in_order(line, @next_ticket) }
 
+  // The totals are those of the calls that are waiting.
+  claim @wanted.size == @limits.size
+    and every position, total in @wanted { total == cost_up_to(@lines, any_ticket, position) }
+
+  claim every line in @lines { knows_what_is_ahead(line, @lines) }
+
+  // A slowdown that's over leaves no gap behind.
+  claim every limit in @limits { limit.gap_ends_in_time() }
+
   // No limit is ever replaced or loses a charge, so what its window proves holds for the whole run.
   claim every method {
     @limits.size == (old @limits).size and every position, before in old @limits {
@@ -83,7 +92,7 @@ pub type Pacer {
   }
 
   // The gap that a grant leaves stays until the next grant, or a `resume`.
-  claim every method except [resume, grant_next, try_grant] {
+  claim every method except [resume, grant_next, grant_first, try_grant] {
     @limits.size == (old @limits).size and every position, before in old @limits {
       @limits[position].slowdown.next_grant_at == before.slowdown.next_grant_at
     }
@@ -93,8 +102,32 @@ pub type Pacer {
   claim every pub method except [grant_next, withdraw] { keeps_others(@lines, old @lines, none) }
 
 spec fn fits(limits: [Limit], positions: [Size], costs: [Amount]) -> Bool {
-  costs.size == limits.size and every position in positions {
-    position < limits.size and 1 <= costs[position] <= limits[position].window.capacity
+  costs.size == limits.size
+    and every position in positions {
+      position < limits.size and 1 <= costs[position] <= limits[position].window.capacity
+    }
+    and every position, cost in costs { cost == 0 or positions.has(position) }
+}
+
+const any_ticket = Size.largest()
+
+// These are what the calls up to a ticket will take from one limit.
+spec fn Waiter.cost_up_to(self, last: Int, position: Int) -> Int {
+  if @ticket <= last { @costs.get(position) else 0 } else { 0 }
+}
+
+spec fn Line.cost_up_to(self, last: Int, position: Int) -> Int {
+  @first.cost_up_to(last, position) + @rest.sum(waiter => waiter.cost_up_to(last, position))
+}
+
+spec fn cost_up_to(lines: [Line], last: Int, position: Int) -> Int {
+  lines.sum(line => line.cost_up_to(last, position))
+}
+
+spec fn knows_what_is_ahead(line: Line, lines: [Line]) -> Bool {
+  line.ahead.size == line.limits.size and every index, position in line.limits {
+    line.ahead[index] + line.first.cost_up_to(line.first.ticket, position)
+      == cost_up_to(lines, line.first.ticket, position)
   }
 }
 
@@ -142,7 +175,7 @@ spec fn are_named(limits: [Limit], positions: [Size], names: [Text]) -> Bool {
 }
 
 pub fn Pacer.new(take limits: List<Limit>, now: Time, places: Size = max_waiting) -> Pacer {
-  require limits.all(limit => limit.window.now == now)
+  require limits.all(limit => limit.window.now == now and limit.gap_ends_in_time())
 
   Pacer { now, wanted: List.filled(limits.size, 0), limits, places }
 }
@@ -264,12 +297,33 @@ fn Pacer.line_up(edit self, costs: Costs) -> Ticket {
   if @lines.find_where(line => line.limits == limits) is some(position) {
     // It shares a limit with this line, so its way isn't clear.
     prove if not limits.is_empty() { limits.has(limits[0]) and costs.has(@limits[limits[0]].name) }
+    spec ready = ready_at(@limits, @lines[position], @now)
+    prove if (old self).has_clear_way(costs) {
+      every own in limits {
+        limit = @limits[own]
+        costs.has(limit.name)
+          and limit.slowdown.open_at() <= @now
+          and @now + limit.window.span < ready
+      }
+    }
+
+    prove if not limits.is_empty() { not (old self).has_clear_way(costs) }
 
     @lines[position].rest.push(waiter)
   } else {
     @lines.push(Line { limits, ahead, first: waiter })
   }
 
+  prove every last: Int, position: Int {
+    cost_up_to(@lines, last, position)
+      == cost_up_to(old @lines, last, position) + waiter.cost_up_to(last, position)
+  }
+
+  prove every position: Int {
+    cost_up_to(old @lines, waiter.ticket, position) == cost_up_to(old @lines, any_ticket, position)
+  }
+
+  prove every line in old @lines { knows_what_is_ahead(line, @lines) }
   waiter.ticket
 }
 
@@ -283,6 +337,11 @@ fn Pacer.line_of(self, costs: Costs) -> Line {
       and every position, limit in @limits {
         result.first.costs[position] == cost_of(costs, limit.name)
       }
+  }
+
+  claim if succeeds {
+    result.ahead.size == result.limits.size
+      and every index, position in result.limits { result.ahead[index] == @wanted[position] }
   }
 
   limits = @positions_of(costs.keys())
@@ -328,33 +387,105 @@ fn Pacer.remove_first(edit self, position: Size) {
   if line.rest.is_empty() { return }
 
   gone = replace(edit line.first, line.rest.remove(0))
-  for other in @lines { count_ahead(edit line, other, gone.ticket) }
+  spec before = line
+  prove every last: Int, limit: Int {
+    cost_up_to(old @lines, last, limit)
+      == cost_up_to(@lines, last, limit)
+        + gone.cost_up_to(last, limit)
+        + line.cost_up_to(last, limit)
+  }
+
+  prove every limit: Int { line.cost_up_to(gone.ticket, limit) == 0 }
+  prove every limit: Int {
+    line.rest.sum(waiter => waiter.cost_up_to(line.first.ticket, limit)) == 0
+  }
+
+  prove every index, limit in line.limits {
+    line.ahead[index] == cost_up_to(@lines, gone.ticket, limit)
+  }
+
+  for done, other in @lines {
+    invariant line.has_same_calls(before) and every index, limit in line.limits {
+      line.ahead[index] - before.ahead[index]
+        == cost_up_to(@lines[..done], line.first.ticket, limit)
+          - cost_up_to(@lines[..done], gone.ticket, limit)
+    }
+
+    count_ahead(edit line, other, gone.ticket)
+  }
+
   place = @lines.find_where(other => other.first.ticket > line.first.ticket) else @lines.size
+  spec others = @lines
+  prove every index, limit in line.limits {
+    line.ahead[index] == cost_up_to(others, line.first.ticket, limit)
+  }
+
+  spec moved = line
   @lines.insert(place, line)
+  prove every last: Int, limit: Int {
+    cost_up_to(@lines, last, limit)
+      == cost_up_to(others, last, limit) + moved.cost_up_to(last, limit)
+  }
+
+  prove knows_what_is_ahead(moved, @lines)
+  prove every other in others { knows_what_is_ahead(other, @lines) }
+}
+
+spec fn Line.has_same_calls(self, other: Line) -> Bool {
+  @limits == other.limits
+    and @first == other.first
+    and @rest == other.rest
+    and @ahead.size == other.ahead.size
 }
 
 // Takes a call that has stopped waiting out of the totals.
 fn deduct(edit lines: List<Line>, edit wanted: List<Int>, waiter: Waiter) {
-  for position, edit total in wanted { total -= waiter.costs[position] }
-  for edit line in lines {
-    if line.first.ticket > waiter.ticket {
-      for index, position in line.limits { line.ahead[index] -= waiter.costs[position] }
+  proved require every line in lines { line.ahead.size == line.limits.size }
+  claim wanted.size == (old wanted).size and every position, before in old wanted {
+    wanted[position] == before - waiter.cost_up_to(any_ticket, position)
+  }
+
+  claim lines.size == (old lines).size and every place, before in old lines {
+    lines[place].has_same_calls(before) and every index, position in before.limits {
+      lines[place].ahead[index]
+        == before.ahead[index] - waiter.cost_up_to(before.first.ticket, position)
     }
   }
-}
 
-// Adds to what's ahead of a line the calls of another that came from `since` until its first call.
-fn count_ahead(edit line: Line, other: Line, since: Ticket) {
-  if since <= other.first.ticket < line.first.ticket { add_ahead(edit line, other.first) }
-  start = other.rest.partition_point(waiter => waiter.ticket < since)
-  for waiter in other.rest[start..] {
-    if waiter.ticket >= line.first.ticket { return }
-    add_ahead(edit line, waiter)
+  claim calls_in(lines) == calls_in(old lines)
+  claim every last: Int, position: Int {
+    cost_up_to(lines, last, position) == cost_up_to(old lines, last, position)
+  }
+
+  for position, edit total in wanted { total -= waiter.costs[position] }
+  for edit line in lines {
+    if waiter.ticket <= line.first.ticket { add_ahead(edit line, waiter, -1) }
   }
 }
 
-fn add_ahead(edit line: Line, waiter: Waiter) {
-  for index, position in line.limits { line.ahead[index] += waiter.costs[position] }
+// Adds to what's ahead of a line the calls of another that came after `since`, up to its first.
+fn count_ahead(edit line: Line, other: Line, since: Ticket) {
+  proved require line.ahead.size == line.limits.size
+  proved require since <= line.first.ticket and is_in_order(other, any_ticket + 1)
+  claim line.has_same_calls(old line) and every index, position in line.limits {
+    line.ahead[index] - (old line).ahead[index]
+      == other.cost_up_to(line.first.ticket, position) - other.cost_up_to(since, position)
+  }
+
+  last = line.first.ticket
+  if since < other.first.ticket <= last { add_ahead(edit line, other.first, 1) }
+  start = other.rest.partition_point(waiter => waiter.ticket <= since)
+  end = other.rest.partition_point(waiter => waiter.ticket <= last)
+  for waiter in other.rest[start..end] { add_ahead(edit line, waiter, 1) }
+}
+
+fn add_ahead(edit line: Line, waiter: Waiter, sign: Int) {
+  proved require line.ahead.size == line.limits.size
+  claim line.has_same_calls(old line) and every index, position in line.limits {
+    line.ahead[index] == (old line).ahead[index] + sign * waiter.cost_up_to(any_ticket, position)
+  }
+
+  for index, position in line.limits { line.ahead[index] += sign * waiter.costs[position] }
 }
 
 // Returns when a line's first call could go if nobody else were waiting.
@@ -378,11 +509,19 @@ pub fn ready_at(limits: [Limit], line: Line, now: Time) -> Int {
   ready
 }
 
-// A grant at `time` would still be in one of the older line's limits when that line could go.
+// One of a line's limits has room for its first call and all the older ones, and isn't slowed.
+spec fn all_fit(limits: [Limit], line: Line, index: Int) -> Bool {
+  position = line.limits[index]
+  limits[position].all_fit(line.ahead[index] + line.first.costs[position])
+}
+
+// A grant at `time` would still be in one of the older line's limits when that line could go, and
+// that limit lacks room for all.
 spec fn is_in_way(limits: [Limit], line: Line, time: Int, older: Line, older_time: Int) -> Bool {
-  any position in line.limits {
+  any index, position in line.limits {
     older.limits.has(position)
       and limits[position].clear_at(line.first.costs[position], time) >= older_time
+      and not all_fit(limits, line, index)
   }
 }
 
@@ -490,23 +629,48 @@ pub fn Pacer.next_turn(self) -> Turn? {
 // delay.
 fn start_of(limits: [Limit], line: Line, now: Time, needed_at: [Int?], backlogs: [Int?]) -> Int {
   proved require fits(limits, line.limits, line.first.costs) and needed_at.size == limits.size
+  proved require line.ahead.size == line.limits.size
+  proved require every limit in limits { limit.window.now == now }
   claim result >= ready_at(limits, line, now)
-  claim every position in line.limits {
-    if needed_at[position] is some(needed) and result < needed {
-      limits[position].clear_at(line.first.costs[position], ready_at(limits, line, now)) < needed
+  claim if result == now {
+    every index, position in line.limits {
+      if needed_at[position] is some(needed) and needed > now {
+        limits[position].clear_at(line.first.costs[position], now) < needed
+          or all_fit(limits, line, index)
+      }
     }
   }
 
-  claim result == ready_at(limits, line, now) or any position in line.limits {
-    needed_at[position] == result
+  claim result == ready_at(limits, line, now) or any index, position in line.limits {
+    needed_at[position] is some(needed)
       and limits[position].clear_at(line.first.costs[position], ready_at(limits, line, now))
-        >= result
+        >= needed
+      and not all_fit(limits, line, index)
   }
 
   var earliest = ready_at(limits, line, now)
+  spec ready = earliest
+  spec is_hindered = any index, position in line.limits {
+    needed_at[position] is some(needed)
+      and limits[position].clear_at(line.first.costs[position], ready) >= needed
+      and not all_fit(limits, line, index)
+  }
+
   loop {
+    invariant earliest == ready or (earliest > ready and is_hindered)
+
     var start = earliest, shared_at = earliest
     for index, position in line.limits {
+      invariant start >= earliest and shared_at >= earliest
+      invariant max(start, shared_at) == ready or is_hindered
+      invariant if max(start, shared_at) == now {
+        every done, own in line.limits[..index] {
+          if needed_at[own] is some(needed) and needed > now {
+            limits[own].clear_at(line.first.costs[own], now) < needed or all_fit(limits, line, done)
+          }
+        }
+      }
+
       needed = needed_at[position] else continue
       limit = limits[position]
       cost = line.first.costs[position]
@@ -596,18 +760,91 @@ pub fn Pacer.grant_next(edit self) -> Grant? {
     }
   }
 
+  // No call is left waiting if each of its limits has room for it and all the older ones.
+  claim every line in old @lines {
+    if every index in 0..line.limits.size { all_fit(old @limits, line, index) } {
+      result is not none
+    }
+  }
+
+  prove every index, line in @lines {
+    if every place in 0..line.limits.size { all_fit(@limits, line, place) } {
+      is_unhindered(@limits, @lines, index, @now) and ready_at(@limits, line, @now) == @now
+    }
+  } by {
+    goes_if_all_fit(@limits, @lines, index, @now)
+  }
+
   turn = try @next_turn()
   if turn.at > @now { return none }
+
+  prove every index, line in @lines {
+    if index < turn.line and is_unhindered(@limits, @lines, index, @now) {
+      leaves_room(@limits, @lines[turn.line], line, @now)
+    }
+  } by {
+    passes_safely(@limits, @lines, index, turn.line, @now)
+  }
 
   @grant_first(turn.line)
 }
 
 fn Pacer.grant_first(edit self, position: Size) -> Grant {
+  claim every line in old @lines {
+    if leaves_room(old @limits, (old @lines)[position], line, @now) {
+      ready_at(@limits, line, @now) <= ready_at(old @limits, line, @now)
+    }
+  }
+
   line = @lines[position]
   grant = Grant { ticket: line.first.ticket, costs: line.first.costs, limits: line.limits }
   @remove_first(position)
   hold(edit @limits, grant)
   grant
+}
+
+// Each limit that two lines share will be clear of a grant to one before the other is ready, or
+// else has room for both.
+spec fn leaves_room(limits: [Limit], line: Line, other: Line, now: Time) -> Bool {
+  every position in line.limits {
+    cost = line.first.costs[position]
+    if other.limits.has(position) {
+      limits[position].clear_at(cost, now) < ready_at(limits, other, now)
+        or limits[position].all_fit(cost + other.first.costs[position])
+    }
+  }
+}
+
+proof fn passes_safely(limits: [Limit], lines: [Line], older: Int, later: Int, now: Time) {
+  require 0 <= older < later < lines.size
+  require is_by_age(lines) and knows_what_is_ahead(lines[later], lines)
+  require every line in lines { fits(limits, line.limits, line.first.costs) }
+  require not is_in_way(
+    limits,
+    lines[later],
+    now,
+    lines[older],
+    ready_at(limits, lines[older], now),
+  )
+  claim leaves_room(limits, lines[later], lines[older], now)
+
+  // What's ahead of a line includes the first call of each older one.
+  prove every index, position in lines[later].limits {
+    lines[later].ahead[index] >= lines[older].first.cost_up_to(any_ticket, position)
+  }
+}
+
+proof fn goes_if_all_fit(limits: [Limit], lines: [Line], index: Int, now: Time) {
+  require 0 <= index < lines.size
+  require every limit in limits { limit.window.now == now and limit.gap_ends_in_time() }
+  require every line in lines {
+    fits(limits, line.limits, line.first.costs) and knows_what_is_ahead(line, lines)
+  }
+
+  require every place in 0..lines[index].limits.size { all_fit(limits, lines[index], place) }
+  claim is_unhindered(limits, lines, index, now) and ready_at(limits, lines[index], now) == now
+
+  prove every total in lines[index].ahead { total >= 0 }
 }
 
 spec fn Pacer.is_uncontested(self, costs: Costs) -> Bool {
@@ -628,6 +865,21 @@ pub fn Pacer.is_contested(self, costs: Costs) -> Bool {
 
 // Returns whether each of a call's limits has no waiters, or else room now for them and the call.
 fn Pacer.fits_beside_all(self, call: Line) -> Bool {
+  proved require fits(@limits, call.limits, call.first.costs)
+  claim result or any line in @lines {
+    any position in call.limits { line.limits.has(position) }
+  }
+
+  claim if result {
+    every line in @lines {
+      every position in line.limits {
+        if call.limits.has(position) {
+          @limits[position].all_fit(line.first.costs[position] + call.first.costs[position])
+        }
+      }
+    }
+  }
+
   call.limits.all(position => {
     total = @wanted[position] + call.first.costs[position]
     @wanted[position] == 0 or @limits[position].all_fit_at(total) == @now

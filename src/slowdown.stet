@@ -104,6 +104,9 @@ pub fn Slowdown.after_refusal(
 ) -> Slowdown {
   claim result.paused_until >= now + pause and result.paused_until >= @paused_until
 
+  // It doesn't bring the end of the slowdown any closer.
+  claim result.over_at(recovery) >= @over_at(recovery)
+
   // Whatever was reported before, the pause doesn't end at more than half of the pace.
   claim if halves_pace { result.percent_at(result.paused_until, recovery) <= 50 }
 
@@ -123,6 +126,8 @@ pub fn Slowdown.after_refusal(
 // Returns the earliest time for the grant that follows one at `time`. `even_gap` is how far apart
 // they would be at the limit's full pace.
 pub fn Slowdown.next_after(self, time: Int, even_gap: Span, recovery: Span) -> Int {
+  claim result <= max(time, @over_at(recovery))
+
   // The gap is as much longer as the pace is slower, unless the pace takes a step first.
   claim result == @next_step_at(time, recovery)
     or result - time == even_gap * 100 / @pace_at(time, recovery)
