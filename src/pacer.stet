@@ -109,6 +109,7 @@ spec fn fits(limits: [Limit], positions: [Size], costs: [Amount]) -> Bool {
     and every position, cost in costs { cost == 0 or positions.has(position) }
 }
 
+// No ticket is later than this.
 const any_ticket = Size.largest()
 
 // These are what the calls up to a ticket will take from one limit.
@@ -296,7 +297,6 @@ fn Pacer.line_up(edit self, costs: Costs) -> Ticket {
   for position, edit total in @wanted { total += waiter.costs[position] }
   if @lines.find_where(line => line.limits == limits) is some(position) {
     // It shares a limit with this line, so its way isn't clear.
-    prove if not limits.is_empty() { limits.has(limits[0]) and costs.has(@limits[limits[0]].name) }
     spec ready = ready_at(@limits, @lines[position], @now)
     prove if (old self).has_clear_way(costs) {
       every own in limits {
@@ -323,7 +323,6 @@ fn Pacer.line_up(edit self, costs: Costs) -> Ticket {
     cost_up_to(old @lines, waiter.ticket, position) == cost_up_to(old @lines, any_ticket, position)
   }
 
-  prove every line in old @lines { knows_what_is_ahead(line, @lines) }
   waiter.ticket
 }
 
@@ -396,13 +395,6 @@ fn Pacer.remove_first(edit self, position: Size) {
   }
 
   prove every limit: Int { line.cost_up_to(gone.ticket, limit) == 0 }
-  prove every limit: Int {
-    line.rest.sum(waiter => waiter.cost_up_to(line.first.ticket, limit)) == 0
-  }
-
-  prove every index, limit in line.limits {
-    line.ahead[index] == cost_up_to(@lines, gone.ticket, limit)
-  }
 
   for done, other in @lines {
     invariant line.has_same_calls(before) and every index, limit in line.limits {
@@ -415,20 +407,11 @@ fn Pacer.remove_first(edit self, position: Size) {
   }
 
   place = @lines.find_where(other => other.first.ticket > line.first.ticket) else @lines.size
-  spec others = @lines
-  prove every index, limit in line.limits {
-    line.ahead[index] == cost_up_to(others, line.first.ticket, limit)
-  }
 
   spec moved = line
   @lines.insert(place, line)
-  prove every last: Int, limit: Int {
-    cost_up_to(@lines, last, limit)
-      == cost_up_to(others, last, limit) + moved.cost_up_to(last, limit)
-  }
 
   prove knows_what_is_ahead(moved, @lines)
-  prove every other in others { knows_what_is_ahead(other, @lines) }
 }
 
 spec fn Line.has_same_calls(self, other: Line) -> Bool {
@@ -479,6 +462,7 @@ fn count_ahead(edit line: Line, other: Line, since: Ticket) {
   for waiter in other.rest[start..end] { add_ahead(edit line, waiter, 1) }
 }
 
+// With a `sign` of -1, it takes the call's costs away.
 fn add_ahead(edit line: Line, waiter: Waiter, sign: Int) {
   proved require line.ahead.size == line.limits.size
   claim line.has_same_calls(old line) and every index, position in line.limits {
@@ -834,6 +818,7 @@ proof fn passes_safely(limits: [Limit], lines: [Line], older: Int, later: Int, n
   }
 }
 
+// A line whose limits all have room for it and the older calls is ready, and gives way to nobody.
 proof fn goes_if_all_fit(limits: [Limit], lines: [Line], index: Int, now: Time) {
   require 0 <= index < lines.size
   require every limit in limits { limit.window.now == now and limit.gap_ends_in_time() }
@@ -843,8 +828,6 @@ proof fn goes_if_all_fit(limits: [Limit], lines: [Line], index: Int, now: Time) 
 
   require every place in 0..lines[index].limits.size { all_fit(limits, lines[index], place) }
   claim is_unhindered(limits, lines, index, now) and ready_at(limits, lines[index], now) == now
-
-  prove every total in lines[index].ahead { total >= 0 }
 }
 
 spec fn Pacer.is_uncontested(self, costs: Costs) -> Bool {
