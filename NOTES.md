@@ -31,8 +31,9 @@ None.
 ## Other rules
 - A limit can spare a `try` its cost if that fits now, and every waiting call would still have room
   at its planned turn, outside any gap that the `try` leaves. That goes for calls far back in the
-  queue too, and a call that will pass older ones by rule 16 needs their room as well. Room that a waiting call needs isn't spare just because a grant that's still being saved
-  might leave the window first. A `try` can still change which waiting calls give way to which.
+  queue too, and a call that will pass older ones by rule 16 needs their room as well. Room that a
+  waiting call needs isn't spare just because a grant that's still being saved might leave the window
+  first. A `try` can still change which waiting calls give way to which.
 - Apart from a `try`, calls that name the very same limits go in the order that they arrived,
   whatever their costs.
 - A call that waits for a limit holds back later calls on that limit, even cheap ones that would
