@@ -8,18 +8,32 @@ import server/scenarios {
   send_sigterm, set_disk_fault, start, start_command, wait, wait_for, write_file,
 }
 
-const serving: [Str] = [
-  "PACER_SOCKET=pacer.sock",
-  "serve",
-  "--state=state",
-  "--limit=second=2/1s",
-  "--limit=minute=5/1m",
-  "--limit=day=100/1d",
-]
+const usual_limits = "second=2/1s minute=5/1m day=100/1d"
 
-fn with_daemon(scene: fn()) {
-  scenarios.run(main, autostart: false, settings: serving, () => {
-    start([])
+// Runs the scene on a machine that has no daemon yet.
+fn on_machine(files: [(Str, [u8])] = [], scene: fn()) {
+  scenarios.run(main, autostart: false, settings: ["PACER_SOCKET=pacer.sock"], files: files, scene)
+}
+
+// The limits are written as `--limit` takes them, with spaces in between.
+fn serve_command(limits: Str = usual_limits, recovery: Str? = none) -> Text {
+  var command = "serve --state=state"
+  for limit in limits.words() { command.add(" --limit={limit}") }
+  if recovery is some(length) { command.add(" --recovery={length}") }
+  command
+}
+
+// Starts the daemon, after shutting down any that's running.
+fn start_daemon(limits: Str = usual_limits, recovery: Str? = none) {
+  start(serve_command(limits, recovery).words().map(word => "{word}"))
+}
+
+// Starts the daemon as it was last started.
+fn restart() { start([]) }
+
+fn with_daemon(limits: Str = usual_limits, recovery: Str? = none, scene: fn()) {
+  on_machine(() => {
+    start_daemon(limits, recovery)
     scene()
   })
 }
@@ -94,8 +108,7 @@ test "a caller that a pause holds up gets a new estimate" with scenarios {
 }
 
 test "callers further back get their estimates, and new ones after a pause" with scenarios {
-  with_daemon(() => {
-    start(["serve", "--state=state", "--limit=api=1/1m", "--recovery=1s"])
+  with_daemon("api=1/1m", recovery: "1s", () => {
     expect exchange("acquire 1 api\n") == "go\n"
     sim.set_max_delay(1ms)
     (replies, _) = simulate(
@@ -216,7 +229,7 @@ test "a refusal slows a limit that another refusal has only paused" with scenari
 }
 
 test "--retry-after is never rounded down" with scenarios {
-  scenarios.run(main, autostart: false, settings: serving, () => {
+  on_machine(() => {
     (request, _) = tasks.all(
       () => main_host().run_function(() => overhear() catch e { panic("{e}") }),
       () => {
@@ -236,8 +249,7 @@ fn overhear() -> Text {
 }
 
 test "--recovery sets how fast the pace climbs back" with scenarios {
-  with_daemon(() => {
-    start(["serve", "--state=state", "--limit=api=1/1s", "--recovery=100m"])
+  with_daemon("api=1/1s", recovery: "100m", () => {
     _ = time_of("refused api")
     wait(20m + 30s)
     expect pacer("status").stdout.contains("pace=70%")
@@ -245,8 +257,8 @@ test "--recovery sets how fast the pace climbs back" with scenarios {
 }
 
 test "a shutdown sends waiting scripts away without permission" with scenarios {
-  scenarios.run(main, autostart: false, settings: serving, () => {
-    server = start_command(serving[1..].join(" "))
+  on_machine(() => {
+    server = start_command(serve_command())
     wait(1s)
     _ = time_of("acquire -c 5 minute")
     waiting = start_command("acquire minute")
@@ -259,8 +271,8 @@ test "a shutdown sends waiting scripts away without permission" with scenarios {
 }
 
 test "a call that gets its turn as a shutdown sends an older one away is charged" with scenarios {
-  scenarios.run(main, autostart: false, settings: serving, () => {
-    server = start_command(serving[1..].join(" "))
+  on_machine(() => {
+    server = start_command(serve_command())
     wait(1s)
     _ = time_of("acquire minute")
     expensive = start_command("acquire -c 5 minute")
@@ -279,25 +291,18 @@ test "a call that gets its turn as a shutdown sends an older one away is charged
 
     heard = exit_codes.count(code => code == 0)
     sim.note_untested("no call got its turn during the shutdown", unless: heard > 0)
-    start([])
+    start_daemon()
     expect used("minute") == 1 + heard and used("day") == heard
   })
 }
 
-const batch_serving: List<Text> = [
-  "serve",
-  "--state=state",
-  "--limit=second=10/1s",
-  "--limit=export=5/1d",
-  "--limit=search=100/1h",
-]
+const batch_limits = "second=10/1s export=5/1d search=100/1h"
 
 const turned_away = "unavailable 2000 calls are waiting already\n"
 
 // Runs the scene while a batch job's calls wait for tomorrow's quota.
 fn with_batch_waiting(count: Size, scene: fn()) {
-  with_daemon(() => {
-    start(batch_serving)
+  with_daemon(batch_limits, () => {
     expect exchange("acquire 4 second export\n") == "go\n"
     tasks.cancel_when(
       () => {
@@ -327,7 +332,7 @@ test "a call that needn't wait goes past a full queue, and is charged and saved"
     expect has_status("search used=1/100 window=1h0m0s waiting=0 ")
     expect has_status("export used=4/5 window=24h0m0s waiting=2000 ")
     kill()
-    start(batch_serving)
+    start_daemon(batch_limits)
     expect used("search") == 1
   })
 }
@@ -435,7 +440,7 @@ test "use and pauses outlast a shutdown, a kill and a power cut" with scenarios 
     _ = time_of("refused --retry-after 30s second day")
     each(Ending.all).happen()
     wait(10s)
-    start([])
+    restart()
     expect seconds_to_wait("minute") == 40 and seconds_to_wait("second") == 20
     expect seconds_to_wait("day") == 20
     expect pacer("status").stdout.contains("pace=50%")
@@ -446,8 +451,8 @@ const boot_id = "/proc/sys/kernel/random/boot_id"
 const first_boot: [(Str, [u8])] = [(boot_id, "first\n")]
 
 test "changing the date neither frees a window nor holds it up" with scenarios {
-  scenarios.run(main, autostart: false, settings: serving, files: first_boot, () => {
-    start([])
+  on_machine(first_boot, () => {
+    start_daemon()
     _ = time_of("acquire -c 5 minute")
     move_clock(each(24h, -24h))
     expect seconds_to_wait("minute") == 60
@@ -456,27 +461,27 @@ test "changing the date neither frees a window nor holds it up" with scenarios {
     kill()
     move_clock(each(24h, -24h))
     wait(10s)
-    start([])
+    restart()
     expect seconds_to_wait("minute") == 50
   })
 }
 
 test "a date that's put right some time before a reboot frees no window" with scenarios {
-  scenarios.run(main, autostart: false, settings: serving, files: first_boot, () => {
-    start([])
+  on_machine(first_boot, () => {
+    start_daemon()
     _ = time_of("acquire -c 100 day")
     move_clock(24h)
     wait(10m)
     power_loss()
     write_file(boot_id, "second\n")
-    start([])
+    restart()
     expect used("day") == 100
   })
 }
 
 test "a date that's wrong only while a snapshot is taken frees no window" with scenarios {
-  scenarios.run(main, autostart: false, settings: serving, files: first_boot, () => {
-    start([])
+  on_machine(first_boot, () => {
+    start_daemon()
     wait(3s)
     _ = time_of("acquire -c 100 day")
 
@@ -497,7 +502,7 @@ test "a date that's wrong only while a snapshot is taken frees no window" with s
     wait(10m)
     power_loss()
     write_file(boot_id, "second\n")
-    start([])
+    restart()
     expect used("day") == 100
   })
 }
@@ -508,8 +513,8 @@ test "however the date changes while the daemon runs, a reboot changes no wait" 
   changes: DateChanges,
   ending: Ending,
 ) with scenarios {
-  scenarios.run(main, autostart: false, settings: serving, files: first_boot, () => {
-    start([])
+  on_machine(first_boot, () => {
+    start_daemon()
     began = time_of("acquire -c 100 day")
     _ = time_of("refused --retry-after 1d minute")
     for minutes in changes {
@@ -522,7 +527,7 @@ test "however the date changes while the daemon runs, a reboot changes no wait" 
     ending.happen()
     wait(5m)
     write_file(boot_id, "second\n")
-    start([])
+    restart()
 
     left = (24h - (Clock.monotonic() - began) + 500ms).seconds()
     expect seconds_to_wait("day") == left and seconds_to_wait("minute") == left
@@ -531,12 +536,11 @@ test "however the date changes while the daemon runs, a reboot changes no wait" 
 
 test "whatever fails, a grant that was heard is remembered, in both limits or neither"
     with scenarios {
-  with_daemon(() => {
-    start(["serve", "--state=state", "--limit=day=100/1d", "--limit=week=500/7d"])
+  with_daemon("day=100/1d week=500/7d", () => {
     _ = time_of("acquire week day")
     results = simulate(() => tasks.map_index(2, _ => pacer("acquire week day")))
     power_loss()
-    start([])
+    restart()
 
     heard = 1 + results.count(result => result.exit_code == 0)
     expect heard <= used("day") <= 3 and used("week") == used("day")
@@ -547,7 +551,7 @@ test "whatever fails, a pause that was confirmed is remembered" with scenarios {
   with_daemon(() => {
     report = simulate(() => pacer("refused --retry-after 1d day"))
     power_loss()
-    start([])
+    restart()
     if report.exit_code == 0 { expect seconds_to_wait("day") > 23 * 3600 }
   })
 }
@@ -559,7 +563,7 @@ test "whatever fails during a compaction, use and pauses are remembered" with sc
     wait(59m)
     simulate(() => wait(2m))
     power_loss()
-    start([])
+    restart()
     expect used("day") == 60 and seconds_to_wait("minute") > 22 * 3600
   })
 }
@@ -574,7 +578,7 @@ test "a grant whose sync fails is given back, in the log too" with scenarios {
     wait(each(1m, 2h))  // The longer wait has a compaction.
     for _ in 0..2 { _ = time_of("acquire day") }
     kill()
-    start([])
+    restart()
     expect used("day") == 3
   })
 }
@@ -587,7 +591,7 @@ test "a settlement that's saved late doesn't undo the pause that it's saved with
     set_disk_fault(:ok)
     wait(1m)
     _ = time_of("refused --retry-after 1h day")
-    start([])
+    restart()
     expect used("day") == 0 and seconds_to_wait("day") == 3600
   })
 }
@@ -599,7 +603,7 @@ test "a call that a failing disk turned away isn't charged by a later restart" w
 
     set_disk_fault(:ok)
     wait(30m)
-    start([])
+    restart()
     expect used("day") == 0
   })
 }
@@ -615,7 +619,7 @@ test "nothing is granted or charged while the disk fails" with scenarios {
     wait(5s)
     _ = time_of("acquire day")
     power_loss()
-    start([])
+    restart()
     expect used("day") == 1
   })
 }
@@ -640,10 +644,10 @@ test "a slow disk doesn't bring two grants closer than their window" with scenar
 test "a limit that's left out for a while, and then lowered, keeps its use" with scenarios {
   with_daemon(() => {
     _ = time_of("acquire -c 60 day")
-    start(["serve", "--state=state", "--limit=other=1/1s"])
+    start_daemon("other=1/1s")
     _ = time_of("acquire other")
     wait(2h)  // The log is compacted meanwhile.
-    start(["serve", "--state=state", "--limit=day=50/1d"])
+    start_daemon("day=50/1d")
     expect used("day") == 60 and seconds_to_wait("day") / 60 is 1319 | 1320
   })
 }
@@ -652,25 +656,24 @@ test "a window that's lengthened, and then left out, keeps its use for the new l
     with scenarios {
   with_daemon(() => {
     _ = time_of("acquire -c 5 minute")
-    start(["serve", "--state=state", "--limit=minute=5/1d"])
+    start_daemon("minute=5/1d")
     wait(10m)
-    start(["serve", "--state=state", "--limit=other=1/1s"])
+    start_daemon("other=1/1s")
     _ = time_of("acquire other")
     wait(2h)  // The log is compacted meanwhile.
-    start(["serve", "--state=state", "--limit=minute=5/1d"])
+    start_daemon("minute=5/1d")
     expect used("minute") == 5
   })
 }
 
 test "a limit that's left out while it recovers keeps its pace" with scenarios {
-  with_daemon(() => {
-    start(["serve", "--state=state", "--limit=api=1/1s", "--recovery=100h"])
+  with_daemon("api=1/1s", recovery: "100h", () => {
     _ = time_of("refused api")
     wait(30m)
-    start(["serve", "--state=state", "--limit=other=1/1s"])
+    start_daemon("other=1/1s")
     _ = time_of("acquire other")
     wait(2h)  // The log is compacted meanwhile.
-    start(["serve", "--state=state", "--limit=api=1/1s", "--recovery=100h"])
+    start_daemon("api=1/1s", recovery: "100h")
     expect pacer("status").stdout.contains("pace=52%")
   })
 }
@@ -688,7 +691,7 @@ test "use and pauses outlast the compaction of the log" with scenarios {
     expect log_size() < full_size / 2
 
     each(Ending.all).happen()
-    start([])
+    restart()
     expect used("day") == 100 and seconds_to_wait("day") == 22 * 3600
     expect seconds_to_wait("minute") == 3600
   })
@@ -708,7 +711,7 @@ test "a log with an entry that can't be read stops the daemon from starting" wit
         }
       )
 
-    result = pacer(serving[1..].join(" "))
+    result = pacer(serve_command())
     expect result.exit_code == 4 and result.stderr.contains("can't replay its record")
   })
 }
@@ -747,14 +750,10 @@ fn Setup.capacity_of(self, quota: Quota) -> Int? {
 
 fn Setup.quotas(self) -> List<Quota> { Quota.all.filter(quota => @capacity_of(quota) is not none) }
 
-fn Setup.start(self) {
-  var arguments: List<Text> = ["serve", "--state=state"]
-  for quota in Quota.all {
-    capacity = @capacity_of(quota) else continue
-    arguments.push("--limit={quota.name}={capacity}/{quota.hours}h")
-  }
-
-  start(arguments)
+fn Setup.limits(self) -> Text {
+  Quota.all
+    .filter_map(quota => @capacity_of(quota).map(amount => "{quota.name}={amount}/{quota.hours}h"))
+    .join(" ")
 }
 
 type Action =
@@ -822,9 +821,9 @@ fn hours_paused(name: Str) -> Int {
 test "over any restarts, the daemon agrees with a ledger of what scripts were told" (
   actions: Actions,
 ) with scenarios {
-  scenarios.run(main, autostart: false, settings: serving, () => {
+  on_machine(() => {
     var setup = Setup.usual, ledger = Ledger {}
-    setup.start()
+    start_daemon(setup.limits())
     for action in actions + [:pass_two_hours, :restart(:power_cut, :usual)] {
       match action {
         :acquire(cost, only, wants_receipt) => {
@@ -867,7 +866,7 @@ test "over any restarts, the daemon agrees with a ledger of what scripts were to
         :restart(ending, next) => {
           ending.happen()
           setup = next
-          setup.start()
+          start_daemon(setup.limits())
         }
       }
 
@@ -903,29 +902,19 @@ test "soon after a failing disk is back, a restart changes no use and no pause" 
     wait(2m)
     before = (used("day"), hours_paused("day"))
     ending.happen()
-    start([])
+    restart()
     expect (used("day"), hours_paused("day")) == before
   })
 }
 
-// Starts a daemon for a service that limits tokens as well as requests.
-fn start_metered(burst: Str? = "100/4s") {
-  var limits: List<Text> = ["requests=10/1h", "tokens=1000/1h", "big=1000000/1h"]
-  if burst is some(rate) { limits.push("burst={rate}") }
-  start(["serve", "--state=state"] + limits.map(limit => "--limit={limit}"))
-}
-
-fn with_metered(scene: fn()) {
-  scenarios.run(main, autostart: false, settings: serving, () => {
-    start_metered()
-    scene()
-  })
-}
+// These are the limits of a service that counts tokens as well as requests.
+const without_burst = "requests=10/1h tokens=1000/1h big=1000000/1h"
+const metered = "{without_burst} burst=100/4s"
 
 fn is_invalid(request: Str) -> Bool { exchange("{request}\n").starts_with("invalid ") }
 
 test "each limit goes by its own cost" with scenarios {
-  with_metered(() => {
+  with_daemon(metered, () => {
     expect exchange("acquire 1 requests tokens=600\n") == "go\n"
     expect used("requests") == 1 and used("tokens") == 600
     expect exchange("estimate 1 requests tokens=400\n") == "wait 0\n"
@@ -936,7 +925,7 @@ test "each limit goes by its own cost" with scenarios {
 }
 
 test "a limit's own cost has to fit, and to agree with any other that it's given" with scenarios {
-  with_metered(() => {
+  with_daemon(metered, () => {
     command = each("acquire", "reserve", "estimate")
     expect exchange("{command} 1 requests tokens=1001\n")
       == "impossible tokens allows a cost of at most 1000\n"
@@ -958,7 +947,7 @@ fn reserve(arguments: Str) -> Text {
 }
 
 test "reserve waits as acquire does, and prints just its receipt" with scenarios {
-  with_metered(() => {
+  with_daemon(metered, () => {
     first = reserve("80 burst")
     result = pacer("reserve --cost 30 burst requests=1")
     expect result.exit_code == 0 and result.stderr.starts_with("pacer: waiting about 3.9")
@@ -979,11 +968,11 @@ test "a full queue treats reserve as it does acquire" with scenarios {
 }
 
 test "a receipt's number is never given twice, even without its random part" with scenarios {
-  with_metered(() => {
+  with_daemon(metered, () => {
     first = reserve("1 burst")
     wait(each(0s, 2h))  // The longer wait has a compaction.
     each(Ending.all).happen()
-    start_metered()
+    restart()
     expect reserve("1 burst").cut('x').0 != first.cut('x').0
   })
 }
@@ -991,7 +980,7 @@ test "a receipt's number is never given twice, even without its random part" wit
 fn spent(receipt: Str, costs: Str) -> Text { exchange("spent {receipt} {costs}\n").trim() }
 
 test "a report lets the calls that now fit go in order, unless there's a pause" with scenarios {
-  with_metered(() => {
+  with_daemon(metered, () => {
     receipt = copy pacer("reserve requests tokens=900").stdout.trim()
     expensive = start_command("acquire requests tokens=700")
     wait(1s)
@@ -1012,7 +1001,7 @@ test "a report lets the calls that now fit go in order, unless there's a pause" 
 }
 
 test "a report doesn't shorten the gap of a slowed pace" with scenarios {
-  with_metered(() => {
+  with_daemon(metered, () => {
     _ = time_of("refused burst")
     wait(1s)
     expect spent(reserve("100 burst"), "burst=0") == "ok" and used("burst") == 0
@@ -1021,7 +1010,7 @@ test "a report doesn't shorten the gap of a slowed pace" with scenarios {
 }
 
 test "a wrong report leaves its receipt open, and a right one counts once" with scenarios {
-  with_metered(() => {
+  with_daemon(metered, () => {
     expect exchange("acquire 300 tokens\n") == "go\n"
     receipt = reserve("1 requests tokens=600")
     for wrong in ["requests=0 tokens=601", "burst=0", "tokens", "", "nope=0", "tokens=1 tokens=2"] {
@@ -1042,7 +1031,7 @@ test "a wrong report leaves its receipt open, and a right one counts once" with 
 
 test "a report on a limit that isn't served is invalid, even if its receipt isn't open"
     with scenarios {
-  with_metered(() => {
+  with_daemon(metered, () => {
     (open, closed) = (reserve("1 tokens"), reserve("1 tokens"))
     expect spent(closed, "tokens=1") == "ok"
     for receipt in [open, closed, "nonesuch"] {
@@ -1052,7 +1041,7 @@ test "a report on a limit that isn't served is invalid, even if its receipt isn'
 }
 
 test "what was spent leaves its window when the grant would have" with scenarios {
-  with_metered(() => {
+  with_daemon(metered, () => {
     receipt = reserve("80 burst")
     wait(2s)
     expect spent(receipt, "burst=30") == "ok" and used("burst") == 30
@@ -1064,7 +1053,7 @@ test "what was spent leaves its window when the grant would have" with scenarios
 }
 
 test "a report doesn't change a window that its grant has left" with scenarios {
-  with_metered(() => {
+  with_daemon(metered, () => {
     (receipt, run_out) = (reserve("80 burst tokens"), reserve("10 burst"))
     wait(5s)
     expect exchange("acquire 100 burst\n") == "go\n"
@@ -1074,14 +1063,14 @@ test "a report doesn't change a window that its grant has left" with scenarios {
 }
 
 test "receipts and reports outlast a shutdown, a kill and a power cut" with scenarios {
-  with_metered(() => {
+  with_daemon(metered, () => {
     wait(each(0s, 59m))  // After the longer wait, the log is compacted while they're open.
     (first, second) = (reserve("600 tokens"), reserve("300 tokens"))
     expect spent(first, "tokens=100") == "ok"
     wait(each(0s, 5m))
     ending = each(Ending.all)
     ending.happen()
-    start_metered()
+    restart()
     expect used("tokens") == 400
 
     third = reserve("50 tokens")
@@ -1089,18 +1078,18 @@ test "receipts and reports outlast a shutdown, a kill and a power cut" with scen
     expect spent(first, "tokens=0") == "stale" and spent(second, "tokens=0") == "ok"
     expect used("tokens") == 150
     ending.happen()
-    start_metered()
+    restart()
     expect spent(second, "tokens=0") == "stale" and used("tokens") == 150
   })
 }
 
 test "a report frees nobody else's use in a window that has been lengthened" with scenarios {
-  with_metered(() => {
+  with_daemon(metered, () => {
     (receipt, run_out) = (reserve("30 burst tokens"), reserve("5 burst"))
     wait(5s)
 
     // Once a failing disk is back there's a snapshot, which drops the use that has left.
-    if each(false, true) { start_metered(burst: none) }
+    if each(false, true) { start_daemon(without_burst) }
     is_dropped = each(false, true)
     if is_dropped {
       set_disk_fault(:error)
@@ -1109,32 +1098,32 @@ test "a report frees nobody else's use in a window that has been lengthened" wit
       wait(1m)
     }
 
-    start_metered(burst: "100/1h")
+    start_daemon("{without_burst} burst=100/1h")
     expect exchange("acquire 60 burst\n") == "go\n"
     expect spent(receipt, "burst=0 tokens=10") == "ok" and spent(run_out, "burst=0") == "stale"
     for _ in 0..2 {
       expect used("burst") == (if is_dropped { 60 } else { 65 }) and used("tokens") == 10
       kill()
-      start_metered(burst: "100/1h")
+      start_daemon("{without_burst} burst=100/1h")
     }
   })
 }
 
 test "a receipt stays open while its limit is left out, or for a longer window" with scenarios {
-  with_metered(() => {
+  with_daemon(metered, () => {
     receipt = reserve("80 burst")
-    start_metered(burst: "100/1d")
-    start_metered(burst: none)
+    start_daemon("{without_burst} burst=100/1d")
+    start_daemon(without_burst)
     expect is_invalid("spent {receipt} burst=0")
     wait(2h)  // The log is compacted meanwhile.
-    start_metered(burst: "100/1d")
+    start_daemon("{without_burst} burst=100/1d")
     expect spent(receipt, "burst=30") == "ok" and used("burst") == 30
   })
 }
 
 test "scripts that reserve together, and each report twice at once, are refunded once"
     with scenarios {
-  with_metered(() => {
+  with_daemon(metered, () => {
     sim.set_max_delay(5ms)
     replies = simulate(only: [], () => tasks.map_index(3, _ => {
       receipt = reserve("300 tokens")
@@ -1146,7 +1135,7 @@ test "scripts that reserve together, and each report twice at once, are refunded
 }
 
 test "a report that can't be saved is safe to send again" with scenarios {
-  with_metered(() => {
+  with_daemon(metered, () => {
     _ = time_of("acquire tokens=400")
     receipt = reserve("600 tokens")
     wait(1s)
@@ -1160,13 +1149,13 @@ test "a report that can't be saved is safe to send again" with scenarios {
       wait(1m)
     } else {
       power_loss()
-      start_metered()
+      restart()
     }
 
     is_in_force = used("tokens") == 700
     expect spent(receipt, "tokens=300") == if is_in_force { "stale" } else { "ok" }
     power_loss()
-    start_metered()
+    restart()
     expect used("tokens") == 700
   })
 }
@@ -1181,7 +1170,7 @@ test "whatever fails, a receipt that was heard is refunded once, and a report th
     })
 
     power_loss()
-    start([])
+    restart()
 
     if grant.exit_code != 0 {
       expect used("day") is 40 | 70
@@ -1200,24 +1189,15 @@ test "a receipt outlasts a snapshot that's taken while its grant is being saved"
     receipt = reserve("30 day")
     power_loss()
     set_disk_fault(:ok)
-    start([])
+    restart()
     expect spent(receipt, "day=10") == "ok" and used("day") == 10
   })
 }
 
-fn start_for_lookups() {
-  start(["serve", "--state=state", "--limit=tokens=1000/1m", "--limit=search=100/1h"])
-}
-
-fn with_lookups(scene: fn()) {
-  scenarios.run(main, autostart: false, settings: serving, () => {
-    start_for_lookups()
-    scene()
-  })
-}
+const lookups = "tokens=1000/1m search=100/1h"
 
 test "a try is charged to all of its limits, or is busy and charged to none" with scenarios {
-  with_lookups(() => {
+  with_daemon(lookups, () => {
     expect exchange("try 3 tokens search\n") == "go\n"
     expect pacer("try tokens search=97") == CommandResult {}
     expect used("tokens") == 4 and used("search") == 100
@@ -1232,7 +1212,7 @@ test "a try is charged to all of its limits, or is busy and charged to none" wit
 }
 
 test "a try goes ahead of a waiting call, and an acquire still doesn't" with scenarios {
-  with_lookups(() => {
+  with_daemon(lookups, () => {
     expect exchange("acquire 900 tokens\n") == "go\n"
     waiting = start_command("acquire -c 200 tokens")
     expect waiting.wait_for_exit(1s) is none
@@ -1260,7 +1240,7 @@ test "tries that keep coming don't delay an expensive call" with scenarios {
 }
 
 test "a wrong or impossible try is refused as an acquire is" with scenarios {
-  with_lookups(() => {
+  with_daemon(lookups, () => {
     expect exchange("try 1001 tokens\n") == "impossible tokens allows a cost of at most 1000\n"
     expect pacer("try --cost 1001 tokens").exit_code == 1
     for wrong in ["1", "0 tokens", "1 nonesuch", "1 tokens tokens=5"] {
@@ -1274,7 +1254,7 @@ test "a wrong or impossible try is refused as an acquire is" with scenarios {
 }
 
 test "a paused limit has nothing to spare" with scenarios {
-  with_lookups(() => {
+  with_daemon(lookups, () => {
     expect exchange("refused 60000 search\n") == "ok\n"
     expect exchange("try 1 tokens search\n") == "busy\n" and exchange("try 1 tokens\n") == "go\n"
     expect exchange("resume search\n") == "ok\n"
@@ -1284,7 +1264,7 @@ test "a paused limit has nothing to spare" with scenarios {
 }
 
 test "a limit has nothing to spare in the gap of a slowed pace" with scenarios {
-  with_lookups(() => {
+  with_daemon(lookups, () => {
     expect exchange("refused 0 search\n") == "ok\n"
     wait(2s)
     expect exchange("try 1 search\n") == "go\n"
@@ -1293,7 +1273,7 @@ test "a limit has nothing to spare in the gap of a slowed pace" with scenarios {
 }
 
 test "a full queue doesn't turn a try away" with scenarios {
-  with_lookups(() => {
+  with_daemon(lookups, () => {
     expect exchange("acquire 100 search\n") == "go\n"
     tasks.cancel_when(
       () => {
@@ -1308,18 +1288,18 @@ test "a full queue doesn't turn a try away" with scenarios {
 }
 
 test "tries that come together share the room, and are remembered" with scenarios {
-  with_lookups(() => {
+  with_daemon(lookups, () => {
     replies = tasks.map_index(30, _ => exchange("try 10 search\n"))
     expect replies.count(reply => reply == "go\n") == 10
     expect replies.count(reply => reply == "busy\n") == 20
     each(Ending.all).happen()
-    start_for_lookups()
+    restart()
     expect used("search") == 100 and exchange("try 1 search\n") == "busy\n"
   })
 }
 
 test "a try isn't granted or charged while the disk fails" with scenarios {
-  with_lookups(() => {
+  with_daemon(lookups, () => {
     set_disk_fault(each(:full, :error, :error_after(0)))
     expect exchange("try 1 search\n") == "unavailable the grant couldn't be saved\n"
     expect pacer("try search").exit_code == 3 and used("search") == 0
@@ -1327,21 +1307,14 @@ test "a try isn't granted or charged while the disk fails" with scenarios {
 }
 
 test "whatever fails, a try that got go is remembered, in both limits or neither" with scenarios {
-  with_daemon(() => {
-    start(["serve", "--state=state", "--limit=day=2/1d", "--limit=week=500/7d"])
+  with_daemon("day=2/1d week=500/7d", () => {
     results = simulate(() => tasks.map_index(3, _ => pacer("try week day")))
     power_loss()
-    start([])
+    restart()
 
     heard = results.count(result => result.exit_code == 0)
     expect heard <= used("day") <= 2 and used("week") == used("day")
   })
-}
-
-fn start_with(limits: Str, recovery: Str = "2m") {
-  var arguments: List<Text> = ["serve", "--state=state", "--recovery={recovery}"]
-  for limit in limits.words() { arguments.push("--limit={limit}") }
-  start(arguments)
 }
 
 // Runs the scene while this many callers send the same request, and stay connected.
@@ -1353,8 +1326,7 @@ fn beside(count: Size, request: Str, scene: fn()) {
 }
 
 test "a recovery doesn't end in a burst" with scenarios {
-  with_daemon(() => {
-    start_with("hour=1000/1h", recovery: "20s")
+  with_daemon("hour=1000/1h", recovery: "20s", () => {
     expect exchange("refused 0 hour\n") == "ok\n"
     refused_at = Clock.monotonic()
     beside(1000, "acquire 1 hour", () => {
@@ -1373,8 +1345,7 @@ test "a recovery doesn't end in a burst" with scenarios {
 }
 
 test "a limit that was never refused, or has been resumed, spaces no calls out" with scenarios {
-  with_daemon(() => {
-    start_with("hour=1000/1h", recovery: "20s")
+  with_daemon("hour=1000/1h", recovery: "20s", () => {
     if each(false, true) {
       expect exchange("refused 0 hour\n") == "ok\n" and exchange("resume hour\n") == "ok\n"
     }
@@ -1384,16 +1355,15 @@ test "a limit that was never refused, or has been resumed, spaces no calls out" 
 }
 
 test "a limit that's paused as it loosens keeps its pace, even if it's left out" with scenarios {
-  with_daemon(() => {
-    start_with("second=1/1s day=5000/1d", recovery: "100h")
+  with_daemon("second=1/1s day=5000/1d", recovery: "100h", () => {
     _ = time_of("refused day")
     wait(61h)
     _ = time_of("refused second day")
     wait(1m)
-    start_with("other=1/1s")
+    start_daemon("other=1/1s")
     _ = time_of("acquire other")
     wait(2h)  // The log is compacted meanwhile.
-    start_with("day=5000/1d", recovery: "100h")
+    start_daemon("day=5000/1d", recovery: "100h")
     expect has_status(" pace=400% ")
 
     _ = time_of("refused day")
@@ -1402,14 +1372,13 @@ test "a limit that's paused as it loosens keeps its pace, even if it's left out"
 }
 
 test "a shorter --recovery leaves no gap from an earlier run" with scenarios {
-  with_daemon(() => {
-    start_with("day=5000/1d", recovery: "1d")
+  with_daemon("day=5000/1d", recovery: "1d", () => {
     expect exchange("refused 0 day\n") == "ok\n"
     expect exchange("acquire 1000 day\n") == "wait 1000\ngo\n"
-    start_with("day=5000/1d", recovery: "1d")
+    start_daemon("day=5000/1d", recovery: "1d")
     expect (seconds_to_wait("day") + 30) / 60 == 576
 
-    start_with("day=5000/1d", recovery: "2s")
+    start_daemon("day=5000/1d", recovery: "2s")
     wait(8s)
     expect exchange("estimate 1 day\n") == "wait 0\n" and exchange("try 1 day\n") == "go\n"
     expect has_status("day used=1001/5000 window=24h0m0s waiting=0 pace=100% ")
@@ -1417,8 +1386,7 @@ test "a shorter --recovery leaves no gap from an earlier run" with scenarios {
 }
 
 fn with_key_paused(scene: fn()) {
-  with_daemon(() => {
-    start_with("keyA=10/1s keyB=10/1s day=5000/1d")
+  with_daemon("keyA=10/1s keyB=10/1s day=5000/1d", () => {
     expect exchange("refused 3600000 keyA\n") == "ok\n"
     scene()
   })
@@ -1449,8 +1417,7 @@ test "another key may take only the room that the paused key's calls leave" with
 
 // Runs the scene while a backlog of exports waits, with one more call behind it.
 fn with_exports(count: Size, last: Str, scene: fn()) {
-  with_daemon(() => {
-    start_with("export=1/10m hour=1000/1h")
+  with_daemon("export=1/10m hour=1000/1h", () => {
     expect exchange("acquire 1 export\n") == "go\n"
     beside(count, "acquire 1 export", () => {
       wait_for(1m, () => has_status(" waiting={count} "))
@@ -1470,8 +1437,7 @@ test "a backlog on one limit doesn't shut an idle one" with scenarios {
 }
 
 test "a call still waits if it would delay one that's behind a short backlog" with scenarios {
-  with_daemon(() => {
-    start_with("export=1/10m hour=1000/1h")
+  with_daemon("export=1/10m hour=1000/1h", () => {
     expect exchange("acquire 1 export\n") == "go\n"
     scripts = ["export", "export", "export hour=1000", "hour"].map(limits => {
       script = start_command("acquire {limits}")
@@ -1488,7 +1454,7 @@ test "a call still waits if it would delay one that's behind a short backlog" wi
 
 test "tries that take turns to be judged share just the room that a waiting call leaves"
     with scenarios {
-  with_lookups(() => {
+  with_daemon(lookups, () => {
     expect exchange("acquire 900 tokens\n") == "go\n"
     waiting = start_command("acquire -c 970 tokens")
     wait(1s)
