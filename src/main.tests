@@ -4,8 +4,8 @@ import sim
 import tasks
 import server/wal
 import server/scenarios {
-  CommandResult, kill, main_host, move_clock, power_loss, read_file_bytes, run_command,
-  send_sigterm, set_disk_fault, start, start_command, wait, wait_for, write_file,
+  CommandResult, becomes_true, kill, main_host, move_clock, power_loss, read_file_bytes,
+  run_command, send_sigterm, set_disk_fault, start, start_command, wait, write_file,
 }
 
 const usual_limits = "second=2/1s minute=5/1m day=100/1d"
@@ -129,9 +129,12 @@ test "callers further back get their estimates, and new ones after a pause" with
 
 fn pacer(arguments: Str) -> CommandResult { run_command(arguments) }
 
+// Runs a command that has to succeed.
+fn run(arguments: Str) { expect pacer(arguments).exit_code == 0 }
+
 // Runs a command that has to succeed, and returns when it ended.
 fn time_of(arguments: Str) -> MonotonicTime {
-  expect pacer(arguments).exit_code == 0
+  run(arguments)
   Clock.monotonic()
 }
 
@@ -186,7 +189,7 @@ test "scripts that ask at the same time keep to both limits together" with scena
 
 test "a script that's killed as it waits is charged nothing, and holds nobody up" with scenarios {
   with_daemon(() => {
-    _ = time_of("acquire minute")
+    run("acquire minute")
     expensive = start_command("acquire -c 5 minute")
     wait(1s)
     cheap = start_command("acquire minute")
@@ -210,18 +213,18 @@ test "a refusal pauses and slows a limit, until it recovers or is resumed" with 
     expect has_status("second used=0/2 window=1s waiting=0 pace=200% ")
     wait(4m)
     expect pacer("status").stdout.count("pace=100%") == 3
-    _ = time_of("refused --retry-after 1h second")
+    run("refused --retry-after 1h second")
     waiting = start_command("acquire second")
     wait(1s)
-    _ = time_of("resume second")
+    run("resume second")
     expect waiting.wait_for_exit(100ms) == 0
   })
 }
 
 test "a refusal slows a limit that another refusal has only paused" with scenarios {
   with_daemon(() => {
-    _ = time_of("refused --retry-after 30s second minute")
-    _ = time_of("refused --retry-after 30s minute day")
+    run("refused --retry-after 30s second minute")
+    run("refused --retry-after 30s minute day")
     expect pacer("status").stdout.contains("minute used=0/5 window=1m0s waiting=0 pace=50%")
     first = time_of("acquire minute")
     expect 23.9s < time_of("acquire minute") - first < 24.1s
@@ -250,7 +253,7 @@ fn overhear() -> Text {
 
 test "--recovery sets how fast the pace climbs back" with scenarios {
   with_daemon("api=1/1s", recovery: "100m", () => {
-    _ = time_of("refused api")
+    run("refused api")
     wait(20m + 30s)
     expect pacer("status").stdout.contains("pace=70%")
   })
@@ -260,7 +263,7 @@ test "a shutdown sends waiting scripts away without permission" with scenarios {
   on_machine(() => {
     server = start_command(serve_command())
     wait(1s)
-    _ = time_of("acquire -c 5 minute")
+    run("acquire -c 5 minute")
     waiting = start_command("acquire minute")
     wait(1s)
 
@@ -274,7 +277,7 @@ test "a call that gets its turn as a shutdown sends an older one away is charged
   on_machine(() => {
     server = start_command(serve_command())
     wait(1s)
-    _ = time_of("acquire minute")
+    run("acquire minute")
     expensive = start_command("acquire -c 5 minute")
     wait(1s)
     cheap = List.filled_by(3, _ => start_command("acquire minute day"))
@@ -296,32 +299,44 @@ test "a call that gets its turn as a shutdown sends an older one away is charged
   })
 }
 
-const batch_limits = "second=10/1s export=5/1d search=100/1h"
-
 const turned_away = "unavailable 2000 calls are waiting already\n"
 
 // Runs the scene while a batch job's calls wait for tomorrow's quota.
 fn with_batch_waiting(count: Size, scene: fn()) {
-  with_daemon(batch_limits, () => {
+  with_daemon("second=10/1s export=5/1d search=100/1h", () => {
     expect exchange("acquire 4 second export\n") == "go\n"
-    tasks.cancel_when(
-      () => {
-        wait_for(1m, () => has_status("export used=4/5 window=24h0m0s waiting={count} "))
-        scene()
-      },
-      () => main_host().run_function(() => run_batch(count) catch e { panic("{e}") }),
-    )
+    beside(count, "acquire 5 second export", () => {
+      wait_for_queue("export", count)
+      scene()
+    })
   })
 }
 
-fn run_batch(count: Size, request: Str = "acquire 5 second export\n") {
+// Runs the scene while this many callers send the same request, and stay connected.
+fn beside(count: Size, request: Str, scene: fn()) {
+  tasks.cancel_when(
+    scene,
+    () => main_host().run_function(() => stay_connected(count, request) catch e { panic("{e}") }),
+  )
+}
+
+fn stay_connected(count: Size, request: Str) {
   _connections = List.filled_by(count, _ => {
     connection = net.connect_at("pacer.sock")
-    connection.add(request)
+    connection.add("{request}\n")
     connection
   })
 
   _ = tasks.sleep(forever)
+}
+
+// Returns once this many calls are waiting for the limit.
+fn wait_for_queue(name: Str, count: Size) {
+  expect becomes_true(1m, () => {
+    exchange("status\n").lines().any(line => {
+      line.starts_with("limit {name} ") and line.contains(" waiting={count} ")
+    })
+  })
 }
 
 fn has_status(part: Str) -> Bool { exchange("status\n").contains(part) }
@@ -332,7 +347,7 @@ test "a call that needn't wait goes past a full queue, and is charged and saved"
     expect has_status("search used=1/100 window=1h0m0s waiting=0 ")
     expect has_status("export used=4/5 window=24h0m0s waiting=2000 ")
     kill()
-    start_daemon(batch_limits)
+    restart()
     expect used("search") == 1
   })
 }
@@ -435,9 +450,9 @@ fn Ending.happen(self) {
 
 test "use and pauses outlast a shutdown, a kill and a power cut" with scenarios {
   with_daemon(() => {
-    _ = time_of("acquire -c 5 minute")
+    run("acquire -c 5 minute")
     wait(10s)
-    _ = time_of("refused --retry-after 30s second day")
+    run("refused --retry-after 30s second day")
     each(Ending.all).happen()
     wait(10s)
     restart()
@@ -453,7 +468,7 @@ const first_boot: [(Str, [u8])] = [(boot_id, "first\n")]
 test "changing the date neither frees a window nor holds it up" with scenarios {
   on_machine(first_boot, () => {
     start_daemon()
-    _ = time_of("acquire -c 5 minute")
+    run("acquire -c 5 minute")
     move_clock(each(24h, -24h))
     expect seconds_to_wait("minute") == 60
 
@@ -469,7 +484,7 @@ test "changing the date neither frees a window nor holds it up" with scenarios {
 test "a date that's put right some time before a reboot frees no window" with scenarios {
   on_machine(first_boot, () => {
     start_daemon()
-    _ = time_of("acquire -c 100 day")
+    run("acquire -c 100 day")
     move_clock(24h)
     wait(10m)
     power_loss()
@@ -483,7 +498,7 @@ test "a date that's wrong only while a snapshot is taken frees no window" with s
   on_machine(first_boot, () => {
     start_daemon()
     wait(3s)
-    _ = time_of("acquire -c 100 day")
+    run("acquire -c 100 day")
 
     // There's a snapshot when a failing disk is back, and otherwise after an hour.
     if each(true, false) {
@@ -516,7 +531,7 @@ test "however the date changes while the daemon runs, a reboot changes no wait" 
   on_machine(first_boot, () => {
     start_daemon()
     began = time_of("acquire -c 100 day")
-    _ = time_of("refused --retry-after 1d minute")
+    run("refused --retry-after 1d minute")
     for minutes in changes {
       wait(40m)
       move_clock(Int(minutes) * 1m)
@@ -537,7 +552,7 @@ test "however the date changes while the daemon runs, a reboot changes no wait" 
 test "whatever fails, a grant that was heard is remembered, in both limits or neither"
     with scenarios {
   with_daemon("day=100/1d week=500/7d", () => {
-    _ = time_of("acquire week day")
+    run("acquire week day")
     results = simulate(() => tasks.map_index(2, _ => pacer("acquire week day")))
     power_loss()
     restart()
@@ -558,8 +573,8 @@ test "whatever fails, a pause that was confirmed is remembered" with scenarios {
 
 test "whatever fails during a compaction, use and pauses are remembered" with scenarios {
   with_daemon(() => {
-    _ = time_of("acquire -c 60 day")
-    _ = time_of("refused --retry-after 1d minute")
+    run("acquire -c 60 day")
+    run("refused --retry-after 1d minute")
     wait(59m)
     simulate(() => wait(2m))
     power_loss()
@@ -570,13 +585,13 @@ test "whatever fails during a compaction, use and pauses are remembered" with sc
 
 test "a grant whose sync fails is given back, in the log too" with scenarios {
   with_daemon(() => {
-    _ = time_of("acquire day")
+    run("acquire day")
     set_disk_fault(:error_after(0))
     expect pacer("acquire -c 10 day").exit_code == 3 and used("day") == 1
 
     set_disk_fault(:ok)
     wait(each(1m, 2h))  // The longer wait has a compaction.
-    for _ in 0..2 { _ = time_of("acquire day") }
+    for _ in 0..2 { run("acquire day") }
     kill()
     restart()
     expect used("day") == 3
@@ -590,7 +605,7 @@ test "a settlement that's saved late doesn't undo the pause that it's saved with
 
     set_disk_fault(:ok)
     wait(1m)
-    _ = time_of("refused --retry-after 1h day")
+    run("refused --retry-after 1h day")
     restart()
     expect used("day") == 0 and seconds_to_wait("day") == 3600
   })
@@ -617,7 +632,7 @@ test "nothing is granted or charged while the disk fails" with scenarios {
 
     set_disk_fault(:ok)
     wait(5s)
-    _ = time_of("acquire day")
+    run("acquire day")
     power_loss()
     restart()
     expect used("day") == 1
@@ -643,9 +658,9 @@ test "a slow disk doesn't bring two grants closer than their window" with scenar
 
 test "a limit that's left out for a while, and then lowered, keeps its use" with scenarios {
   with_daemon(() => {
-    _ = time_of("acquire -c 60 day")
+    run("acquire -c 60 day")
     start_daemon("other=1/1s")
-    _ = time_of("acquire other")
+    run("acquire other")
     wait(2h)  // The log is compacted meanwhile.
     start_daemon("day=50/1d")
     expect used("day") == 60 and seconds_to_wait("day") / 60 is 1319 | 1320
@@ -655,11 +670,11 @@ test "a limit that's left out for a while, and then lowered, keeps its use" with
 test "a window that's lengthened, and then left out, keeps its use for the new length"
     with scenarios {
   with_daemon(() => {
-    _ = time_of("acquire -c 5 minute")
+    run("acquire -c 5 minute")
     start_daemon("minute=5/1d")
     wait(10m)
     start_daemon("other=1/1s")
-    _ = time_of("acquire other")
+    run("acquire other")
     wait(2h)  // The log is compacted meanwhile.
     start_daemon("minute=5/1d")
     expect used("minute") == 5
@@ -668,10 +683,10 @@ test "a window that's lengthened, and then left out, keeps its use for the new l
 
 test "a limit that's left out while it recovers keeps its pace" with scenarios {
   with_daemon("api=1/1s", recovery: "100h", () => {
-    _ = time_of("refused api")
+    run("refused api")
     wait(30m)
     start_daemon("other=1/1s")
-    _ = time_of("acquire other")
+    run("acquire other")
     wait(2h)  // The log is compacted meanwhile.
     start_daemon("api=1/1s", recovery: "100h")
     expect pacer("status").stdout.contains("pace=52%")
@@ -684,8 +699,8 @@ fn log_size() -> Int {
 
 test "use and pauses outlast the compaction of the log" with scenarios {
   with_daemon(() => {
-    for _ in 0..20 { _ = time_of("acquire -c 5 day") }
-    _ = time_of("refused --retry-after 3h minute")
+    for _ in 0..20 { run("acquire -c 5 day") }
+    run("refused --retry-after 3h minute")
     full_size = log_size()
     wait(2h)
     expect log_size() < full_size / 2
@@ -699,7 +714,7 @@ test "use and pauses outlast the compaction of the log" with scenarios {
 
 test "a log with an entry that can't be read stops the daemon from starting" with scenarios {
   with_daemon(() => {
-    _ = time_of("acquire day")
+    run("acquire day")
     send_sigterm()
     main_host()
       .run_function(
@@ -720,7 +735,7 @@ test "a second daemon can't share the state or take the socket" with scenarios {
   with_daemon(() => {
     expect pacer("--socket other.sock serve --state state --limit a=1/1s").exit_code == 3
     expect pacer("serve --state other --limit a=1/1s").exit_code == 1
-    _ = time_of("acquire second")
+    run("acquire second")
   })
 }
 
@@ -852,11 +867,11 @@ test "over any restarts, the daemon agrees with a ledger of what scripts were to
           expect reply.cut(' ').0 == ledger.report(setup, receipt, quota, draw % 3)
         }
         :refuse(quota) => if setup.quotas().has(quota) {
-          _ = time_of("refused --retry-after 5h {quota.name}")
+          run("refused --retry-after 5h {quota.name}")
           ledger.paused_until[quota] = ledger.hour + 5
         }
         :resume(quota) => if setup.quotas().has(quota) {
-          _ = time_of("resume {quota.name}")
+          run("resume {quota.name}")
           ledger.paused_until[quota] = 0
         }
         :pass_two_hours => {
@@ -1002,7 +1017,7 @@ test "a report lets the calls that now fit go in order, unless there's a pause" 
 
 test "a report doesn't shorten the gap of a slowed pace" with scenarios {
   with_daemon(metered, () => {
-    _ = time_of("refused burst")
+    run("refused burst")
     wait(1s)
     expect spent(reserve("100 burst"), "burst=0") == "ok" and used("burst") == 0
     expect seconds_to_wait("burst") == 8
@@ -1136,7 +1151,7 @@ test "scripts that reserve together, and each report twice at once, are refunded
 
 test "a report that can't be saved is safe to send again" with scenarios {
   with_daemon(metered, () => {
-    _ = time_of("acquire tokens=400")
+    run("acquire tokens=400")
     receipt = reserve("600 tokens")
     wait(1s)
     set_disk_fault(each(:full, :error, :error_after(0)))
@@ -1163,7 +1178,7 @@ test "a report that can't be saved is safe to send again" with scenarios {
 test "whatever fails, a receipt that was heard is refunded once, and a report that was isn't lost"
     with scenarios {
   with_daemon(() => {
-    _ = time_of("acquire day=40")
+    run("acquire day=40")
     (grant, report) = simulate(() => {
       result = pacer("reserve day=30")
       (result, pacer("spent {result.stdout.trim()} day=10"))
@@ -1275,15 +1290,11 @@ test "a limit has nothing to spare in the gap of a slowed pace" with scenarios {
 test "a full queue doesn't turn a try away" with scenarios {
   with_daemon(lookups, () => {
     expect exchange("acquire 100 search\n") == "go\n"
-    tasks.cancel_when(
-      () => {
-        wait_for(1m, () => has_status(" waiting=2000 "))
-        expect exchange("acquire 1 search\n") == turned_away
-        expect exchange("try 1 tokens\n") == "go\n" and exchange("try 1 search\n") == "busy\n"
-      },
-      () => main_host()
-        .run_function(() => run_batch(2000, "acquire 1 search\n") catch e { panic("{e}") }),
-    )
+    beside(2000, "acquire 1 search", () => {
+      wait_for_queue("search", 2000)
+      expect exchange("acquire 1 search\n") == turned_away
+      expect exchange("try 1 tokens\n") == "go\n" and exchange("try 1 search\n") == "busy\n"
+    })
   })
 }
 
@@ -1317,14 +1328,6 @@ test "whatever fails, a try that got go is remembered, in both limits or neither
   })
 }
 
-// Runs the scene while this many callers send the same request, and stay connected.
-fn beside(count: Size, request: Str, scene: fn()) {
-  tasks.cancel_when(
-    scene,
-    () => main_host().run_function(() => run_batch(count, "{request}\n") catch e { panic("{e}") }),
-  )
-}
-
 test "a recovery doesn't end in a burst" with scenarios {
   with_daemon("hour=1000/1h", recovery: "20s", () => {
     expect exchange("refused 0 hour\n") == "ok\n"
@@ -1350,23 +1353,23 @@ test "a limit that was never refused, or has been resumed, spaces no calls out" 
       expect exchange("refused 0 hour\n") == "ok\n" and exchange("resume hour\n") == "ok\n"
     }
 
-    beside(1000, "acquire 1 hour", () => wait_for(3s, () => used("hour") == 1000))
+    beside(1000, "acquire 1 hour", () => { expect becomes_true(3s, () => used("hour") == 1000) })
   })
 }
 
 test "a limit that's paused as it loosens keeps its pace, even if it's left out" with scenarios {
   with_daemon("second=1/1s day=5000/1d", recovery: "100h", () => {
-    _ = time_of("refused day")
+    run("refused day")
     wait(61h)
-    _ = time_of("refused second day")
+    run("refused second day")
     wait(1m)
     start_daemon("other=1/1s")
-    _ = time_of("acquire other")
+    run("acquire other")
     wait(2h)  // The log is compacted meanwhile.
     start_daemon("day=5000/1d", recovery: "100h")
     expect has_status(" pace=400% ")
 
-    _ = time_of("refused day")
+    run("refused day")
     expect has_status(" pace=50% ")
   })
 }
@@ -1396,7 +1399,7 @@ test "calls that wait for a paused key don't stop another key, even if they fill
     with scenarios {
   count = each(1, 2000)
   with_key_paused(() => beside(count, "acquire 1 keyA day", () => {
-    wait_for(1m, () => has_status(" waiting={count} "))
+    wait_for_queue("keyA", count)
     expect exchange("estimate 1 keyB day\n") == "wait 0\n"
     expect exchange("acquire 1 keyB day\n") == "go\n" and used("day") == 1
   }))
@@ -1420,9 +1423,9 @@ fn with_exports(count: Size, last: Str, scene: fn()) {
   with_daemon("export=1/10m hour=1000/1h", () => {
     expect exchange("acquire 1 export\n") == "go\n"
     beside(count, "acquire 1 export", () => {
-      wait_for(1m, () => has_status(" waiting={count} "))
+      wait_for_queue("export", count)
       beside(1, last, () => {
-        wait_for(1m, () => has_status(" waiting={count + 1} "))
+        wait_for_queue("export", count + 1)
         scene()
       })
     })
