@@ -2,21 +2,21 @@
 import net
 import sim
 import tasks
-import server/wal
 import server/scenarios {
   CommandResult, becomes_true, kill, main_host, move_clock, power_loss, read_file_bytes,
   run_command, send_sigterm, set_disk_fault, start, start_command, wait, write_file,
 }
+import server/wal
 
 const usual_limits = "second=2/1s minute=5/1m day=100/1d"
 
 // Runs the scene on a machine that has no daemon yet.
-fn on_machine(files: [(Str, [u8])] = [], scene: fn()) {
+pub fn on_machine(files: [(Str, [u8])] = [], scene: fn()) {
   scenarios.run(main, autostart: false, settings: ["PACER_SOCKET=pacer.sock"], files: files, scene)
 }
 
 // The limits are written as `--limit` takes them, with spaces in between.
-fn serve_command(limits: Str = usual_limits, recovery: Str? = none) -> Text {
+pub fn serve_command(limits: Str = usual_limits, recovery: Str? = none) -> Text {
   var command = "serve --state=state"
   for limit in limits.words() { command.add(" --limit={limit}") }
   if recovery is some(length) { command.add(" --recovery={length}") }
@@ -24,22 +24,32 @@ fn serve_command(limits: Str = usual_limits, recovery: Str? = none) -> Text {
 }
 
 // Starts the daemon, after shutting down any that's running.
-fn start_daemon(limits: Str = usual_limits, recovery: Str? = none) {
+pub fn start_daemon(limits: Str = usual_limits, recovery: Str? = none) {
   start(serve_command(limits, recovery).words().map(word => "{word}"))
 }
 
 // Starts the daemon as it was last started.
-fn restart() { start([]) }
+pub fn restart() { start([]) }
 
-fn with_daemon(limits: Str = usual_limits, recovery: Str? = none, scene: fn()) {
+pub fn with_daemon(limits: Str = usual_limits, recovery: Str? = none, scene: fn()) {
   on_machine(() => {
     start_daemon(limits, recovery)
     scene()
   })
 }
 
+pub type Ending = shutdown | kill | power_cut
+
+pub fn Ending.happen(self) {
+  match self {
+    :shutdown => send_sigterm()
+    :kill => kill()
+    :power_cut => power_loss()
+  }
+}
+
 // Sends bytes over the socket, and returns all that the daemon sends until it closes.
-fn exchange(request: [u8], closes_early: Bool = false) -> Text {
+pub fn exchange(request: [u8], closes_early: Bool = false) -> Text {
   main_host().run_function(() => {
     var replies = List<u8>()
     {
@@ -60,6 +70,79 @@ fn rounded(line: Str) -> Text {
   ms = line.strip_prefix("wait ")?.to_int() else return line
   "wait {(ms + 50) / 100 * 100}"
 }
+
+pub fn is_invalid(request: Str) -> Bool { exchange("{request}\n").starts_with("invalid ") }
+
+// Returns the receipt of a call that has to go at once.
+pub fn reserve(arguments: Str) -> Text {
+  reply = exchange("reserve {arguments}\n")
+  reply.trim().strip_prefix("go ") else panic("the reply is {reply}")
+}
+
+pub fn spent(receipt: Str, costs: Str) -> Text { exchange("spent {receipt} {costs}\n").trim() }
+
+pub fn pacer(arguments: Str) -> CommandResult { run_command(arguments) }
+
+// Runs a command that has to succeed.
+pub fn run(arguments: Str) { expect pacer(arguments).exit_code == 0 }
+
+// Runs a command that has to succeed, and returns when it ended.
+pub fn time_of(arguments: Str) -> MonotonicTime {
+  run(arguments)
+  Clock.monotonic()
+}
+
+pub fn seconds_to_wait(arguments: Str) -> Int {
+  seconds = pacer("estimate {arguments}").stdout.trim().to_float() else panic("it isn't a number")
+  seconds.round().to_int() else panic("it's out of range")
+}
+
+pub fn has_status(part: Str) -> Bool { exchange("status\n").contains(part) }
+
+pub fn used(name: Str) -> Int {
+  status = pacer("status").stdout
+  (_, after) = status.cut_text("{name} used=")
+  after?.cut('/').0.to_int() else panic("the status lacks {name}")
+}
+
+pub fn hours_paused(name: Str) -> Int {
+  line = pacer("status").stdout.lines().first_where(line => line.starts_with(name))
+  ms = line?.cut_last('=').1?.to_int() else panic("the status lacks {name}")
+  (ms + 1_800_000) / 3_600_000
+}
+
+pub fn log_size() -> Int {
+  ["state/use.0", "state/use.1"].sum(path => read_file_bytes(path)?.size else 0)
+}
+
+// Runs the scene while this many callers send the same request, and stay connected.
+pub fn beside(count: Size, request: Str, scene: fn()) {
+  tasks.cancel_when(
+    scene,
+    () => main_host().run_function(() => stay_connected(count, request) catch e { panic("{e}") }),
+  )
+}
+
+fn stay_connected(count: Size, request: Str) {
+  _connections = List.filled_by(count, _ => {
+    connection = net.connect_at("pacer.sock")
+    connection.add("{request}\n")
+    connection
+  })
+
+  _ = tasks.sleep(forever)
+}
+
+// Returns once this many calls are waiting for the limit.
+pub fn wait_for_queue(name: Str, count: Size) {
+  expect becomes_true(1m, () => {
+    exchange("status\n").lines().any(line => {
+      line.starts_with("limit {name} ") and line.contains(" waiting={count} ")
+    })
+  })
+}
+
+pub const turned_away = "unavailable 2000 calls are waiting already\n"
 
 test "a call goes at once, or is told how long it will wait" with scenarios {
   with_daemon(() => {
@@ -125,28 +208,6 @@ test "callers further back get their estimates, and new ones after a pause" with
     expect Set.of(replies)
       == Set.of([60, 120, 180].map(first => "wait {first}000\nwait 539000\ngo\n"))
   })
-}
-
-fn pacer(arguments: Str) -> CommandResult { run_command(arguments) }
-
-// Runs a command that has to succeed.
-fn run(arguments: Str) { expect pacer(arguments).exit_code == 0 }
-
-// Runs a command that has to succeed, and returns when it ended.
-fn time_of(arguments: Str) -> MonotonicTime {
-  run(arguments)
-  Clock.monotonic()
-}
-
-fn seconds_to_wait(arguments: Str) -> Int {
-  seconds = pacer("estimate {arguments}").stdout.trim().to_float() else panic("it isn't a number")
-  seconds.round().to_int() else panic("it's out of range")
-}
-
-fn used(name: Str) -> Int {
-  status = pacer("status").stdout
-  (_, after) = status.cut_text("{name} used=")
-  after?.cut('/').0.to_int() else panic("the status lacks {name}")
 }
 
 test "acquire returns when the call may be made" with scenarios {
@@ -297,155 +358,6 @@ test "a call that gets its turn as a shutdown sends an older one away is charged
     start_daemon()
     expect used("minute") == 1 + heard and used("day") == heard
   })
-}
-
-const turned_away = "unavailable 2000 calls are waiting already\n"
-
-// Runs the scene while a batch job's calls wait for tomorrow's quota.
-fn with_batch_waiting(count: Size, scene: fn()) {
-  with_daemon("second=10/1s export=5/1d search=100/1h", () => {
-    expect exchange("acquire 4 second export\n") == "go\n"
-    beside(count, "acquire 5 second export", () => {
-      wait_for_queue("export", count)
-      scene()
-    })
-  })
-}
-
-// Runs the scene while this many callers send the same request, and stay connected.
-fn beside(count: Size, request: Str, scene: fn()) {
-  tasks.cancel_when(
-    scene,
-    () => main_host().run_function(() => stay_connected(count, request) catch e { panic("{e}") }),
-  )
-}
-
-fn stay_connected(count: Size, request: Str) {
-  _connections = List.filled_by(count, _ => {
-    connection = net.connect_at("pacer.sock")
-    connection.add("{request}\n")
-    connection
-  })
-
-  _ = tasks.sleep(forever)
-}
-
-// Returns once this many calls are waiting for the limit.
-fn wait_for_queue(name: Str, count: Size) {
-  expect becomes_true(1m, () => {
-    exchange("status\n").lines().any(line => {
-      line.starts_with("limit {name} ") and line.contains(" waiting={count} ")
-    })
-  })
-}
-
-fn has_status(part: Str) -> Bool { exchange("status\n").contains(part) }
-
-test "a call that needn't wait goes past a full queue, and is charged and saved" with scenarios {
-  with_batch_waiting(2000, () => {
-    expect exchange("acquire 1 search\n") == "go\n"
-    expect has_status("search used=1/100 window=1h0m0s waiting=0 ")
-    expect has_status("export used=4/5 window=24h0m0s waiting=2000 ")
-    kill()
-    restart()
-    expect used("search") == 1
-  })
-}
-
-test "a full queue lets a call by that shares a limit, unless it would delay a waiter"
-    with scenarios {
-  with_batch_waiting(2000, () => {
-    expect exchange("acquire 1 export search\n") == turned_away
-    expect pacer("acquire export").exit_code == 3
-    expect used("export") == 4 and used("search") == 0
-    expect pacer("acquire second search") == CommandResult {}
-
-    expect exchange("acquire 6 export\n") == "impossible export allows a cost of at most 5\n"
-    expect exchange("acquire 1 nope\n") == "invalid there is no limit named nope\n"
-  })
-}
-
-test "calls that reach a full queue together are each judged after the grants before them"
-    with scenarios {
-  free_places = each(0, 1)
-  with_batch_waiting(2000 - free_places, () => {
-    (replies, _) = tasks.all(
-      () => tasks.map_index(30, _ => exchange("acquire 10 search\n")),
-      () => {
-        wait(1s)
-        expect has_status("search used=100/100 window=1h0m0s waiting={free_places} ")
-        expect has_status("export used=4/5 window=24h0m0s waiting={2000 - free_places} ")
-        send_sigterm()
-      },
-    )
-    expect replies.count(reply => reply == "go\n") == 10
-    expect replies.count(reply => reply.starts_with("wait 3600000\n")) == free_places
-    expect replies.count(reply => reply == turned_away) == 20 - free_places
-  })
-}
-
-test "a full queue doesn't turn an estimate away" with scenarios {
-  with_batch_waiting(2000, () => {
-    expect exchange("estimate 1 search\n") == "wait 0\n"
-    expect (seconds_to_wait("-c 5 second export") + 43_200) / 86_400 == 2001
-    expect used("export") == 4 and used("search") == 0
-  })
-}
-
-test "a full queue turns away a call that would wait for a pause or a slowed pace" with scenarios {
-  with_batch_waiting(2000, () => {
-    expect exchange("refused 60000 search\n") == "ok\n"
-    expect exchange("acquire 1 search\n") == turned_away
-    expect exchange("estimate 1 search\n") == "wait 60000\n"
-
-    // The first call after the pause leaves a gap.
-    wait(1m)
-    expect exchange("acquire 1 search\n") == "go\n"
-    expect exchange("acquire 1 search\n") == turned_away
-
-    expect exchange("refused 60000 search\n") == "ok\n"
-    expect exchange("resume search\n") == "ok\n"
-    expect exchange("acquire 1 search\n") == "go\n"
-  })
-}
-
-test "a full queue lets a call by as soon as its window has room again" with scenarios {
-  with_batch_waiting(2000, () => {
-    for _ in 0..2 {
-      wait(1s)
-      expect exchange("acquire 10 second\n") == "go\n"
-      expect exchange("acquire 1 second\n") == turned_away
-    }
-  })
-}
-
-test "no call goes past a full queue while the disk fails" with scenarios {
-  with_batch_waiting(2000, () => {
-    set_disk_fault(:full)
-    for _ in 0..2 {
-      expect exchange("acquire 1 search\n") == "unavailable the grant couldn't be saved\n"
-    }
-
-    expect used("search") == 0
-  })
-}
-
-test "a caller that has closed its connection isn't charged at a full queue" with scenarios {
-  with_batch_waiting(each(0, 2000), () => {
-    expect exchange("acquire 1 search\n", closes_early: true)
-      == "invalid keep the connection open until the last reply\n"
-    expect used("search") == 0
-  })
-}
-
-type Ending = shutdown | kill | power_cut
-
-fn Ending.happen(self) {
-  match self {
-    :shutdown => send_sigterm()
-    :kill => kill()
-    :power_cut => power_loss()
-  }
 }
 
 test "use and pauses outlast a shutdown, a kill and a power cut" with scenarios {
@@ -693,10 +605,6 @@ test "a limit that's left out while it recovers keeps its pace" with scenarios {
   })
 }
 
-fn log_size() -> Int {
-  ["state/use.0", "state/use.1"].sum(path => read_file_bytes(path)?.size else 0)
-}
-
 test "use and pauses outlast the compaction of the log" with scenarios {
   with_daemon(() => {
     for _ in 0..20 { run("acquire -c 5 day") }
@@ -827,12 +735,6 @@ fn Ledger.report(edit self, setup: Setup, receipt: Text, quota: Quota, amount: I
   "ok"
 }
 
-fn hours_paused(name: Str) -> Int {
-  line = pacer("status").stdout.lines().first_where(line => line.starts_with(name))
-  ms = line?.cut_last('=').1?.to_int() else panic("the status lacks {name}")
-  (ms + 1_800_000) / 3_600_000
-}
-
 test "over any restarts, the daemon agrees with a ledger of what scripts were told" (
   actions: Actions,
 ) with scenarios {
@@ -926,8 +828,6 @@ test "soon after a failing disk is back, a restart changes no use and no pause" 
 const without_burst = "requests=10/1h tokens=1000/1h big=1000000/1h"
 const metered = "{without_burst} burst=100/4s"
 
-fn is_invalid(request: Str) -> Bool { exchange("{request}\n").starts_with("invalid ") }
-
 test "each limit goes by its own cost" with scenarios {
   with_daemon(metered, () => {
     expect exchange("acquire 1 requests tokens=600\n") == "go\n"
@@ -955,12 +855,6 @@ test "a limit's own cost has to fit, and to agree with any other that it's given
   })
 }
 
-// Returns the receipt of a call that has to go at once.
-fn reserve(arguments: Str) -> Text {
-  reply = exchange("reserve {arguments}\n")
-  reply.trim().strip_prefix("go ") else panic("the reply is {reply}")
-}
-
 test "reserve waits as acquire does, and prints just its receipt" with scenarios {
   with_daemon(metered, () => {
     first = reserve("80 burst")
@@ -975,13 +869,6 @@ test "reserve waits as acquire does, and prints just its receipt" with scenarios
   })
 }
 
-test "a full queue treats reserve as it does acquire" with scenarios {
-  with_batch_waiting(2000, () => {
-    _ = reserve("1 second search=100")
-    expect exchange("reserve 1 search\n") == turned_away and used("search") == 100
-  })
-}
-
 test "a receipt's number is never given twice, even without its random part" with scenarios {
   with_daemon(metered, () => {
     first = reserve("1 burst")
@@ -991,8 +878,6 @@ test "a receipt's number is never given twice, even without its random part" wit
     expect reserve("1 burst").cut('x').0 != first.cut('x').0
   })
 }
-
-fn spent(receipt: Str, costs: Str) -> Text { exchange("spent {receipt} {costs}\n").trim() }
 
 test "a report lets the calls that now fit go in order, unless there's a pause" with scenarios {
   with_daemon(metered, () => {
@@ -1284,17 +1169,6 @@ test "a limit has nothing to spare in the gap of a slowed pace" with scenarios {
     wait(2s)
     expect exchange("try 1 search\n") == "go\n"
     expect exchange("try 1 search\n") == "busy\n" and used("search") == 1
-  })
-}
-
-test "a full queue doesn't turn a try away" with scenarios {
-  with_daemon(lookups, () => {
-    expect exchange("acquire 100 search\n") == "go\n"
-    beside(2000, "acquire 1 search", () => {
-      wait_for_queue("search", 2000)
-      expect exchange("acquire 1 search\n") == turned_away
-      expect exchange("try 1 tokens\n") == "go\n" and exchange("try 1 search\n") == "busy\n"
-    })
   })
 }
 
