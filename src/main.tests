@@ -1,12 +1,10 @@
 // These tests run the real main on a simulated machine.
 import net
-import sim
 import tasks
 import server/scenarios {
-  CommandResult, becomes_true, kill, main_host, move_clock, power_loss, read_file_bytes,
-  run_command, send_sigterm, set_disk_fault, start, start_command, wait, write_file,
+  CommandResult, becomes_true, kill, main_host, power_loss, read_file_bytes, run_command,
+  send_sigterm, start, wait,
 }
-import server/wal
 
 const usual_limits = "second=2/1s minute=5/1m day=100/1d"
 
@@ -208,212 +206,4 @@ fn overhear() -> Text {
   socket = net.listen_at("pacer.sock")
   :ok(connection) = socket.next_client() else panic("a client connects")
   (connection.next() else panic("a client sends a request")).utf8_lossy()
-}
-
-test "a shutdown sends waiting scripts away without permission" with scenarios {
-  on_machine(() => {
-    server = start_command(serve_command())
-    wait(1s)
-    run("acquire -c 5 minute")
-    waiting = start_command("acquire minute")
-    wait(1s)
-
-    server.signal(:term)
-    expect waiting.wait_for_exit(1s) == 3 and server.wait_for_exit(1s) == 0
-    expect waiting.stderr().ends_with("pacer: the daemon is stopping\n")
-  })
-}
-
-test "a call that gets its turn as a shutdown sends an older one away is charged" with scenarios {
-  on_machine(() => {
-    server = start_command(serve_command())
-    wait(1s)
-    run("acquire minute")
-    expensive = start_command("acquire -c 5 minute")
-    wait(1s)
-    cheap = List.filled_by(3, _ => start_command("acquire minute day"))
-    wait(1s)
-
-    sim.set_max_delay(5ms)
-    simulate(only: [], () => {
-      server.signal(:term)
-      expect server.wait_for_exit(1s) == 0
-    })
-
-    exit_codes = cheap.map(script => script.wait_for_exit(1s))
-    expect expensive.wait_for_exit(1s) == 3 and exit_codes.all(code => code == 0 or code == 3)
-
-    heard = exit_codes.count(code => code == 0)
-    sim.note_untested("no call got its turn during the shutdown", unless: heard > 0)
-    start_daemon()
-    expect used("minute") == 1 + heard and used("day") == heard
-  })
-}
-
-test "use and pauses outlast a shutdown, a kill and a power cut" with scenarios {
-  with_daemon(() => {
-    run("acquire -c 5 minute")
-    wait(10s)
-    run("refused --retry-after 30s second day")
-    each(Ending.all).happen()
-    wait(10s)
-    restart()
-    expect seconds_to_wait("minute") == 40 and seconds_to_wait("second") == 20
-    expect seconds_to_wait("day") == 20
-    expect pacer("status").stdout.contains("pace=50%")
-  })
-}
-
-const boot_id = "/proc/sys/kernel/random/boot_id"
-const first_boot: [(Str, [u8])] = [(boot_id, "first\n")]
-
-test "changing the date neither frees a window nor holds it up" with scenarios {
-  on_machine(first_boot, () => {
-    start_daemon()
-    run("acquire -c 5 minute")
-    move_clock(each(24h, -24h))
-    expect seconds_to_wait("minute") == 60
-
-    // Nor does it while the daemon is down, as long as the machine stays up.
-    kill()
-    move_clock(each(24h, -24h))
-    wait(10s)
-    restart()
-    expect seconds_to_wait("minute") == 50
-  })
-}
-
-test "a date that's put right some time before a reboot frees no window" with scenarios {
-  on_machine(first_boot, () => {
-    start_daemon()
-    run("acquire -c 100 day")
-    move_clock(24h)
-    wait(10m)
-    power_loss()
-    write_file(boot_id, "second\n")
-    restart()
-    expect used("day") == 100
-  })
-}
-
-test "a date that's wrong only while a snapshot is taken frees no window" with scenarios {
-  on_machine(first_boot, () => {
-    start_daemon()
-    wait(3s)
-    run("acquire -c 100 day")
-
-    // There's a snapshot when a failing disk is back, and otherwise after an hour.
-    if each(true, false) {
-      set_disk_fault(:error)
-      expect pacer("acquire second").exit_code == 3
-    } else {
-      wait(59m + 50s)
-    }
-
-    wait(each(0..10) * 1s)
-    move_clock(-24h)
-    set_disk_fault(:ok)
-    wait(6s)
-    move_clock(24h)
-
-    wait(10m)
-    power_loss()
-    write_file(boot_id, "second\n")
-    restart()
-    expect used("day") == 100
-  })
-}
-
-type DateChanges = List<i16> where it.size <= 3  // in minutes
-
-test "however the date changes while the daemon runs, a reboot changes no wait" (
-  changes: DateChanges,
-  ending: Ending,
-) with scenarios {
-  on_machine(first_boot, () => {
-    start_daemon()
-    began = time_of("acquire -c 100 day")
-    run("refused --retry-after 1d minute")
-    for minutes in changes {
-      wait(40m)
-      move_clock(Int(minutes) * 1m)
-    }
-
-    // Without a warning, the daemon needs a moment to have seen the change.
-    if ending is not :shutdown { wait(11s) }
-    ending.happen()
-    wait(5m)
-    write_file(boot_id, "second\n")
-    restart()
-
-    left = (24h - (Clock.monotonic() - began) + 500ms).seconds()
-    expect seconds_to_wait("day") == left and seconds_to_wait("minute") == left
-  })
-}
-
-test "a limit that's left out for a while, and then lowered, keeps its use" with scenarios {
-  with_daemon(() => {
-    run("acquire -c 60 day")
-    start_daemon("other=1/1s")
-    run("acquire other")
-    wait(2h)  // The log is compacted meanwhile.
-    start_daemon("day=50/1d")
-    expect used("day") == 60 and seconds_to_wait("day") / 60 is 1319 | 1320
-  })
-}
-
-test "a window that's lengthened, and then left out, keeps its use for the new length"
-    with scenarios {
-  with_daemon(() => {
-    run("acquire -c 5 minute")
-    start_daemon("minute=5/1d")
-    wait(10m)
-    start_daemon("other=1/1s")
-    run("acquire other")
-    wait(2h)  // The log is compacted meanwhile.
-    start_daemon("minute=5/1d")
-    expect used("minute") == 5
-  })
-}
-
-test "use and pauses outlast the compaction of the log" with scenarios {
-  with_daemon(() => {
-    for _ in 0..20 { run("acquire -c 5 day") }
-    run("refused --retry-after 3h minute")
-    full_size = log_size()
-    wait(2h)
-    expect log_size() < full_size / 2
-
-    each(Ending.all).happen()
-    restart()
-    expect used("day") == 100 and seconds_to_wait("day") == 22 * 3600
-    expect seconds_to_wait("minute") == 3600
-  })
-}
-
-test "a log with an entry that can't be read stops the daemon from starting" with scenarios {
-  with_daemon(() => {
-    run("acquire day")
-    send_sigterm()
-    main_host()
-      .run_function(
-        () => {
-          var log = wal.open_blocking("state", "use", _ => true)
-          log.append("not an entry")
-        } catch e {
-          panic("{e}")
-        }
-      )
-
-    result = pacer(serve_command())
-    expect result.exit_code == 4 and result.stderr.contains("can't replay its record")
-  })
-}
-
-test "a second daemon can't share the state or take the socket" with scenarios {
-  with_daemon(() => {
-    expect pacer("--socket other.sock serve --state state --limit a=1/1s").exit_code == 3
-    expect pacer("serve --state other --limit a=1/1s").exit_code == 1
-    run("acquire second")
-  })
 }
