@@ -8,8 +8,7 @@ import sys
 import tempfile
 
 sys.path.insert(0, os.path.join(os.path.dirname(os.path.abspath(__file__)), "../test"))
-from load import MAX_WAITING, daemon, replies
-from tries import check_flood, parts, run_within, waiting
+from harness import MAX_WAITING, check_flood, daemon, parts, replies, run_within, waiting
 
 
 def try_beside_wide_sets():

@@ -3,44 +3,11 @@
 the most receipts."""
 import contextlib
 import os
-import resource
 import signal
-import socket
-import subprocess
-import threading
 import time
 from concurrent.futures import ThreadPoolExecutor
 
-MAX_WAITING = 2000
-
-
-@contextlib.contextmanager
-def daemon(state, limits, ending=signal.SIGTERM, files=None):
-    command = [os.environ["PROGRAM"], "--socket", "pacer.sock", "serve", "--state", state]
-    command += [f"--limit={limit}" for limit in limits]
-    if files:
-        command = ["sh", "-c", f'ulimit -n {files} && exec "$@"', "sh"] + command
-    with subprocess.Popen(command, stdout=subprocess.PIPE) as process:
-        try:
-            assert process.stdout.readline().startswith(b"listening")
-            yield
-        finally:
-            process.send_signal(ending)
-        assert process.wait(30) == (0 if ending == signal.SIGTERM else -ending)
-
-
-def ask(request, patience=60):
-    """Sends a request, and returns a file of its replies. Closing that withdraws the request."""
-    with socket.socket(socket.AF_UNIX) as connection:
-        connection.connect("pacer.sock")
-        connection.settimeout(patience)
-        connection.sendall(f"{request}\n".encode())
-        return connection.makefile()
-
-
-def replies(request):
-    with ask(request) as lines:
-        return lines.read().splitlines()
+from harness import MAX_FILES, MAX_WAITING, ask, daemon, parts, replies, subsets
 
 
 def busy_scripts():
@@ -61,26 +28,6 @@ def busy_scripts():
             assert total <= 100 * (int((heard_at - began) / 0.1) + 1)
         assert f" used={total}/1000000 " in replies("status")[1]
         print(f"{len(grants)} grants in {time.monotonic() - began:.1f} s")
-
-
-def flood_of_tries():
-    """An expensive call gets its turn, though some try is always being saved when it asks."""
-    is_done = threading.Event()
-
-    def script():
-        while not is_done.is_set():
-            assert replies("try 1 tokens") in (["go"], ["busy"])
-
-    with daemon("flooded", ["tokens=1000000/200ms"]), ThreadPoolExecutor(17) as pool:
-        scripts = [pool.submit(script) for _ in range(16)]
-        try:
-            for cost in [1_000_000, 999_999, 999_990]:
-                time.sleep(0.3)
-                assert pool.submit(replies, f"acquire {cost} tokens").result(20)[-1] == "go"
-        finally:
-            is_done.set()
-        for each in scripts:
-            each.result()
 
 
 def full_queue():
@@ -106,21 +53,18 @@ def full_queue():
 
 def tangled_queue():
     """Estimates are slowest when each call has its own set of limits, but hold nobody else up."""
-    names = [f"part{bit}" for bit in range(11)]
-    limits = ["hour=1/1h", "free=10/1s"] + [f"{name}=10/1s" for name in names]
+    limits = ["hour=1/1h", "free=10/1s"] + parts(11)
     with daemon("tangled", limits), contextlib.ExitStack() as callers:
         assert replies("acquire 1 hour") == ["go"]
         began = time.monotonic()
-        waiters = []
-        for number in range(MAX_WAITING - 1):
-            own = [name for bit, name in enumerate(names) if number >> bit & 1]
-            waiters.append(callers.enter_context(ask(f"acquire 1 hour {' '.join(own)}")))
+        calls = [f"acquire 1 hour {own}" for own in subsets(MAX_WAITING - 1)]
+        waiters = [callers.enter_context(ask(call)) for call in calls]
         estimates = [callers.enter_context(ask("estimate 1 hour")) for _ in range(500)]
 
-        assert replies("refused 0 part0") == ["ok"]
-        assert replies("resume part0") == ["ok"]
+        assert replies("refused 0 p0") == ["ok"]
+        assert replies("resume p0") == ["ok"]
         assert replies("acquire 1 free") == ["go"]
-        assert replies("try 1 part1") == ["go"]
+        assert replies("try 1 p1") == ["go"]
         assert replies("try 1 hour") == ["busy"]
         assert replies("acquire 11 free") == ["impossible free allows a cost of at most 10"]
         assert replies("status")[-1] == "ok"
@@ -188,16 +132,12 @@ def most_receipts():
         assert " used=10001/1000000 " in replies("status")[0]
 
 
-_, max_files = resource.getrlimit(resource.RLIMIT_NOFILE)
-resource.setrlimit(resource.RLIMIT_NOFILE, (max_files, max_files))
-
 if __name__ == "__main__":
     busy_scripts()
-    flood_of_tries()
     full_queue()
     tangled_queue()
     for files in [128, 256, 512, 1024, 2048, 4096]:
-        few_connections(min(files, max_files))
+        few_connections(min(files, MAX_FILES))
     long_request()
     compaction()
     most_receipts()

@@ -1,37 +1,33 @@
 #!/usr/bin/env python3
-"""Runs the built daemon, $PROGRAM, with floods of tries beside its longest queues."""
-import contextlib
-import multiprocessing
-import os
+"""Runs the built daemon, $PROGRAM, with floods of tries beside waiting calls."""
 import signal
-import subprocess
+import threading
 import time
+from concurrent.futures import ThreadPoolExecutor
 
-from load import MAX_WAITING, ask, daemon, replies
-
-
-def run_within(seconds, arguments):
-    """Runs a command of the client, and returns its exit code."""
-    command = [os.environ["PROGRAM"], "--socket", "pacer.sock"] + arguments.split()
-    return subprocess.run(command, timeout=seconds, capture_output=True).returncode
+from harness import (
+    MAX_WAITING, ask, check_flood, daemon, parts, replies, run_within, subsets, waiting,
+)
 
 
-@contextlib.contextmanager
-def waiting(requests):
-    """Keeps these calls in the queue, once each has had its first estimate."""
-    with contextlib.ExitStack() as callers:
-        waiters = [callers.enter_context(ask(request, patience=600)) for request in requests]
-        assert all(waiter.readline().startswith("wait ") for waiter in waiters)
-        yield
+def flood_beside_expensive_call():
+    """An expensive call gets its turn, though some try is always being saved when it asks."""
+    is_done = threading.Event()
 
+    def script():
+        while not is_done.is_set():
+            assert replies("try 1 tokens") in (["go"], ["busy"])
 
-def subsets(count):
-    """Returns this many different sets of the limits p0 to p10."""
-    return [" ".join(f"p{bit}" for bit in range(11) if number >> bit & 1) for number in range(count)]
-
-
-def parts(count):
-    return [f"p{number}=10/1s" for number in range(count)]
+    with daemon("flooded", ["tokens=1000000/200ms"]), ThreadPoolExecutor(17) as pool:
+        scripts = [pool.submit(script) for _ in range(16)]
+        try:
+            for cost in [1_000_000, 999_999, 999_990]:
+                time.sleep(0.3)
+                assert pool.submit(replies, f"acquire {cost} tokens").result(20)[-1] == "go"
+        finally:
+            is_done.set()
+        for each in scripts:
+            each.result()
 
 
 def tries_beside_many_sets():
@@ -61,33 +57,6 @@ def tries_beside_one_line():
             assert sorted(answers) == ["busy\n"] * 116 + ["go\n"] * 84
 
 
-def send_tries(request, count, results):
-    """Sends tries in bursts until it's killed, and reports each burst's replies and time."""
-    while True:
-        began = time.monotonic()
-        tries = [ask(request) for _ in range(count)]
-        results.put(({each.read() for each in tries}, time.monotonic() - began))
-
-
-def check_flood(request, count):
-    """However many of these tries keep coming, they and the other requests get prompt replies."""
-    results = multiprocessing.Queue()
-    flood = multiprocessing.Process(target=send_tries, args=(request, count, results))
-    flood.start()
-    try:
-        for _ in range(5):
-            time.sleep(0.1)
-            for other in ["refused 0 other", "status", "resume other"]:
-                began = time.monotonic()
-                assert replies(other)[-1] == "ok", (request[:40], other)
-                assert time.monotonic() - began < 2, (request[:40], other)
-        answers, seconds = results.get(timeout=30)
-        assert answers <= {"go\n", "busy\n"} and seconds < 5, (request[:40], answers, seconds)
-    finally:
-        flood.kill()
-        flood.join()
-
-
 def floods_beside(sets, width):
     """Tries hold nothing up, whatever they name, and whatever the shape of the queue."""
     limits = ["sec=1/50s", "day=5000/1d", "free=1000000/1s", "other=1/1s"] + parts(11 + width)
@@ -112,6 +81,7 @@ def flood_on_few_connections():
 
 
 if __name__ == "__main__":
+    flood_beside_expensive_call()
     tries_beside_many_sets()
     tries_beside_one_line()
     for sets, width in [(1, 0), (50, 200), (2000, 0)]:
