@@ -9,8 +9,12 @@ import server/scenarios {
 const usual_limits = "second=2/1s minute=5/1m day=100/1d"
 
 // Runs the scene on a machine that has no daemon yet.
-pub fn on_machine(files: [(Str, [u8])] = [], scene: fn()) {
-  scenarios.run(main, autostart: false, settings: ["PACER_SOCKET=pacer.sock"], files: files, scene)
+pub fn on_machine(
+  files: [(Str, [u8])] = [],
+  settings: [Str] = ["PACER_SOCKET=pacer.sock"],
+  scene: fn(),
+) {
+  scenarios.run(main, autostart: false, settings: settings, files: files, scene)
 }
 
 // The limits are written as `--limit` takes them, with spaces in between.

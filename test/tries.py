@@ -1,6 +1,8 @@
 #!/usr/bin/env python3
 """Runs the built daemon, $PROGRAM, with floods of tries beside waiting calls."""
+import contextlib
 import signal
+import socket
 import threading
 import time
 from concurrent.futures import ThreadPoolExecutor
@@ -80,6 +82,24 @@ def flood_on_few_connections():
                 check_flood(request, 1000)
 
 
+def tries_while_crowded():
+    """Tries are busy while nearly all the connections are in use, and other requests still work."""
+    with daemon("silent", ["day=1/1d", "free=100/1h"], files=1024):
+        assert replies("acquire 1 day") == ["go"]
+        with waiting(["acquire 1 day"] * 616):
+            assert replies("try 1 free") == ["go"]
+            with contextlib.ExitStack() as silent:
+                for _ in range(60):
+                    silent.enter_context(socket.socket(socket.AF_UNIX)).connect("pacer.sock")
+                time.sleep(1)  # Nothing shows when the daemon has noticed them come or go.
+                assert replies("try 1 free") == ["busy"]
+                assert replies("acquire 1 free") == ["go"]
+                assert replies("refused 0 day") == ["ok"]
+            time.sleep(1)
+            assert replies("try 1 free") == ["go"]
+            assert " used=3/100 " in replies("status")[1]
+
+
 if __name__ == "__main__":
     flood_beside_expensive_call()
     tries_beside_many_sets()
@@ -87,3 +107,4 @@ if __name__ == "__main__":
     for sets, width in [(1, 0), (50, 200), (2000, 0)]:
         floods_beside(sets, width)
     flood_on_few_connections()
+    tries_while_crowded()

@@ -2,7 +2,9 @@
 import net
 import tasks
 import server/scenarios { CommandResult, main_host, run_command, wait }
-import ../main { exchange, on_machine, pacer, seconds_to_wait, with_daemon }
+import ../main {
+  exchange, is_invalid, on_machine, pacer, run, seconds_to_wait, serve_command, with_daemon,
+}
 
 test "acquire returns when the call may be made" with scenarios {
   with_daemon(() => {
@@ -14,6 +16,25 @@ test "acquire returns when the call may be made" with scenarios {
     expect result.exit_code == 0 and result.stderr.starts_with("pacer: waiting about 59.9")
     expect 59.9s < Clock.monotonic() - began < 60.1s
     expect pacer("acquire -q -c 2 second") == CommandResult {}
+  })
+}
+
+test "estimate prints seconds, and status prints a line for each limit" with scenarios {
+  with_daemon("second=10/1s day=5000/1d", () => {
+    expect pacer("estimate day") == CommandResult { stdout: "0.000\n" }
+    run("acquire --cost 3 day")
+    expect pacer("status").stdout == """
+      second used=0/10 window=1s waiting=0 pace=100% paused_ms=0
+      day used=3/5000 window=24h0m0s waiting=0 pace=100% paused_ms=0
+
+      """
+  })
+}
+
+test "a command has to be told where the socket is" with scenarios {
+  on_machine(settings: [], () => {
+    result = pacer("status")
+    expect result.exit_code == 2 and result.stderr.contains("give --socket, or set PACER_SOCKET")
   })
 }
 
@@ -39,6 +60,16 @@ test "a wrong or impossible request is refused at once" with scenarios {
     expect exchange("acquire 1 hour\n") == "invalid there is no limit named hour\n"
     expect exchange("hello\n").starts_with("invalid expected acquire")
     expect exchange("x".repeat(20_000)) == "invalid a request is at most 16384 bytes\n"
+  })
+}
+
+test "the longest name, the largest cost and the longest pause are taken" with scenarios {
+  name = "n".repeat(64)
+  with_daemon("{name}=1000000000000000/1h", () => {
+    expect exchange("acquire 1000000000000000 {name}\r\n") == "go\n"
+    expect exchange("refused 315360000000 {name}\n") == "ok\n"
+    expect is_invalid("refused 315360000001 {name}")
+    expect pacer(serve_command("{name}n=1/1h")).exit_code == 2
   })
 }
 

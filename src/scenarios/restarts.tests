@@ -1,4 +1,5 @@
 // Stopping and starting: what outlasts a run, whatever happens to the limits or the date.
+import codec
 import sim
 import server/scenarios {
   kill, main_host, move_clock, power_loss, send_sigterm, set_disk_fault, start_command, wait,
@@ -6,8 +7,8 @@ import server/scenarios {
 }
 import server/wal
 import ../main {
-  Ending, log_size, on_machine, pacer, restart, run, seconds_to_wait, serve_command, start_daemon,
-  time_of, used, with_daemon,
+  Ending, has_status, hours_paused, log_size, on_machine, pacer, restart, run, seconds_to_wait,
+  serve_command, spent, start_daemon, time_of, used, with_daemon,
 }
 
 test "a shutdown sends waiting scripts away without permission" with scenarios {
@@ -58,22 +59,60 @@ test "a second daemon can't share the state or take the socket" with scenarios {
   })
 }
 
+// Adds to the log while no daemon is running.
+fn append_to_log(record: [u8]) {
+  main_host().run_function(() => {
+    {
+      var log = wal.open_blocking("state", "use", _ => true)
+      log.append(record)
+    } catch e {
+      panic("{e}")
+    }
+  })
+}
+
 test "a log with an entry that can't be read stops the daemon from starting" with scenarios {
   with_daemon(() => {
     run("acquire day")
     send_sigterm()
-    main_host()
-      .run_function(
-        () => {
-          var log = wal.open_blocking("state", "use", _ => true)
-          log.append("not an entry")
-        } catch e {
-          panic("{e}")
-        }
-      )
-
+    append_to_log("not an entry")
     result = pacer(serve_command())
     expect result.exit_code == 4 and result.stderr.contains("can't replay its record")
+  })
+}
+
+// An earlier version wrote these entries, with the limits and the recovery of the test below. It
+// was sent `reserve 600 day` and `refused 0 day`, and 7.5 s later `refused 3600000 second day`.
+const earlier_log = """
+  84c60dba78e79663ec82c579d8c6832b08cb5c41711e4638083ea1680619c832e000600060
+
+  84c60dba78e79663ec82c579d8c6832b08cb5c41711e32ce083ea168061938c7e019709461c138af85a558766bc7
+  7035ab3afe4f72307863653739323735666266393000e062436461791958026001a106fd01df3048550fa0c0abb3
+  c2604364617984a38fcb956d9884b5186400001970941958021c0060d71d1460
+
+  84c60dba78e79663ec82c579d8c6832b08cb5c41711efadd083ea1680619d8d6e01910a461c138af85a558766bc7
+  7035ab3afe4f723078636537393237356662663930001910a462436461791958026001a106fd01df3048550fa0c0
+  abb3c2a102ad4264db1910a41958024364617984a38fcb956d9884b5186400001970943957021c0060d71d1460
+
+  84c60dba78e79663ec82c579d8c6832b08cb5c41711edee5083ea1680619a8dee019e0ab6001a106fd01df304855
+  0fa0c0abb3c2604364617984a38fcb956d9884b51832001a20ee0f197094001c0060d71d1460
+
+  84c60dba78e79663ec82c579d8c6832b08cb5c41711e5c727b3ea168061ae06a73e01a1838736001a206fd01df30
+  48550fa0c0abb3c260467365636f6e6484a38fcb956d9884b51832001b18dc06d700001a40420f60604364617984
+  a38fcb956d9884b5186418b91b18dc06d7197094001c0060d71d1460
+  """
+
+test "an earlier version's log loads, with its pauses, paces and receipts" with scenarios {
+  on_machine(() => {
+    for entry in earlier_log.split_text("\n\n") {
+      append_to_log(codec.from_hex(entry.replace("\n", "")) else panic("it's hex"))
+    }
+
+    start_daemon("second=10/1s day=5000/1d", recovery: "10s")
+    expect hours_paused("second") == 1 and hours_paused("day") == 1
+    expect has_status("second used=0/10 window=1s waiting=0 pace=50% ")
+    expect has_status("day used=600/5000 window=24h0m0s waiting=0 pace=400% ")
+    expect spent("r0xce79275fbf90", "day=100") == "ok" and used("day") == 100
   })
 }
 

@@ -3,7 +3,8 @@ import sim
 import tasks
 import server/scenarios { start_command, wait }
 import ../main {
-  beside, exchange, has_status, pacer, run, time_of, used, wait_for_queue, with_daemon,
+  beside, exchange, has_status, pacer, reserve, run, seconds_to_wait, spent, time_of, used,
+  wait_for_queue, with_daemon,
 }
 
 test "a call goes at once, or is told how long it will wait" with scenarios {
@@ -108,6 +109,37 @@ test "another key may take only the room that the paused key's calls leave" with
   })
 }
 
+test "a report that makes room for all lets another key's call past the paused key's"
+    with scenarios {
+  with_key_paused(() => {
+    receipt = reserve("3000 day")
+    paused = start_command("acquire keyA day=2000")
+    expect paused.wait_for_exit(1s) is none
+    other = start_command("acquire keyB day=500")
+    expect other.wait_for_exit(1s) is none
+
+    expect spent(receipt, "day=2500") == "ok"
+    expect other.wait_for_exit(100ms) == 0
+    expect has_status("day used=3000/5000 window=24h0m0s waiting=1 ")
+  })
+}
+
+test "a withdrawal that makes room for all lets another key's call past the paused key's"
+    with scenarios {
+  with_key_paused(() => {
+    scripts = ["keyA day=3000", "keyA day=2000", "keyB day=2000"].map(limits => {
+      script = start_command("acquire {limits}")
+      expect script.wait_for_exit(1s) is none
+      script
+    })
+
+    scripts[1].signal(:kill)
+    expect scripts[2].wait_for_exit(100ms) == 0
+    expect has_status("day used=2000/5000 window=24h0m0s waiting=1 ")
+    expect exchange("try 1 keyB day\n") == "busy\n"
+  })
+}
+
 // Runs the scene while a backlog of exports waits, with one more call behind it.
 fn with_exports(count: Size, last: Str, scene: fn()) {
   with_daemon("export=1/10m hour=1000/1h", () => {
@@ -142,5 +174,19 @@ test "a call still waits if it would delay one that's behind a short backlog" wi
     expect scripts[3].stderr().starts_with("pacer: waiting about 539")
     expect scripts[2].wait_for_exit(30m) == 0
     expect scripts[3].wait_for_exit(59m) is none and scripts[3].wait_for_exit(2m) == 0
+  })
+}
+
+test "calls that name two limits aren't a backlog" with scenarios {
+  with_daemon("export=1/10m key=10/1s hour=1000/1h", () => {
+    expect exchange("acquire 1 export\n") == "go\n"
+    beside(10, "acquire 1 export key", () => {
+      wait_for_queue("export", 10)
+      last = start_command("acquire export hour=1000")
+      wait(1s)
+      expect last.stderr().starts_with("pacer: waiting about 659")
+      expect (seconds_to_wait("hour") + 30) / 60 == 170
+      expect exchange("try 1 hour\n") == "go\n"
+    })
   })
 }
