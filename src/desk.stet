@@ -27,7 +27,7 @@ pub const call_changed = tasks.Notify.new()
 const entry_refused = tasks.Notify.new()
 
 pub shared port Desk = State {
-  is_contested,
+  needs_look_ahead,
   join,
   is_waiting,
   is_closing,
@@ -221,9 +221,9 @@ fn State.snapshot(edit self) -> Entry {
 
 fn State.time_until(self, at: Int) -> Duration { (at - @pacer.now) * 1us }
 
-fn State.is_contested(edit self, costs: Costs) -> Bool fails Refusal {
+fn State.needs_look_ahead(edit self, costs: Costs) -> Bool fails Refusal {
   @catch_up()
-  @pacer.is_contested(costs)
+  @pacer.needs_look_ahead(costs)
 }
 
 // A `try` is granted here and now, or else gets no ticket.

@@ -53,8 +53,8 @@ pub type Pacer {
 
   // No call waits for a limit that it could never fit.
   claim every line in @lines {
-    fits(@limits, line.limits, line.first.costs)
-      and every waiter in line.rest { fits(@limits, line.limits, waiter.costs) }
+    is_well_formed(@limits, line.limits, line.first.costs)
+      and every waiter in line.rest { is_well_formed(@limits, line.limits, waiter.costs) }
   }
 
   // The first call of the first line is the oldest of all.
@@ -101,7 +101,8 @@ pub type Pacer {
   // A call waits until it's granted or withdrawn.
   claim every pub method except [grant_next, withdraw] { keeps_others(@lines, old @lines, none) }
 
-spec fn fits(limits: [Limit], positions: [Size], costs: [Amount]) -> Bool {
+// A call has a cost in just the limits that it names, and none is above that limit's capacity.
+spec fn is_well_formed(limits: [Limit], positions: [Size], costs: [Amount]) -> Bool {
   costs.size == limits.size
     and every position in positions {
       position < limits.size and 1 <= costs[position] <= limits[position].window.capacity
@@ -331,7 +332,7 @@ fn Pacer.line_of(self, costs: Costs) -> Line {
   claim succeeds == @is_possible(costs)
   claim if succeeds {
     result.first.ticket == @next_ticket
-      and fits(@limits, result.limits, result.first.costs)
+      and is_well_formed(@limits, result.limits, result.first.costs)
       and are_named(@limits, result.limits, costs.keys())
       and every position, limit in @limits {
         result.first.costs[position] == cost_of(costs, limit.name)
@@ -474,7 +475,7 @@ fn add_ahead(edit line: Line, waiter: Waiter, sign: Int) {
 
 // Returns when a line's first call could go if nobody else were waiting.
 pub fn ready_at(limits: [Limit], line: Line, now: Time) -> Int {
-  proved require fits(limits, line.limits, line.first.costs)
+  proved require is_well_formed(limits, line.limits, line.first.costs)
   claim never panics
   claim result >= now
   claim every position in line.limits {
@@ -612,7 +613,8 @@ pub fn Pacer.next_turn(self) -> Turn? {
 // Returns the earliest that a line's first call could go, behind any older call that it would
 // delay.
 fn start_of(limits: [Limit], line: Line, now: Time, needed_at: [Int?], backlogs: [Int?]) -> Int {
-  proved require fits(limits, line.limits, line.first.costs) and needed_at.size == limits.size
+  proved require is_well_formed(limits, line.limits, line.first.costs)
+    and needed_at.size == limits.size
   proved require line.ahead.size == line.limits.size
   proved require every limit in limits { limit.window.now == now }
   claim result >= ready_at(limits, line, now)
@@ -802,7 +804,7 @@ spec fn leaves_room(limits: [Limit], line: Line, other: Line, now: Time) -> Bool
 proof fn passes_safely(limits: [Limit], lines: [Line], older: Int, later: Int, now: Time) {
   require 0 <= older < later < lines.size
   require is_by_age(lines) and knows_what_is_ahead(lines[later], lines)
-  require every line in lines { fits(limits, line.limits, line.first.costs) }
+  require every line in lines { is_well_formed(limits, line.limits, line.first.costs) }
   require not is_in_way(
     limits,
     lines[later],
@@ -823,14 +825,15 @@ proof fn goes_if_all_fit(limits: [Limit], lines: [Line], index: Int, now: Time) 
   require 0 <= index < lines.size
   require every limit in limits { limit.window.now == now and limit.gap_ends_in_time() }
   require every line in lines {
-    fits(limits, line.limits, line.first.costs) and knows_what_is_ahead(line, lines)
+    is_well_formed(limits, line.limits, line.first.costs) and knows_what_is_ahead(line, lines)
   }
 
   require every place in 0..lines[index].limits.size { all_fit(limits, lines[index], place) }
   claim is_unhindered(limits, lines, index, now) and ready_at(limits, lines[index], now) == now
 }
 
-spec fn Pacer.is_uncontested(self, costs: Costs) -> Bool {
+// Each of the call's limits is ready for it, and has no waiters.
+spec fn Pacer.has_limits_to_itself(self, costs: Costs) -> Bool {
   every position, limit in @limits {
     if costs.get(limit.name) is some(cost) {
       cost <= limit.window.capacity
@@ -841,14 +844,14 @@ spec fn Pacer.is_uncontested(self, costs: Costs) -> Bool {
 }
 
 // Returns whether a `try` can only be judged by looking through the queue, which may be slow.
-pub fn Pacer.is_contested(self, costs: Costs) -> Bool {
+pub fn Pacer.needs_look_ahead(self, costs: Costs) -> Bool {
   call = @line_of(costs)
   ready_at(@limits, call, @now) == @now and not @fits_beside_all(call)
 }
 
 // Returns whether each of a call's limits has no waiters, or else room now for them and the call.
 fn Pacer.fits_beside_all(self, call: Line) -> Bool {
-  proved require fits(@limits, call.limits, call.first.costs)
+  proved require is_well_formed(@limits, call.limits, call.first.costs)
   claim result or any line in @lines {
     any position in call.limits { line.limits.has(position) }
   }
@@ -878,7 +881,7 @@ pub fn Pacer.try_grant(edit self, costs: Costs, has_time: fn() -> Bool) -> Grant
   claim @now == old @now and @lines == old @lines and @limits.size == (old @limits).size
 
   // It's granted if its limits are ready, and nobody is waiting for them.
-  claim if succeeds and (old self).is_uncontested(costs) { result is not none }
+  claim if succeeds and (old self).has_limits_to_itself(costs) { result is not none }
 
   // Each limit that it named holds the cost that it stated, and was neither paused nor in a gap.
   claim if succeeds and result is some(grant) {
@@ -949,7 +952,7 @@ spec fn Pacer.spares(self, call: Line, line: Line) -> Bool {
 // Returns whether a call could go now and delay no line's first call, unless that's giving way to
 // an older one. It's the quick part of judging a `try`, and the part that's proved.
 fn Pacer.spares_fronts(self, call: Line) -> Bool {
-  proved require fits(@limits, call.limits, call.first.costs)
+  proved require is_well_formed(@limits, call.limits, call.first.costs)
   claim if result {
     every index, line in @lines {
       if is_unhindered(@limits, @lines, index, @now) { @spares(call, line) }
@@ -1035,7 +1038,7 @@ fn Pacer.can_spare(self, call: Line, position: Size, wanted: Int, turn: Int) -> 
 }
 
 fn hold(edit limits: List<Limit>, grant: Grant) {
-  proved require fits(limits, grant.limits, grant.costs)
+  proved require is_well_formed(limits, grant.limits, grant.costs)
   claim limits.size == (old limits).size
   claim every position, before in old limits {
     if grant.limits.has(position) {

@@ -346,14 +346,15 @@ test "tries that overlap as they're saved don't starve an expensive call" {
 
 test "a try that can't be judged in time is busy, but most need no time" {
   var pacer = with_waiting([200, 1000])
-  expect pacer.is_contested(flat(30, ["tokens"]))
+  expect pacer.needs_look_ahead(flat(30, ["tokens"]))
   expect pacer.try_grant(flat(30, ["tokens"]), () => false) is none
-  expect pacer.tries(flat(30, ["tokens"])) and not pacer.is_contested(flat(71, ["tokens"]))
+  expect pacer.tries(flat(30, ["tokens"])) and not pacer.needs_look_ahead(flat(71, ["tokens"]))
 
   var roomy = pacer_with([("gate", 1, 60), ("tokens", 1000, 60)])
   for _ in 0..3 { _ = roomy.join(Map.of_pairs([("gate", 1), ("tokens", 300)])) }
   _ = roomy.run_until(0)
-  expect roomy.is_contested(flat(101, ["tokens"])) and not roomy.is_contested(flat(100, ["tokens"]))
+  expect roomy.needs_look_ahead(flat(101, ["tokens"]))
+    and not roomy.needs_look_ahead(flat(100, ["tokens"]))
   expect roomy.try_grant(flat(100, ["tokens"]), () => false) is not none
 }
 

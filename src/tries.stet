@@ -42,9 +42,9 @@ fn State.take_rest(edit self) -> Duration {
 
 // Returns the ticket of a try that has been granted, or none if it's busy.
 pub fn judge(costs: Costs) -> Ticket? {
-  is_contested = Desk.is_contested(costs)
+  needs_look_ahead = Desk.needs_look_ahead(costs)
   if Load.is_crowded() { return none }
-  if not is_contested { return Desk.join(costs, :try) }
+  if not needs_look_ahead { return Desk.join(costs, :try) }
 
   semaphore.with_permit(Judge, longest_wait, () => {
     _ = tasks.sleep(Load.take_rest())
