@@ -5,7 +5,8 @@ import tasks
 import time
 import server/wal
 import ./memory { Change, Entry, Memory }
-import ./pacer { Costs, Grant, Pacer, Refusal, Ticket }
+import ./pacer { Costs, Grant, Pacer, Refusal }
+import ./pacer/queue { Ticket, calls_in }
 import ./protocol { PauseMs, Receipt }
 import ./receipts { BadReport, Book, ReceiptChange, Reservation, Spent }
 import ./rule { Rule }
@@ -82,7 +83,7 @@ pub type State {
   was_closed: Bool = false,
 }
   // No more calls are ever left waiting than the queue has places.
-  claim pacer.calls_in(@pacer.lines) <= @pacer.places
+  claim calls_in(@pacer.queue.lines) <= @pacer.places
 
 // Carries on from what the log remembers. It fails if the log can't be added to.
 pub fn State.new(take remembered: Memory, rules: [Rule], recovery: Span, places: Size) -> State {
@@ -229,7 +230,7 @@ fn State.needs_look_ahead(edit self, costs: Costs) -> Bool fails Refusal {
 // A `try` is granted here and now, or else gets no ticket.
 fn State.join(edit self, costs: Costs, kind: CallKind) -> Ticket? fails Refusal {
   claim if succeeds and result is none { kind is :try and State.record never called }
-  claim if kind is :try { @pacer.lines == (old @pacer).lines }
+  claim if kind is :try { @pacer.queue.lines == (old @pacer).queue.lines }
   claim if succeeds and kind is :try and result is some(ticket) { not @is_waiting(ticket) }
 
   @catch_up()
@@ -244,7 +245,9 @@ fn State.join(edit self, costs: Costs, kind: CallKind) -> Ticket? fails Refusal 
   changed.wake_all()
   ticket = @pacer.join(costs)
   if kind is :reserve { @drafts[ticket] = @book.draft(costs) }
-  if @pacer.waiting_count() > @pacer.places and @pacer.grant_next() is some(grant) { @issue(grant) }
+  if @pacer.queue.waiting_count() > @pacer.places and @pacer.grant_next() is some(grant) {
+    @issue(grant)
+  }
 
   ticket
 }
@@ -264,7 +267,7 @@ fn State.is_closing(self) -> Bool { @was_closed }
 fn State.close(edit self) {
   @was_closed = true
   @check_date()
-  for line in @pacer.lines {
+  for line in @pacer.queue.lines {
     for waiter in [line.first] + line.rest { call_changed.derive(waiter.ticket).wake_all() }
   }
 }
@@ -276,7 +279,7 @@ fn State.take_estimate(edit self, ticket: Ticket) -> Duration? {
 
   // Most calls are next, and need no forecast.
   turn = @pacer.next_turn() else panic("this call is waiting")
-  if @pacer.lines[turn.line].first.ticket == ticket { return @time_until(turn.at) }
+  if @pacer.queue.lines[turn.line].first.ticket == ticket { return @time_until(turn.at) }
 
   @estimates[ticket] = :wanted
   forecast_wanted.wake_all()
@@ -431,7 +434,7 @@ fn State.status(edit self) -> List<Text> {
     lines.push(
       "{limit.name} used={window.used + window.held}/{window.capacity}"
         + " window={time.format_duration(window.span * 1us)}"
-        + " waiting={@pacer.waiting_for(position)}"
+        + " waiting={@pacer.queue.waiting_for(position)}"
         + " pace={limit.percent()}% paused_ms={pause.round_up(1ms).ms()}"
     )
   }

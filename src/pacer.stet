@@ -5,29 +5,17 @@
 // the limit isn't slowed and has room for it and all the older calls together. And a `try` may take
 // room that no waiting call will need at its turn.
 import ./limit { Limit }
+import ./pacer/queue {
+  Line, Queue, Ticket, Waiter, any_ticket, calls_in, has_ticket, is_by_age, keeps_others,
+  knows_what_is_ahead,
+}
 import ./slowdown { Slowdown }
 import ./window { Amount, Cost, Time, Use }
 
 pub const max_waiting = 2000
 
-// Tickets are given out in the order of arrival.
-pub type Ticket = Size
-
 // What a call takes from each limit that it names.
 pub type Costs = Map<Text, Cost>
-
-// `costs` has one for each of the pacer's limits, by position. It's shared with copies of the
-// queue.
-pub data Waiter { ticket: Ticket, costs: Frozen<List<Amount>> }
-
-// The calls that wait for the very same limits. Only the first of them competes with other lines,
-// so choosing a call takes no longer when the lines are long.
-pub data Line {
-  limits: List<Size>,
-  ahead: List<Int>,  // for each of those, what the calls older than `first` are waiting to take
-  first: Waiter,
-  rest: List<Waiter> = [],
-}
 
 // A call whose costs are held in its limits, until it's settled.
 pub data Grant { ticket: Ticket, costs: Frozen<List<Amount>>, limits: List<Size> }
@@ -44,28 +32,18 @@ pub type Refusal =
 pub type Pacer {
   pub readonly now: Time,
   pub readonly limits: List<Limit>,
-  pub readonly lines: List<Line> = [],
+  pub readonly queue: Queue,
   pub readonly places: Size,  // how many calls may wait at once
-  next_ticket: Ticket = 0,
-  wanted: List<Int>,  // for each limit, what all the waiting calls will take
 }
   claim every limit in @limits { limit.window.now == @now }
 
   // No call waits for a limit that it could never fit.
-  claim every line in @lines {
+  claim every line in @queue.lines {
     is_well_formed(@limits, line.limits, line.first.costs)
       and every waiter in line.rest { is_well_formed(@limits, line.limits, waiter.costs) }
   }
 
-  // The first call of the first line is the oldest of all.
-  claim is_by_age(@lines)
-  claim every line in @lines { is_in_order(line, @next_ticket) }
-
-  // The totals are those of the calls that are waiting.
-  claim @wanted.size == @limits.size
-    and every position, total in @wanted { total == cost_up_to(@lines, any_ticket, position) }
-
-  claim every line in @lines { knows_what_is_ahead(line, @lines) }
+  claim @queue.wanted.size == @limits.size
 
   // A slowdown that's over leaves no gap behind.
   claim every limit in @limits { limit.gap_ends_in_time() }
@@ -99,7 +77,9 @@ pub type Pacer {
   }
 
   // A call waits until it's granted or withdrawn.
-  claim every pub method except [grant_next, withdraw] { keeps_others(@lines, old @lines, none) }
+  claim every pub method except [grant_next, withdraw] {
+    keeps_others(@queue.lines, old @queue.lines, none)
+  }
 
 // A call has a cost in just the limits that it names, and none is above that limit's capacity.
 spec fn is_well_formed(limits: [Limit], positions: [Size], costs: [Amount]) -> Bool {
@@ -108,66 +88,6 @@ spec fn is_well_formed(limits: [Limit], positions: [Size], costs: [Amount]) -> B
       position < limits.size and 1 <= costs[position] <= limits[position].window.capacity
     }
     and every position, cost in costs { cost == 0 or positions.has(position) }
-}
-
-// No ticket is later than this.
-const any_ticket = Size.largest()
-
-// These are what the calls up to a ticket will take from one limit.
-spec fn Waiter.cost_up_to(self, last: Int, position: Int) -> Int {
-  if @ticket <= last { @costs.get(position) else 0 } else { 0 }
-}
-
-spec fn Line.cost_up_to(self, last: Int, position: Int) -> Int {
-  @first.cost_up_to(last, position) + @rest.sum(waiter => waiter.cost_up_to(last, position))
-}
-
-spec fn cost_up_to(lines: [Line], last: Int, position: Int) -> Int {
-  lines.sum(line => line.cost_up_to(last, position))
-}
-
-spec fn knows_what_is_ahead(line: Line, lines: [Line]) -> Bool {
-  line.ahead.size == line.limits.size and every index, position in line.limits {
-    line.ahead[index] + line.first.cost_up_to(line.first.ticket, position)
-      == cost_up_to(lines, line.first.ticket, position)
-  }
-}
-
-spec fn is_by_age(lines: [Line]) -> Bool {
-  every later in 0..lines.size {
-    every earlier in 0..later { lines[earlier].first.ticket <= lines[later].first.ticket }
-  }
-}
-
-spec fn is_in_order(line: Line, next_ticket: Int) -> Bool {
-  line.first.ticket < next_ticket and every later in 0..line.rest.size {
-    line.first.ticket < line.rest[later].ticket < next_ticket
-      and every earlier in 0..later { line.rest[earlier].ticket < line.rest[later].ticket }
-  }
-}
-
-pub spec fn calls_in(lines: [Line]) -> Int { lines.sum(line => 1 + line.rest.size) }
-
-spec fn Line.has(self, waiter: Waiter) -> Bool { @first == waiter or @rest.has(waiter) }
-
-spec fn waits_in(lines: [Line], waiter: Waiter, limits: [Size]) -> Bool {
-  any line in lines { line.has(waiter) and line.limits == limits }
-}
-
-spec fn has_ticket(lines: [Line], ticket: Ticket) -> Bool {
-  any line in lines {
-    line.first.ticket == ticket or any waiter in line.rest { waiter.ticket == ticket }
-  }
-}
-
-// Every call but any with this ticket still waits, with the same costs for the same limits.
-spec fn keeps_others(lines: [Line], before: [Line], ticket: Ticket?) -> Bool {
-  every line in before {
-    (line.first.ticket == ticket or waits_in(lines, line.first, line.limits))
-      and every waiter in line.rest {
-        waiter.ticket == ticket or waits_in(lines, waiter, line.limits)
-      }
-  }
 }
 
 spec fn are_named(limits: [Limit], positions: [Size], names: [Text]) -> Bool {
@@ -179,7 +99,7 @@ spec fn are_named(limits: [Limit], positions: [Size], names: [Text]) -> Bool {
 pub fn Pacer.new(take limits: List<Limit>, now: Time, places: Size = max_waiting) -> Pacer {
   require limits.all(limit => limit.window.now == now and limit.gap_ends_in_time())
 
-  Pacer { now, wanted: List.filled(limits.size, 0), limits, places }
+  Pacer { now, queue: Queue(limits.size), limits, places }
 }
 
 pub fn Pacer.advance(edit self, now: Time) {
@@ -193,16 +113,6 @@ pub fn Pacer.advance(edit self, now: Time) {
 
   for edit limit in @limits { limit.window.advance(now) }
   @now = now
-}
-
-pub fn Pacer.waiting_count(self) -> Int {
-  claim result == calls_in(@lines)
-
-  @lines.sum(line => 1 + line.rest.size)
-}
-
-pub fn Pacer.waiting_for(self, position: Size) -> Int {
-  @lines.sum(line => if line.limits.has(position) { 1 + line.rest.size } else { 0 })
 }
 
 // Returns the positions of the named limits, in order and without repeats.
@@ -234,9 +144,13 @@ spec fn Pacer.is_possible(self, costs: Costs) -> Bool {
 spec fn Pacer.has_clear_way(self, costs: Costs) -> Bool {
   every position, limit in @limits {
     if costs.get(limit.name) is some(cost) {
-      cost <= limit.window.capacity and limit.ready_at(cost) == @now and every line in @lines {
-        if line.limits.has(position) { limit.clear_at(cost, @now) < ready_at(@limits, line, @now) }
-      }
+      cost <= limit.window.capacity
+        and limit.ready_at(cost) == @now
+        and every line in @queue.lines {
+          if line.limits.has(position) {
+            limit.clear_at(cost, @now) < ready_at(@limits, line, @now)
+          }
+        }
     }
   }
 }
@@ -247,18 +161,18 @@ pub fn Pacer.join(edit self, costs: Costs) -> Ticket {
   // A call that could never fit is refused, and no other is without a reason.
   claim succeeds
     == ((old self).is_possible(costs)
-      and (calls_in(old @lines) < @places or (old self).could_grant_with(costs)))
-  claim if succeeds and calls_in(@lines) > @places { @can_grant() }
+      and (calls_in(old @queue.lines) < @places or (old self).could_grant_with(costs)))
+  claim if succeeds and calls_in(@queue.lines) > @places { @can_grant() }
   claim if fails { identical(self, old self) }
   claim identical(@limits, old @limits)
-  claim if succeeds { calls_in(@lines) == calls_in(old @lines) + 1 }
+  claim if succeeds { calls_in(@queue.lines) == calls_in(old @queue.lines) + 1 }
 
   // However full the queue is, a call that has nothing to wait for isn't turned away.
   claim if (old self).is_possible(costs) and (old self).has_clear_way(costs) { succeeds }
 
   // It waits with the cost that it stated for each limit, and for just the limits that it named.
   claim if succeeds {
-    any line in @lines {
+    any line in @queue.lines {
       waiter = line.rest.last() else line.first
       waiter.ticket == result
         and are_named(@limits, line.limits, costs.keys())
@@ -268,7 +182,7 @@ pub fn Pacer.join(edit self, costs: Costs) -> Ticket {
     }
   }
 
-  if @waiting_count() >= @places and not @could_grant_with(costs) {
+  if @queue.waiting_count() >= @places and not @could_grant_with(costs) {
     fail Refusal.too_many_waiting(@places)
   }
 
@@ -288,60 +202,48 @@ fn Pacer.could_grant_with(self, costs: Costs) -> Bool {
 // Puts a call at the end of its line, however many are waiting.
 fn Pacer.line_up(edit self, costs: Costs) -> Ticket {
   claim if succeeds and (old self).has_clear_way(costs) {
-    any index, line in @lines {
-      ready_at(@limits, line, @now) == @now and is_unhindered(@limits, @lines, index, @now)
+    any index, line in @queue.lines {
+      ready_at(@limits, line, @now) == @now and is_unhindered(@limits, @queue.lines, index, @now)
     }
   }
 
-  Line { limits, ahead, first: waiter, .. } = @line_of(costs)
-  @next_ticket += 1
-  for position, edit total in @wanted { total += waiter.costs[position] }
-  if @lines.find_where(line => line.limits == limits) is some(position) {
-    // It shares a limit with this line, so its way isn't clear.
-    spec ready = ready_at(@limits, @lines[position], @now)
-    prove if (old self).has_clear_way(costs) {
-      every own in limits {
-        limit = @limits[own]
-        costs.has(limit.name)
-          and limit.slowdown.open_at() <= @now
-          and @now + limit.window.span < ready
+  call = @line_of(costs)
+  ticket = call.first.ticket
+
+  // A call whose way is clear starts a line, since it would be held by one with the same limits.
+  prove if @has_clear_way(costs) {
+    every position in call.limits {
+      limit = @limits[position]
+      costs.has(limit.name) and limit.slowdown.open_at() <= @now
+    }
+  }
+
+  prove every line in @queue.lines {
+    if @has_clear_way(costs) and line.limits == call.limits {
+      every position in call.limits {
+        @now + @limits[position].window.span < ready_at(@limits, line, @now)
       }
     }
-
-    prove if not limits.is_empty() { not (old self).has_clear_way(costs) }
-
-    @lines[position].rest.push(waiter)
-  } else {
-    @lines.push(Line { limits, ahead, first: waiter })
   }
 
-  prove every last: Int, position: Int {
-    cost_up_to(@lines, last, position)
-      == cost_up_to(old @lines, last, position) + waiter.cost_up_to(last, position)
+  prove every line in @queue.lines {
+    if @has_clear_way(costs) and not call.limits.is_empty() { line.limits != call.limits }
   }
 
-  prove every position: Int {
-    cost_up_to(old @lines, waiter.ticket, position) == cost_up_to(old @lines, any_ticket, position)
-  }
-
-  waiter.ticket
+  @queue.add(call)
+  ticket
 }
 
 // Returns a line that has just this call, with the next ticket.
 fn Pacer.line_of(self, costs: Costs) -> Line {
   claim succeeds == @is_possible(costs)
   claim if succeeds {
-    result.first.ticket == @next_ticket
+    @queue.is_next(result)
       and is_well_formed(@limits, result.limits, result.first.costs)
       and are_named(@limits, result.limits, costs.keys())
       and every position, limit in @limits {
         result.first.costs[position] == cost_of(costs, limit.name)
       }
-  }
-
-  claim if succeeds {
-    result.ahead.size == result.limits.size
-      and every index, position in result.limits { result.ahead[index] == @wanted[position] }
   }
 
   limits = @positions_of(costs.keys())
@@ -351,10 +253,7 @@ fn Pacer.line_of(self, costs: Costs) -> Line {
     }
   }
 
-  by_position: List<Amount> = @limits.map(limit => cost_of(costs, limit.name))
-  waiter = Waiter { ticket: @next_ticket, costs: Frozen.of(by_position) }
-
-  Line { ahead: limits.map(position => @wanted[position]), limits, first: waiter }
+  @queue.line_for(limits, @limits.map(limit => cost_of(costs, limit.name)))
 }
 
 fn cost_of(costs: Costs, name: Text) -> Amount {
@@ -364,113 +263,12 @@ fn cost_of(costs: Costs, name: Text) -> Amount {
 // Takes a call out of its line, if it's still waiting.
 pub fn Pacer.withdraw(edit self, ticket: Ticket) {
   claim identical(@limits, old @limits)
-  claim keeps_others(@lines, old @lines, ticket)
-  claim calls_in(@lines) <= calls_in(old @lines)
-  claim not has_ticket(@lines, ticket) or calls_in(@lines) == calls_in(old @lines) - 1
+  claim keeps_others(@queue.lines, old @queue.lines, ticket)
+  claim calls_in(@queue.lines) <= calls_in(old @queue.lines)
+  claim not has_ticket(@queue.lines, ticket)
+    or calls_in(@queue.lines) == calls_in(old @queue.lines) - 1
 
-  position = @lines.find_where(line => {
-    line.first.ticket == ticket or line.rest.any(waiter => waiter.ticket == ticket)
-  }) else return
-
-  place = @lines[position].rest.find_where(waiter => waiter.ticket == ticket)
-    else return @remove_first(position)
-  waiter = @lines[position].rest.remove(place)
-  deduct(edit @lines, edit @wanted, waiter)
-}
-
-fn Pacer.remove_first(edit self, position: Size) {
-  claim keeps_others(@lines, old @lines, (old @lines)[position].first.ticket)
-  claim calls_in(@lines) == calls_in(old @lines) - 1
-
-  var line = @lines.remove(position)
-  deduct(edit @lines, edit @wanted, line.first)
-  if line.rest.is_empty() { return }
-
-  gone = replace(edit line.first, line.rest.remove(0))
-  spec before = line
-  prove every last: Int, limit: Int {
-    cost_up_to(old @lines, last, limit)
-      == cost_up_to(@lines, last, limit)
-        + gone.cost_up_to(last, limit)
-        + line.cost_up_to(last, limit)
-  }
-
-  prove every limit: Int { line.cost_up_to(gone.ticket, limit) == 0 }
-
-  for done, other in @lines {
-    invariant line.has_same_calls(before) and every index, limit in line.limits {
-      line.ahead[index] - before.ahead[index]
-        == cost_up_to(@lines[..done], line.first.ticket, limit)
-          - cost_up_to(@lines[..done], gone.ticket, limit)
-    }
-
-    count_ahead(edit line, other, gone.ticket)
-  }
-
-  place = @lines.find_where(other => other.first.ticket > line.first.ticket) else @lines.size
-
-  spec moved = line
-  @lines.insert(place, line)
-
-  prove knows_what_is_ahead(moved, @lines)
-}
-
-spec fn Line.has_same_calls(self, other: Line) -> Bool {
-  @limits == other.limits
-    and @first == other.first
-    and @rest == other.rest
-    and @ahead.size == other.ahead.size
-}
-
-// Takes a call that has stopped waiting out of the totals.
-fn deduct(edit lines: List<Line>, edit wanted: List<Int>, waiter: Waiter) {
-  proved require every line in lines { line.ahead.size == line.limits.size }
-  claim wanted.size == (old wanted).size and every position, before in old wanted {
-    wanted[position] == before - waiter.cost_up_to(any_ticket, position)
-  }
-
-  claim lines.size == (old lines).size and every place, before in old lines {
-    lines[place].has_same_calls(before) and every index, position in before.limits {
-      lines[place].ahead[index]
-        == before.ahead[index] - waiter.cost_up_to(before.first.ticket, position)
-    }
-  }
-
-  claim calls_in(lines) == calls_in(old lines)
-  claim every last: Int, position: Int {
-    cost_up_to(lines, last, position) == cost_up_to(old lines, last, position)
-  }
-
-  for position, edit total in wanted { total -= waiter.costs[position] }
-  for edit line in lines {
-    if waiter.ticket <= line.first.ticket { add_ahead(edit line, waiter, -1) }
-  }
-}
-
-// Adds to what's ahead of a line the calls of another that came after `since`, up to its first.
-fn count_ahead(edit line: Line, other: Line, since: Ticket) {
-  proved require line.ahead.size == line.limits.size
-  proved require since <= line.first.ticket and is_in_order(other, any_ticket + 1)
-  claim line.has_same_calls(old line) and every index, position in line.limits {
-    line.ahead[index] - (old line).ahead[index]
-      == other.cost_up_to(line.first.ticket, position) - other.cost_up_to(since, position)
-  }
-
-  last = line.first.ticket
-  if since < other.first.ticket <= last { add_ahead(edit line, other.first, 1) }
-  start = other.rest.partition_point(waiter => waiter.ticket <= since)
-  end = other.rest.partition_point(waiter => waiter.ticket <= last)
-  for waiter in other.rest[start..end] { add_ahead(edit line, waiter, 1) }
-}
-
-// With a `sign` of -1, it takes the call's costs away.
-fn add_ahead(edit line: Line, waiter: Waiter, sign: Int) {
-  proved require line.ahead.size == line.limits.size
-  claim line.has_same_calls(old line) and every index, position in line.limits {
-    line.ahead[index] == (old line).ahead[index] + sign * waiter.cost_up_to(any_ticket, position)
-  }
-
-  for index, position in line.limits { line.ahead[index] += sign * waiter.costs[position] }
+  @queue.withdraw(ticket)
 }
 
 // Returns when a line's first call could go if nobody else were waiting.
@@ -525,21 +323,21 @@ pub data Turn { line: Size, at: Int, shared: List<Size> = [] }
 
 // Returns which line goes next and when, if nothing changes meanwhile.
 pub fn Pacer.next_turn(self) -> Turn? {
-  claim (result is none) == @lines.is_empty()
+  claim (result is none) == @queue.lines.is_empty()
   claim if result is some(turn) {
-    turn.line < @lines.size
-      and ready_at(@limits, @lines[turn.line], @now) <= turn.at
-      and turn.at <= ready_at(@limits, @lines[0], @now)
+    turn.line < @queue.lines.size
+      and ready_at(@limits, @queue.lines[turn.line], @now) <= turn.at
+      and turn.at <= ready_at(@limits, @queue.lines[0], @now)
   }
 
   // A line that gives way to nobody isn't passed over, and nobody who goes first is in its way.
   claim if result is some(turn) {
-    every index, line in @lines {
+    every index, line in @queue.lines {
       ready = ready_at(@limits, line, @now)
-      if is_unhindered(@limits, @lines, index, @now) {
+      if is_unhindered(@limits, @queue.lines, index, @now) {
         turn.at <= ready
           and if turn.at == @now and index < turn.line {
-            ready > @now and not is_in_way(@limits, @lines[turn.line], @now, line, ready)
+            ready > @now and not is_in_way(@limits, @queue.lines[turn.line], @now, line, ready)
           }
       }
     }
@@ -551,7 +349,7 @@ pub fn Pacer.next_turn(self) -> Turn? {
   // And its backlog, which is what's ahead of the first line that names it along with another.
   var backlogs: List<Int?> = List.filled(@limits.size, none)
   var next: Turn? = none
-  for index, line in @lines {
+  for index, line in @queue.lines {
     invariant every time in needed_at {
       if time is some(needed) { needed > @now }
     }
@@ -562,30 +360,34 @@ pub fn Pacer.next_turn(self) -> Turn? {
 
     invariant if index > 0 {
       next is some(turn)
-        and turn.line < @lines.size
+        and turn.line < @queue.lines.size
         and @now < turn.at
-        and ready_at(@limits, @lines[turn.line], @now) <= turn.at
+        and ready_at(@limits, @queue.lines[turn.line], @now) <= turn.at
     }
 
     invariant every position, time in needed_at {
       if time is some(needed) {
         any older in 0..index {
-          @lines[older].limits.has(position) and ready_at(@limits, @lines[older], @now) <= needed
+          @queue.lines[older].limits.has(position)
+            and ready_at(@limits, @queue.lines[older], @now) <= needed
         }
       }
     }
 
     invariant every older in 0..index {
-      ready = ready_at(@limits, @lines[older], @now)
-      if is_unhindered(@limits, @lines, older, @now) {
-        next is some(turn) and turn.at <= ready and every position in @lines[older].limits {
+      ready = ready_at(@limits, @queue.lines[older], @now)
+      if is_unhindered(@limits, @queue.lines, older, @now) {
+        next is some(turn) and turn.at <= ready and every position in @queue.lines[older].limits {
           needed_at[position] is some(needed) and needed <= ready
         }
       }
     }
 
     start = start_of(@limits, line, @now, needed_at, backlogs)
-    prove if is_unhindered(@limits, @lines, index, @now) { start == ready_at(@limits, line, @now) }
+    prove if is_unhindered(@limits, @queue.lines, index, @now) {
+      start == ready_at(@limits, line, @now)
+    }
+
     if start == @now {
       shared = line.limits.filter(position => {
         needed_at[position] is some(needed)
@@ -694,7 +496,7 @@ pub fn Pacer.grant_next(edit self) -> Grant? {
 
   // Each of a waiting call's limits holds the whole of its own cost, and no other holds anything.
   claim if result is some(grant) {
-    any line in old @lines {
+    any line in old @queue.lines {
       line.first == Waiter { ticket: grant.ticket, costs: grant.costs }
         and line.limits == grant.limits
     }
@@ -708,7 +510,8 @@ pub fn Pacer.grant_next(edit self) -> Grant? {
 
   // That call stops waiting, and no other does.
   claim if result is some(grant) {
-    keeps_others(@lines, old @lines, grant.ticket) and calls_in(@lines) == calls_in(old @lines) - 1
+    keeps_others(@queue.lines, old @queue.lines, grant.ticket)
+      and calls_in(@queue.lines) == calls_in(old @queue.lines) - 1
   }
 
   // None of its limits is paused, or in the gap that a slowed pace leaves after a grant.
@@ -731,60 +534,60 @@ pub fn Pacer.grant_next(edit self) -> Grant? {
   }
 
   // The oldest call goes as soon as its limits allow, and no other grant makes that any later.
-  claim if (old @lines).first() is some(oldest) {
+  claim if (old @queue.lines).first() is some(oldest) {
     ready = ready_at(old @limits, oldest, @now)
     is_granted = result is some(grant) and grant.ticket == oldest.first.ticket
     is_granted or (ready > @now and ready_at(@limits, oldest, @now) <= ready)
   }
 
   // The same goes for each call behind it that isn't giving way to an older one.
-  claim every index, line in old @lines {
+  claim every index, line in old @queue.lines {
     ready = ready_at(old @limits, line, @now)
     is_older_granted = result is some(grant) and grant.ticket <= line.first.ticket
-    if is_unhindered(old @limits, old @lines, index, @now) {
+    if is_unhindered(old @limits, old @queue.lines, index, @now) {
       is_older_granted or (ready > @now and ready_at(@limits, line, @now) <= ready)
     }
   }
 
   // No call is left waiting if each of its limits has room for it and all the older ones.
-  claim every line in old @lines {
+  claim every line in old @queue.lines {
     if every index in 0..line.limits.size { all_fit(old @limits, line, index) } {
       result is not none
     }
   }
 
-  prove every index, line in @lines {
+  prove every index, line in @queue.lines {
     if every place in 0..line.limits.size { all_fit(@limits, line, place) } {
-      is_unhindered(@limits, @lines, index, @now) and ready_at(@limits, line, @now) == @now
+      is_unhindered(@limits, @queue.lines, index, @now) and ready_at(@limits, line, @now) == @now
     }
   } by {
-    goes_if_all_fit(@limits, @lines, index, @now)
+    goes_if_all_fit(@limits, @queue.lines, index, @now)
   }
 
   turn = try @next_turn()
   if turn.at > @now { return none }
 
-  prove every index, line in @lines {
-    if index < turn.line and is_unhindered(@limits, @lines, index, @now) {
-      leaves_room(@limits, @lines[turn.line], line, @now)
+  prove every index, line in @queue.lines {
+    if index < turn.line and is_unhindered(@limits, @queue.lines, index, @now) {
+      leaves_room(@limits, @queue.lines[turn.line], line, @now)
     }
   } by {
-    passes_safely(@limits, @lines, index, turn.line, @now)
+    passes_safely(@limits, @queue.lines, index, turn.line, @now)
   }
 
   @grant_first(turn.line)
 }
 
 fn Pacer.grant_first(edit self, position: Size) -> Grant {
-  claim every line in old @lines {
-    if leaves_room(old @limits, (old @lines)[position], line, @now) {
+  claim every line in old @queue.lines {
+    if leaves_room(old @limits, (old @queue.lines)[position], line, @now) {
       ready_at(@limits, line, @now) <= ready_at(old @limits, line, @now)
     }
   }
 
-  line = @lines[position]
+  line = @queue.lines[position]
   grant = Grant { ticket: line.first.ticket, costs: line.first.costs, limits: line.limits }
-  @remove_first(position)
+  @queue.remove_first(position)
   hold(edit @limits, grant)
   grant
 }
@@ -838,7 +641,7 @@ spec fn Pacer.has_limits_to_itself(self, costs: Costs) -> Bool {
     if costs.get(limit.name) is some(cost) {
       cost <= limit.window.capacity
         and limit.ready_at(cost) == @now
-        and every line in @lines { not line.limits.has(position) }
+        and every line in @queue.lines { not line.limits.has(position) }
     }
   }
 }
@@ -852,12 +655,12 @@ pub fn Pacer.needs_look_ahead(self, costs: Costs) -> Bool {
 // Returns whether each of a call's limits has no waiters, or else room now for them and the call.
 fn Pacer.fits_beside_all(self, call: Line) -> Bool {
   proved require is_well_formed(@limits, call.limits, call.first.costs)
-  claim result or any line in @lines {
+  claim result or any line in @queue.lines {
     any position in call.limits { line.limits.has(position) }
   }
 
   claim if result {
-    every line in @lines {
+    every line in @queue.lines {
       every position in line.limits {
         if call.limits.has(position) {
           @limits[position].all_fit(line.first.costs[position] + call.first.costs[position])
@@ -867,8 +670,8 @@ fn Pacer.fits_beside_all(self, call: Line) -> Bool {
   }
 
   call.limits.all(position => {
-    total = @wanted[position] + call.first.costs[position]
-    @wanted[position] == 0 or @limits[position].all_fit_at(total) == @now
+    total = @queue.wanted[position] + call.first.costs[position]
+    @queue.wanted[position] == 0 or @limits[position].all_fit_at(total) == @now
   })
 }
 
@@ -878,7 +681,7 @@ pub fn Pacer.try_grant(edit self, costs: Costs, has_time: fn() -> Bool) -> Grant
   // A full queue is no reason to fail, and a call that isn't granted changes nothing.
   claim succeeds == (old self).is_possible(costs)
   claim if fails or result is none { identical(self, old self) }
-  claim @now == old @now and @lines == old @lines and @limits.size == (old @limits).size
+  claim @now == old @now and @queue.lines == old @queue.lines and @limits.size == (old @limits).size
 
   // It's granted if its limits are ready, and nobody is waiting for them.
   claim if succeeds and (old self).has_limits_to_itself(costs) { result is not none }
@@ -898,8 +701,8 @@ pub fn Pacer.try_grant(edit self, costs: Costs, has_time: fn() -> Bool) -> Grant
   }
 
   // It delays neither the oldest call, nor any line's first that isn't giving way to an older one.
-  claim every index, line in @lines {
-    if is_unhindered(old @limits, @lines, index, @now) {
+  claim every index, line in @queue.lines {
+    if is_unhindered(old @limits, @queue.lines, index, @now) {
       ready_at(@limits, line, @now) <= ready_at(old @limits, line, @now)
     }
   }
@@ -914,7 +717,7 @@ pub fn Pacer.try_grant(edit self, costs: Costs, has_time: fn() -> Bool) -> Grant
   }
 
   grant = Grant { ticket: call.first.ticket, costs: call.first.costs, limits: call.limits }
-  @next_ticket += 1
+  @queue.skip_ticket()
   hold(edit @limits, grant)
   pin(edit @limits, grant.limits, turns)
   grant
@@ -954,24 +757,25 @@ spec fn Pacer.spares(self, call: Line, line: Line) -> Bool {
 fn Pacer.spares_fronts(self, call: Line) -> Bool {
   proved require is_well_formed(@limits, call.limits, call.first.costs)
   claim if result {
-    every index, line in @lines {
-      if is_unhindered(@limits, @lines, index, @now) { @spares(call, line) }
+    every index, line in @queue.lines {
+      if is_unhindered(@limits, @queue.lines, index, @now) { @spares(call, line) }
     }
   }
 
   // For each limit, the earliest that one of the lines so far is ready for it.
   var needed_at: List<Int?> = List.filled(@limits.size, none)
-  for index, line in @lines {
+  for index, line in @queue.lines {
     invariant every position, time in needed_at {
       if time is some(needed) {
         any older in 0..index {
-          @lines[older].limits.has(position) and ready_at(@limits, @lines[older], @now) <= needed
+          @queue.lines[older].limits.has(position)
+            and ready_at(@limits, @queue.lines[older], @now) <= needed
         }
       }
     }
 
     invariant every older in 0..index {
-      if is_unhindered(@limits, @lines, older, @now) { @spares(call, @lines[older]) }
+      if is_unhindered(@limits, @queue.lines, older, @now) { @spares(call, @queue.lines[older]) }
     }
 
     ready = ready_at(@limits, line, @now)
@@ -1008,7 +812,8 @@ fn Pacer.turns_beside(self, call: Line, has_time: fn() -> Bool) -> List<Time>? {
   while future.next_turn() is some(turn) {
     turns.push(turn.at)
     has_room_for_rest = call.limits.all(position => {
-      taken[position] == @wanted[position] or @can_spare(call, position, @wanted[position], turn.at)
+      taken[position] == @queue.wanted[position]
+        or @can_spare(call, position, @queue.wanted[position], turn.at)
     })
 
     if has_room_for_rest { break }
@@ -1019,7 +824,7 @@ fn Pacer.turns_beside(self, call: Line, has_time: fn() -> Bool) -> List<Time>? {
     }
 
     // A call that passes older ones because they all fit needs their room too.
-    line = future.lines[turn.line]
+    line = future.queue.lines[turn.line]
     for index, position in line.limits {
       taken[position] += line.first.costs[position]
       passed = if turn.shared.has(position) { line.ahead[index] } else { 0 }
@@ -1080,7 +885,7 @@ pub fn Pacer.settle(edit self, grant: Grant, was_sent: Bool) {
 
 // Gives back what a grant didn't spend of each limit, unless it has left that window.
 pub fn Pacer.refund(edit self, unspent: Costs, charged_at: Time) {
-  claim @now == old @now and @lines == old @lines and @limits.size == (old @limits).size
+  claim @now == old @now and @queue.lines == old @queue.lines and @limits.size == (old @limits).size
   claim every position, before in old @limits {
     limit = @limits[position]
     if unspent.get(before.name) is some(cost) and before.window.can_refund(charged_at) {
@@ -1105,7 +910,7 @@ pub fn refund_to(limit: Limit, unspent: Costs, charged_at: Time) -> Use? {
 // Nothing differs from `before`, apart from the slowdowns of the named limits.
 spec fn Pacer.changes_only_slowdowns(self, before: Pacer, names: [Text]) -> Bool {
   @now == before.now
-    and @lines == before.lines
+    and @queue.lines == before.queue.lines
     and @limits.size == before.limits.size
     and every position, limit in before.limits {
       identical(@limits[position].window, limit.window)
@@ -1166,14 +971,16 @@ pub fn Pacer.resume(edit self, names: [Text]) -> List<Size> {
 pub fn Pacer.forecast(self) -> Map<Ticket, Time> {
   // Every waiting call gets an answer.
   claim every ticket: Ticket {
-    if has_ticket(@lines, ticket) { result.has(ticket) }
+    if has_ticket(@queue.lines, ticket) { result.has(ticket) }
   }
 
   var future = copy self, times = Map<Ticket, Time>()
   future.charge_all_held()
   while future.next_turn() is some(turn) {
     invariant every ticket: Ticket {
-      if has_ticket(@lines, ticket) { times.has(ticket) or has_ticket(future.lines, ticket) }
+      if has_ticket(@queue.lines, ticket) {
+        times.has(ticket) or has_ticket(future.queue.lines, ticket)
+      }
     }
 
     // Time alone can change who's in whose way, so the grant may not go to the call in `turn`.

@@ -219,7 +219,7 @@ test "after any refusals, grants speed up gradually, and are free within three r
     last = count
   }
 
-  expect pacer.lines.is_empty()
+  expect pacer.queue.lines.is_empty()
 }
 
 test "each slowed limit leaves the gap of its own cost" {
@@ -446,7 +446,7 @@ test "a forecast counts the calls ahead, the grants on their way and a pause" {
   _ = pacer.grant_next()
   expect not pacer.forecast().has(0) and pacer.forecast()[3] == 10
   expect pacer.forecast_new(flat(2, ["api"])) == 20
-  expect pacer.waiting_count() == 3
+  expect pacer.queue.waiting_count() == 3
 
   _ = pacer.slow_down(["api"], 5 * second)
   expect pacer.forecast()[1] == 5 * second
@@ -497,7 +497,7 @@ test "tries never delay the oldest call, or any call in a queue of one line" (
 
   for call in tries {
     _ = pacer.run_until(pacer.now + call.delay)
-    oldest = (pacer.lines.first() else return).first.ticket
+    oldest = (pacer.queue.lines.first() else return).first.ticket
     before = pacer.forecast()
     _ = pacer.tries(call.costs())
     expect pacer.forecast()[oldest] == before[oldest]
@@ -734,7 +734,7 @@ test "turns come just as they do in a plain model" (steps: Steps, few_places: Fe
         is_next_lost = false
       }
 
-      expect pacer.grant_next() is none and pacer.waiting_count() == model.waiting.size
+      expect pacer.grant_next() is none and pacer.queue.waiting_count() == model.waiting.size
     }
   }
 }
@@ -769,21 +769,21 @@ test "a short queue does as a longer one would, unless that leaves too many wait
 
     ticket = longer.join(call.costs())
     grants = longer.grant_all()
-    if longer.waiting_count() > places {
+    if longer.queue.waiting_count() > places {
       expect not grants.any(grant => grant.ticket == ticket)
       expect pacer.join(call.costs()) fails :too_many_waiting(_)
       continue
     }
 
     expect pacer.join(call.costs()) == ticket
-    if pacer.waiting_count() > places {
+    if pacer.queue.waiting_count() > places {
       expect pacer.grant_all() == grants
       held.append(grants)
     }
   }
 }
 
-fn Pacer.waiters(self) -> List<Waiter> { @lines.flat_map(line => [line.first] + line.rest) }
+fn Pacer.waiters(self) -> List<Waiter> { @queue.lines.flat_map(line => [line.first] + line.rest) }
 
 fn Pacer.total_before(self, ticket: Ticket, position: Size) -> Int {
   @waiters().sum(waiter => if waiter.ticket < ticket { waiter.costs[position] } else { 0 })
@@ -793,13 +793,13 @@ test "the totals of what's waiting stay right as calls come and go" (arrivals: L
   var pacer = pacer_with(three_limits)
   for (call, leaver) in arrivals {
     _ = pacer.join(call.costs())
-    if leaver is some(choice) { pacer.withdraw(choice % pacer.next_ticket) }
+    if leaver is some(choice) { pacer.withdraw(choice % pacer.queue.next_ticket) }
     _ = pacer.run_until(pacer.now + call.delay)
-    for position, total in pacer.wanted {
-      expect total == pacer.total_before(pacer.next_ticket, position)
+    for position, total in pacer.queue.wanted {
+      expect total == pacer.total_before(pacer.queue.next_ticket, position)
     }
 
-    for line in pacer.lines {
+    for line in pacer.queue.lines {
       expect line.ahead
         == line.limits.map(position => pacer.total_before(line.first.ticket, position))
     }
@@ -826,11 +826,11 @@ test "no call is left waiting whose limits have room for it and all the older on
     }
 
     _ = pacer.join(call.costs())
-    if leaver is some(choice) { pacer.withdraw(choice % pacer.next_ticket) }
+    if leaver is some(choice) { pacer.withdraw(choice % pacer.queue.next_ticket) }
     _ = pacer.run_until(
       pacer.now + call.delay * (if event is :pass_second { 9 * second } else { 1 })
     )
-    for line in pacer.lines {
+    for line in pacer.queue.lines {
       expect not line.limits.all(position => pacer.has_room_for_all(position, line.first.ticket))
     }
   }

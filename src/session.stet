@@ -4,7 +4,8 @@ import server/listener { Connection, EndReason }
 import server/wal
 import ./desk { CallKind, Desk, EntryNumber }
 import ./estimates
-import ./pacer { Costs, Refusal, Ticket }
+import ./pacer { Costs, Refusal }
+import ./pacer/queue { Ticket }
 import ./protocol { Receipt, Reply, Request, TwoCosts }
 import ./receipts { BadReport, Spent }
 import ./tries { Load }

@@ -3,7 +3,8 @@
 import semaphore { Semaphore }
 import tasks
 import ./desk { Desk }
-import ./pacer { Costs, Ticket }
+import ./pacer { Costs }
+import ./pacer/queue { Ticket }
 
 // A try that has waited this long to be judged is busy.
 const longest_wait = 3s
