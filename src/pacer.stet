@@ -4,7 +4,7 @@
 // may go first if its cost will have left that window before the earlier one could go anyway, or if
 // the limit isn't slowed and has room for it and all the older calls together. And a `try` may take
 // room that no waiting call will need at its turn.
-part pacer/tries
+part pacer/forecasts, pacer/refusals, pacer/tries
 
 import ./limit { Limit }
 import ./pacer/queue {
@@ -700,105 +700,4 @@ pub fn Pacer.refund(edit self, unspent: Costs, charged_at: Time) {
 pub fn refund_to(limit: Limit, unspent: Costs, charged_at: Time) -> Use? {
   cost = try unspent.get(limit.name)
   if limit.window.can_refund(charged_at) { Use { at: charged_at, cost } } else { none }
-}
-
-// Nothing differs from `before`, apart from the slowdowns of the named limits.
-spec fn Pacer.changes_only_slowdowns(self, before: Pacer, names: [Text]) -> Bool {
-  @now == before.now
-    and @queue.lines == before.queue.lines
-    and @limits.size == before.limits.size
-    and every position, limit in before.limits {
-      identical(@limits[position].window, limit.window)
-        and (names.has(limit.name) or @limits[position].slowdown == limit.slowdown)
-    }
-}
-
-// Pauses the named limits after a refusal, and returns their positions. Only those with the
-// shortest window have their pace halved, since half of a day's average pace is nearly a stop.
-pub fn Pacer.slow_down(edit self, names: [Text], pause: Size) -> List<Size> {
-  claim fails == names.any(name => not (old @limits).any(limit => limit.name == name))
-  claim if fails { identical(self, old self) } else { are_named(@limits, result, names) }
-  claim @changes_only_slowdowns(old self, names)
-  claim if succeeds {
-    every limit in @limits {
-      if names.has(limit.name) { limit.slowdown.paused_until >= @now + pause }
-    }
-  }
-
-  // The one with the shortest window is left at half its pace, or less.
-  claim if succeeds {
-    every position, before in old @limits {
-      is_shortest = every other in old @limits {
-        if names.has(other.name) { before.window.span <= other.window.span }
-      }
-
-      if names.has(before.name) and is_shortest { @limits[position].slowdown.percent <= 50 }
-    }
-  }
-
-  positions = @positions_of(names)
-  shortest = positions.map(position => @limits[position].window.span).min()
-  for edit limit in @limits {
-    if names.has(limit.name) { limit.slow_down(pause, limit.window.span == shortest) }
-  }
-
-  positions
-}
-
-// Lifts any slowdown from the named limits, and returns their positions.
-pub fn Pacer.resume(edit self, names: [Text]) -> List<Size> {
-  claim fails == names.any(name => not (old @limits).any(limit => limit.name == name))
-  claim if fails { identical(self, old self) } else { are_named(@limits, result, names) }
-  claim @changes_only_slowdowns(old self, names)
-  claim if succeeds {
-    every limit in @limits {
-      if names.has(limit.name) { limit.slowdown == Slowdown {} }
-    }
-  }
-
-  positions = @positions_of(names)
-  for position in positions { @limits[position].slowdown = Slowdown {} }
-  positions
-}
-
-// Returns when each waiting call will be granted if nobody arrives, leaves or is refused meanwhile.
-// It plays the whole queue forward on a copy, which is slow when there are many lines.
-pub fn Pacer.forecast(self) -> Map<Ticket, Time> {
-  // Every waiting call gets an answer.
-  claim every ticket: Ticket {
-    if has_ticket(@queue.lines, ticket) { result.has(ticket) }
-  }
-
-  var future = copy self, times = Map<Ticket, Time>()
-  future.charge_all_held()
-  while future.next_turn() is some(turn) {
-    invariant every ticket: Ticket {
-      if has_ticket(@queue.lines, ticket) {
-        times.has(ticket) or has_ticket(future.queue.lines, ticket)
-      }
-    }
-
-    // Time alone can change who's in whose way, so the grant may not go to the call in `turn`.
-    future.advance(turn.at)
-    grant = future.grant_next() else continue
-    times[grant.ticket] = future.now
-    future.settle(grant, true)
-  }
-
-  times
-}
-
-// Returns when a call would be granted if it joined now, and there were a place for it.
-pub fn Pacer.forecast_new(self, costs: Costs) -> Time {
-  claim succeeds == @is_possible(costs)
-
-  var trial = copy self
-  ticket = trial.line_up(costs)
-  trial.forecast().get(ticket) else panic("a call that has just joined is waiting")
-}
-
-fn Pacer.charge_all_held(edit self) {
-  for edit limit in @limits {
-    if limit.window.held > 0 { limit.window.charge(limit.window.held) }
-  }
 }
