@@ -129,13 +129,13 @@ fn Pacer.spares_fronts(self, call: Line) -> Bool {
   }
 
   // For each limit, the earliest that one of the lines so far is ready for it.
-  var needed_at: List<Int?> = List.filled(@limits.size, none)
+  var first_ready: List<Int?> = List.filled(@limits.size, none)
   for index, line in @queue.lines {
-    invariant every position, time in needed_at {
-      if time is some(needed) {
+    invariant every position, time in first_ready {
+      if time is some(earliest) {
         any older in 0..index {
           @queue.lines[older].limits.has(position)
-            and ready_at(@limits, @queue.lines[older], @now) <= needed
+            and ready_at(@limits, @queue.lines[older], @now) <= earliest
         }
       }
     }
@@ -145,14 +145,8 @@ fn Pacer.spares_fronts(self, call: Line) -> Bool {
     }
 
     ready = ready_at(@limits, line, @now)
-    var gives_way = false
-    for place, position in line.limits {
-      if needed_at[position] is some(needed)
-          and @limits[position].clear_at(line.first.costs[position], ready) >= needed
-          and not (all_fit_at(@limits, line, place) is some(time) and time <= ready) {
-        gives_way = true
-        break
-      }
+    gives_way = any place, position in line.limits {
+      way_on(@limits, line, place, ready, first_ready[position]) is :blocked(_)
     }
 
     if not gives_way
@@ -163,7 +157,7 @@ fn Pacer.spares_fronts(self, call: Line) -> Bool {
     }
 
     for position in line.limits {
-      needed_at[position] = min(needed_at[position] else ready, ready)
+      first_ready[position] = min(first_ready[position] else ready, ready)
     }
   }
 

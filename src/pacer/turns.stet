@@ -51,6 +51,31 @@ spec fn is_unhindered(limits: [Limit], lines: [Line], index: Int, now: Time) -> 
   }
 }
 
+// How a call stands to the older calls on one of its limits, if it goes at a given time.
+type Way =
+  | clear                       // none goes until its cost has left
+  | shared                      // one goes before that, but the limit has room for them all
+  | blocked(shared_from: Int?)  // it's in their way, until there's that much room, if ever
+
+// Returns the way of a line's first call on one of its limits, if it goes at `time` and the first
+// of the older calls there goes at `older_time`.
+fn way_on(limits: [Limit], line: Line, index: Size, time: Int, older_time: Int?) -> Way {
+  older = older_time else return :clear
+  position = line.limits[index]
+  limit = limits[position]
+  cost = line.first.costs[position]
+  if limit.clear_at(cost, time) < older { return :clear }
+
+  shared_from = limit.all_fit_at(line.ahead[index] + cost)
+  if shared_from is some(from) and from <= time { :shared } else { :blocked(shared_from) }
+}
+
+// What the older lines have planned on one limit.
+data Plan {
+  first_turn: Int? = none,  // the earliest of their turns
+  backlog: Int? = none,     // what's ahead of the first of them that names another limit too
+}
+
 // If a turn is now, `shared` has the limits on which it only passes older calls because they all
 // fit.
 pub data Turn { line: Size, at: Int, shared: List<Size> = [] }
@@ -77,19 +102,15 @@ pub fn Pacer.next_turn(self) -> Turn? {
     }
   }
 
-  // For each limit, the earliest time that one of the lines so far could need it.
-  var needed_at: List<Int?> = List.filled(@limits.size, none)
-
-  // And its backlog, which is what's ahead of the first line that names it along with another.
-  var backlogs: List<Int?> = List.filled(@limits.size, none)
+  var plans = List.filled(@limits.size, Plan {})
   var next: Turn? = none
   for index, line in @queue.lines {
-    invariant every time in needed_at {
-      if time is some(needed) { needed > @now }
+    invariant every plan in plans {
+      if plan.first_turn is some(planned) { planned > @now }
     }
 
     invariant if index == 0 {
-      next is none and every time in needed_at { time is none }
+      next is none and every plan in plans { plan.first_turn is none }
     }
 
     invariant if index > 0 {
@@ -99,11 +120,11 @@ pub fn Pacer.next_turn(self) -> Turn? {
         and ready_at(@limits, @queue.lines[turn.line], @now) <= turn.at
     }
 
-    invariant every position, time in needed_at {
-      if time is some(needed) {
+    invariant every position, plan in plans {
+      if plan.first_turn is some(planned) {
         any older in 0..index {
           @queue.lines[older].limits.has(position)
-            and ready_at(@limits, @queue.lines[older], @now) <= needed
+            and ready_at(@limits, @queue.lines[older], @now) <= planned
         }
       }
     }
@@ -112,112 +133,134 @@ pub fn Pacer.next_turn(self) -> Turn? {
       ready = ready_at(@limits, @queue.lines[older], @now)
       if is_unhindered(@limits, @queue.lines, older, @now) {
         next is some(turn) and turn.at <= ready and every position in @queue.lines[older].limits {
-          needed_at[position] is some(needed) and needed <= ready
+          plans[position].first_turn is some(planned) and planned <= ready
         }
       }
     }
 
-    start = start_of(@limits, line, @now, needed_at, backlogs)
+    at = plan_turn(@limits, line, @now, plans)
     prove if is_unhindered(@limits, @queue.lines, index, @now) {
-      start == ready_at(@limits, line, @now)
+      at == ready_at(@limits, line, @now)
     }
 
-    if start == @now {
-      shared = line.limits.filter(position => {
-        needed_at[position] is some(needed)
-          and @limits[position].clear_at(line.first.costs[position], @now) >= needed
-      })
-
-      return Turn { line: index, at: start, shared }
+    if at == @now {
+      return Turn { line: index, at, shared: shared_by(@limits, line, at, plans) }
     }
 
-    if next is none or (next is some(turn) and start < turn.at) {
-      next = Turn { line: index, at: start }
-    }
+    if next is none or (next is some(turn) and at < turn.at) { next = Turn { line: index, at } }
 
     for place, position in line.limits {
-      needed_at[position] = min(needed_at[position] else start, start)
-      if backlogs[position] is none and line.limits.size > 1 {
-        backlogs[position] = line.ahead[place]
-      }
+      edit plan = plans[position]
+      plan.first_turn = min(plan.first_turn else at, at)
+      if plan.backlog is none and line.limits.size > 1 { plan.backlog = line.ahead[place] }
     }
   }
 
   next
 }
 
-// Returns the earliest that a line's first call could go, behind any older call that it would
-// delay.
-fn start_of(limits: [Limit], line: Line, now: Time, needed_at: [Int?], backlogs: [Int?]) -> Int {
-  proved require is_well_formed(limits, line.limits, line.first.costs)
-    and needed_at.size == limits.size
-  proved require line.ahead.size == line.limits.size
-  proved require every limit in limits { limit.window.now == now }
-  claim result >= ready_at(limits, line, now)
-  claim if result == now {
-    every index, position in line.limits {
-      if needed_at[position] is some(needed) and needed > now {
-        limits[position].clear_at(line.first.costs[position], now) < needed
-          or all_fit(limits, line, index)
-      }
-    }
+fn shared_by(limits: [Limit], line: Line, time: Int, plans: [Plan]) -> List<Size> {
+  var shared = List<Size>()
+  for index, position in line.limits {
+    way = way_on(limits, line, index, time, plans[position].first_turn)
+    if way is :shared { shared.push(position) }
   }
 
-  claim result == ready_at(limits, line, now) or any index, position in line.limits {
-    needed_at[position] is some(needed)
-      and limits[position].clear_at(line.first.costs[position], ready_at(limits, line, now))
-        >= needed
+  shared
+}
+
+// A line's first call would be in the way of a turn that's planned, if it went at `time`.
+spec fn upsets(limits: [Limit], line: Line, time: Int, plans: [Plan]) -> Bool {
+  any index, position in line.limits {
+    plans[position].first_turn is some(planned)
+      and limits[position].clear_at(line.first.costs[position], time) >= planned
       and not all_fit(limits, line, index)
-  }
-
-  var earliest = ready_at(limits, line, now)
-  spec ready = earliest
-  spec is_hindered = any index, position in line.limits {
-    needed_at[position] is some(needed)
-      and limits[position].clear_at(line.first.costs[position], ready) >= needed
-      and not all_fit(limits, line, index)
-  }
-
-  loop {
-    invariant earliest == ready or (earliest > ready and is_hindered)
-
-    var start = earliest, shared_at = earliest
-    for index, position in line.limits {
-      invariant start >= earliest and shared_at >= earliest
-      invariant max(start, shared_at) == ready or is_hindered
-      invariant if max(start, shared_at) == now {
-        every done, own in line.limits[..index] {
-          if needed_at[own] is some(needed) and needed > now {
-            limits[own].clear_at(line.first.costs[own], now) < needed or all_fit(limits, line, done)
-          }
-        }
-      }
-
-      needed = needed_at[position] else continue
-      limit = limits[position]
-      cost = line.first.costs[position]
-
-      // Nothing else can hold up a backlog's calls, so this one is sure to go after them all.
-      backlog = backlogs[position] else line.ahead[index]
-      behind = if backlog > 0 { limit.drained_at(backlog + cost, needed) } else { needed }
-      if behind <= start or limit.clear_at(cost, earliest) < needed { continue }
-
-      if all_fit_at(limits, line, index) is some(time) and time < behind {
-        shared_at = max(shared_at, time)
-      } else {
-        start = behind
-      }
-    }
-
-    if start >= shared_at { return start }
-    earliest = shared_at  // By then, it may be in the way on another limit.
   }
 }
 
-// Returns when one of a line's limits will have room for its first call and all the older ones.
-fn all_fit_at(limits: [Limit], line: Line, index: Size) -> Int? {
-  position = line.limits[index]
-  limits[position].all_fit_at(line.ahead[index] + line.first.costs[position])
+// Returns the earliest that a line's first call could go, behind any older call that it would
+// delay.
+fn plan_turn(limits: [Limit], line: Line, now: Time, plans: [Plan]) -> Int {
+  proved require is_well_formed(limits, line.limits, line.first.costs) and plans.size == limits.size
+  proved require line.ahead.size == line.limits.size
+  proved require every limit in limits { limit.window.now == now }
+  claim result >= ready_at(limits, line, now)
+  claim if result == now { keeps_out_of_way(limits, line, now, plans) }
+  claim result == ready_at(limits, line, now)
+    or upsets(limits, line, ready_at(limits, line, now), plans)
+
+  var time = ready_at(limits, line, now)
+  spec ready = time
+  loop {
+    invariant time == ready or (time > ready and upsets(limits, line, ready, plans))
+
+    // Turns are planned afresh once an older call has gone, so that wait needs no second look. But
+    // a wait for room ends with no grant, and by then the call may be in the way on another limit.
+    waits = waits_from(limits, line, now, time, plans)
+    if waits.for_older_calls >= waits.for_room { return waits.for_older_calls }
+    time = waits.for_room
+  }
+}
+
+// If a line's first call goes now, it delays no turn that's planned for later.
+spec fn keeps_out_of_way(limits: [Limit], line: Line, now: Time, plans: [Plan]) -> Bool {
+  every index, position in line.limits {
+    if plans[position].first_turn is some(planned) and planned > now {
+      limits[position].clear_at(line.first.costs[position], now) < planned
+        or all_fit(limits, line, index)
+    }
+  }
+}
+
+// On each limit where its way is blocked, a call waits until the older calls have gone, or until
+// there's room for them all, whichever is sooner. These are the times when the last of each ends.
+data Waits { for_older_calls: Int, for_room: Int }
+
+// Returns how long a line's first call is held if it wants to go at `time`. That's also the end of
+// a wait that it doesn't have.
+fn waits_from(limits: [Limit], line: Line, now: Time, time: Int, plans: [Plan]) -> Waits {
+  proved require is_well_formed(limits, line.limits, line.first.costs) and plans.size == limits.size
+  proved require line.ahead.size == line.limits.size and time >= now
+  proved require every limit in limits { limit.window.now == now }
+  claim result.for_older_calls >= time and result.for_room >= time
+  claim max(result.for_older_calls, result.for_room) == time or upsets(limits, line, time, plans)
+  claim if max(result.for_older_calls, result.for_room) == now {
+    keeps_out_of_way(limits, line, now, plans)
+  }
+
+  var waits = Waits { for_older_calls: time, for_room: time }
+  for index, position in line.limits {
+    invariant waits.for_older_calls >= time and waits.for_room >= time
+    invariant max(waits.for_older_calls, waits.for_room) == time
+      or upsets(limits, line, time, plans)
+    invariant if max(waits.for_older_calls, waits.for_room) == now {
+      every done, own in line.limits[..index] {
+        if plans[own].first_turn is some(planned) and planned > now {
+          limits[own].clear_at(line.first.costs[own], now) < planned or all_fit(limits, line, done)
+        }
+      }
+    }
+
+    first_turn = plans[position].first_turn else continue
+
+    // Nothing else can hold up a backlog's calls, so this one is sure to go after them all. If no
+    // older line names another limit, they're all in the backlog.
+    backlog = plans[position].backlog else line.ahead[index]
+    turn_behind = if backlog > 0 {
+      limits[position].drained_at(backlog + line.first.costs[position], first_turn)
+    } else {
+      first_turn
+    }
+
+    if turn_behind <= waits.for_older_calls { continue }  // It's held that long anyway.
+    match way_on(limits, line, index, time, first_turn) {
+      :clear | :shared => {}
+      :blocked(some(from)) if from < turn_behind => waits.for_room = max(waits.for_room, from)
+      :blocked(_) => waits.for_older_calls = turn_behind
+    }
+  }
+
+  waits
 }
 
 pub fn Pacer.can_grant(self) -> Bool { @next_turn() is some(turn) and turn.at == @now }
