@@ -5,6 +5,7 @@ import semaphore { Semaphore }
 import tasks
 import server/listener
 import server/wal
+import ./connections { Connections }
 import ./desk { Desk }
 import ./estimates
 import ./memory { Entry, Memory }
@@ -20,10 +21,12 @@ pub fn run(socket: Path, state_folder: Path, rules: [Rule], recovery: Span) -> u
     true
   })
 
-  connections = session.options.effective_max_connections()
-  with wal.Wal = edit log, estimates.Trials = Semaphore(1), tries.Judge = Semaphore(1) {
-    with Desk = desk.State(remembered, rules, recovery, session.places()),
-        tries.Load = tries.State(connections) {
+  with wal.Wal = edit log,
+      Connections = connections.Count(session.options.effective_max_connections()),
+      estimates.Trials = Semaphore(1),
+      tries.Judge = Semaphore(1),
+      tries.Rests = tries.Effort() {
+    with Desk = desk.State(remembered, rules, recovery, session.places()) {
       has_listened = tasks.cancel_when(() => listen(socket), keep_log)
       if has_listened { 0 } else { 1 }
     }

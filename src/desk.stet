@@ -16,9 +16,6 @@ import ./window { Span, Time, Use }
 // Timers stand still while the machine sleeps, so no wait for a turn is trusted for longer.
 const longest_sleep = 10s
 
-// Other requests wait while a `try` is judged, so one that takes longer than this is busy.
-const longest_judging = 100ms
-
 const snapshot_retry = 5s
 const date_check_interval = 10s
 
@@ -28,8 +25,9 @@ pub const call_changed = tasks.Notify.new()
 const entry_refused = tasks.Notify.new()
 
 pub shared port Desk = State {
-  needs_look_ahead,
   join,
+  needs_look_ahead,
+  try_grant,
   is_waiting,
   is_closing,
   close,
@@ -53,9 +51,6 @@ pub shared port Desk = State {
 
 // An entry's number in the log, or none if the log refused it.
 pub type EntryNumber = Int?
-
-// The request that a call was made with.
-pub type CallKind = acquire | reserve | try
 
 // How a call's wait ended. A grant that the log refused has been given back already.
 type Outcome = held(Grant, entry: Int) | unsaved
@@ -222,34 +217,36 @@ fn State.snapshot(edit self) -> Entry {
 
 fn State.time_until(self, at: Int) -> Duration { (at - @pacer.now) * 1us }
 
-fn State.needs_look_ahead(edit self, costs: Costs) -> Bool fails Refusal {
+// Puts a call in the queue.
+fn State.join(edit self, costs: Costs, wants_receipt: Bool) -> Ticket fails Refusal {
   @catch_up()
-  @pacer.needs_look_ahead(costs)
-}
-
-// A `try` is granted here and now, or else gets no ticket.
-fn State.join(edit self, costs: Costs, kind: CallKind) -> Ticket? fails Refusal {
-  claim if succeeds and result is none { kind is :try and State.record never called }
-  claim if kind is :try { @pacer.queue.lines == (old @pacer).queue.lines }
-  claim if succeeds and kind is :try and result is some(ticket) { not @is_waiting(ticket) }
-
-  @catch_up()
-  if kind is :try {
-    deadline = Clock.monotonic() + longest_judging
-    grant = try @pacer.try_grant(costs, () => Clock.monotonic() < deadline)
-    changed.wake_all()
-    @issue(grant)
-    return grant.ticket
-  }
-
   changed.wake_all()
   ticket = @pacer.join(costs)
-  if kind is :reserve { @drafts[ticket] = @book.draft(costs) }
+  if wants_receipt { @drafts[ticket] = @book.draft(costs) }
   if @pacer.queue.waiting_count() > @pacer.places and @pacer.grant_next() is some(grant) {
     @issue(grant)
   }
 
   ticket
+}
+
+fn State.needs_look_ahead(edit self, costs: Costs) -> Bool fails Refusal {
+  @catch_up()
+  @pacer.needs_look_ahead(costs)
+}
+
+// Grants a `try` here and now. It gets no ticket if it's busy, or can't be judged in time.
+fn State.try_grant(edit self, costs: Costs, time_limit: Duration) -> Ticket? fails Refusal {
+  claim if succeeds and result is none { State.record never called }
+  claim @pacer.queue.lines == (old @pacer).queue.lines
+  claim if succeeds and result is some(ticket) { not @is_waiting(ticket) }
+
+  @catch_up()
+  deadline = Clock.monotonic() + time_limit
+  grant = try @pacer.try_grant(costs, () => Clock.monotonic() < deadline)
+  changed.wake_all()
+  @issue(grant)
+  grant.ticket
 }
 
 fn State.is_waiting(self, ticket: Ticket) -> Bool { not @outcomes.has(ticket) }

@@ -2,13 +2,14 @@
 import net
 import server/listener { Connection, EndReason }
 import server/wal
-import ./desk { CallKind, Desk, EntryNumber }
+import ./connections { Connections }
+import ./desk { Desk, EntryNumber }
 import ./estimates
 import ./pacer { Costs, Refusal }
 import ./pacer/queue { Ticket }
 import ./protocol { Receipt, Reply, Request, TwoCosts }
 import ./receipts { BadReport, Spent }
-import ./tries { Load }
+import ./tries
 
 // A caller that's still waiting this long after its estimate gets a new one.
 const estimate_slack = 1s
@@ -27,10 +28,10 @@ pub fn places() -> Size {
   min(pacer.max_waiting, options.effective_max_connections() * 7 / 8)
 }
 
-unique type Visit {} cleanup Load.leave()
+unique type Visit {} cleanup Connections.leave()
 
 pub fn handle(edit connection: Connection) fails EndReason {
-  Load.enter()
+  Connections.enter()
   _visit = Visit {}
   connection.mark_idle()
   line = connection.read_line(protocol.max_line_bytes)
@@ -51,9 +52,10 @@ pub fn handle(edit connection: Connection) fails EndReason {
 
 fn answer(edit connection: Connection, request: Request) {
   match request {
-    :acquire(cost, terms) => acquire(edit connection, protocol.costs_of(cost, terms), :acquire)
-    :reserve(cost, terms) => acquire(edit connection, protocol.costs_of(cost, terms), :reserve)
-    :try(cost, terms) => acquire(edit connection, protocol.costs_of(cost, terms), :try)
+    :acquire(cost, terms) | :reserve(cost, terms) => {
+      acquire(edit connection, protocol.costs_of(cost, terms), request is :reserve(_, _))
+    }
+    :try(cost, terms) => try_now(edit connection, protocol.costs_of(cost, terms))
     :spent(receipt, expenses) => report(edit connection, receipt, protocol.spent_of(expenses))
     :estimate(cost, terms) => {
       wait = estimates.for_new_call(protocol.costs_of(cost, terms)) else fail EndReason.draining
@@ -97,35 +99,62 @@ fn report(edit connection: Connection, receipt: Receipt, spent: Spent) {
   send(edit connection, reply)
 }
 
-// However a connection ends, its call leaves. If it had a grant, that may have been sent.
-unique type Place { ticket: Ticket } cleanup Desk.leave(ticket, true)
+// The log has confirmed that this ticket's grant is on disk.
+spec fn has_synced_grant(ticket: Ticket) -> Bool {
+  any Desk.entry_of(asked) returned entry {
+    asked == ticket and entry is some(number) and wal.wait_synced(number) returned true
+  }
+}
 
-fn acquire(edit connection: Connection, costs: Costs, kind: CallKind) {
+// A grant has been given back, although its `go` was sent, or failed while it was being sent.
+spec fn took_back_sent_grant() -> Bool {
+  Desk.leave(_, false) called
+    and ((any send(_, reply) returned _ { reply is :go(_) })
+      or (any send(_, reply) failed { reply is :go(_) }))
+}
+
+fn acquire(edit connection: Connection, costs: Costs, wants_receipt: Bool) {
   // `go` is sent only once the log has synced this call's own grant.
   claim before send(_, reply) {
     reply is not :go(_)
-      or (any Desk.join(joined, _) returned some(ticket) {
-        joined == costs
-          and any Desk.entry_of(asked) returned entry {
-            asked == ticket and entry is some(number) and wal.wait_synced(number) returned true
-          }
-      })
+      or (any Desk.join(joined, _) returned ticket { joined == costs and has_synced_grant(ticket) })
   }
 
   // A grant stays held until `go` has been sent, and is never given back after that, even if the
   // sending fails. Only a panic is left out.
   claim before send(_, reply) { reply is not :go(_) or not Desk.leave called }
-  claim if succeeds or fails {
-    not Desk.leave(_, false) called
-      or not ((any send(_, reply) returned _ { reply is :go(_) })
-        or (any send(_, reply) failed { reply is :go(_) }))
-  }
+  claim if succeeds or fails { not took_back_sent_grant() }
 
   // However it ends, the call leaves.
-  claim after Desk.join(_, _) returned some(ticket) { Desk.leave(ticket, _) called }
+  claim after Desk.join(_, _) returned ticket { Desk.leave(ticket, _) called }
 
-  admitted = if kind is :try { tries.judge(costs) } else { Desk.join(costs, kind) }
-  place = Place { ticket: admitted else return send(edit connection, :busy) }
+  see_through(edit connection, Desk.join(costs, wants_receipt))
+}
+
+fn try_now(edit connection: Connection, costs: Costs) {
+  // These are the rules of `acquire`.
+  claim before send(_, reply) {
+    reply is not :go(_)
+      or (any Desk.try_grant(tried, _) returned some(ticket) {
+        tried == costs and has_synced_grant(ticket)
+      })
+  }
+
+  claim before send(_, reply) { reply is not :go(_) or not Desk.leave called }
+  claim if succeeds or fails { not took_back_sent_grant() }
+  claim after Desk.try_grant(_, _) returned some(ticket) { Desk.leave(ticket, _) called }
+
+  ticket = tries.judge(costs) else return send(edit connection, :busy)
+  see_through(edit connection, ticket)
+}
+
+// However a connection ends, its call leaves. If it had a grant, that may have been sent.
+unique type Place { ticket: Ticket } cleanup Desk.leave(ticket, true)
+
+// Takes a call from its ticket to its last reply. It waits for its turn, unless it has been granted
+// already, and then for its grant to be saved.
+fn see_through(edit connection: Connection, ticket: Ticket) {
+  place = Place { ticket }
   wait_for_turn(edit connection, place.ticket) catch e {
     Desk.leave(place.ticket, false)
     fail e
@@ -143,7 +172,7 @@ fn acquire(edit connection: Connection, costs: Costs, kind: CallKind) {
 fn wait_for_turn(edit connection: Connection, ticket: Ticket) fails EndReason {
   call_changed = desk.call_changed.derive(ticket)
 
-  // A call that went past a full queue never waits below, where a caller that has left is noticed.
+  // A call that was granted as it came never waits below, where a caller that has left is noticed.
   if not Desk.is_waiting(ticket)
       and connection.wait_for(call_changed, 0s, () => false) is :peer_closed {
     fail EndReason.closed
