@@ -432,7 +432,7 @@ fn State.status(edit self) -> List<Text> {
       "{limit.name} used={window.used + window.held}/{window.capacity}"
         + " window={time.format_duration(window.span * 1us)}"
         + " waiting={@pacer.queue.waiting_for(position)}"
-        + " pace={limit.percent()}% paused_ms={pause.round_up(1ms).ms()}"
+        + " pace={limit.pace()}% paused_ms={pause.round_up(1ms).ms()}"
     )
   }
 

@@ -69,7 +69,7 @@ fn Limit.next_grant_after(self, cost: Cost, time: Int) -> Int {
   @slowdown.next_after(time, even_gap, @recovery)
 }
 
-pub fn Limit.percent(self) -> Int { @slowdown.pace_at(@window.now, @recovery) }
+pub fn Limit.pace(self) -> Int { @slowdown.pace_at(@window.now, @recovery) }
 
 pub spec fn Limit.is_after_holding(self, before: Limit, cost: Cost) -> Bool {
   window = before.window

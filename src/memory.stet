@@ -220,7 +220,7 @@ pub fn Memory.left_out_of(self, rules: [Rule], now: Time) -> List<Change> {
   for name, total in @limits {
     if rules.any(rule => rule.name == name) { continue }
     uses = after_refunds(total.uses, total.refunds).filter(use => use.at + total.span > now)
-    if not uses.is_empty() or total.slowdown.paused_until > now or total.slowdown.points() > 0 {
+    if not uses.is_empty() or total.slowdown.paused_until > now or total.slowdown.points > 0 {
       kept.push(Change { ..total, uses, refunds: [] })
     }
   }

@@ -113,7 +113,7 @@ test "whatever earlier runs did, a gap ends by this run's next change of pace af
     last_moment = limit.ready_at(1) - 1
     if last_moment >= max(now, limit.slowdown.paused_until) {
       pace = limit.slowdown.pace_at(last_moment, limit.recovery)
-      expect pace < 100 or (pace > 100 and pace == limit.percent())
+      expect pace < 100 or (pace > 100 and pace == limit.pace())
     }
   }
 }

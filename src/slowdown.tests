@@ -8,23 +8,23 @@ fn Slowdown.refused(self, at: Time, pause: Size = 0) -> Slowdown {
 test "the pace is halved, and climbs back from the end of the pause" {
   slowdown = Slowdown {}.refused(0, pause: 10 * second)
   expect slowdown.open_at() == 10 * second
-  expect [0, 10, 20, 59, 60, 999].map(at => Int(slowdown.percent_at(at * second, recovery)))
-    == [50, 50, 60, 99, 100, 100]
+  expect [0, 10, 20, 59, 60, 999].map(at => slowdown.pace_at(at * second, recovery))
+    == [50, 50, 60, 99, 200, 100]
 }
 
 test "reports during a pause halve the pace only once, and can't shorten the pause" {
   slowdown = Slowdown {}.refused(0, pause: 10 * second).refused(second).refused(2 * second)
-  expect slowdown == Slowdown { paused_until: 10 * second, percent: 50 }
+  expect slowdown == Slowdown { paused_until: 10 * second, points: points_for(50) }
 }
 
 test "a refusal during the recovery halves the pace that had been reached" {
-  expect Slowdown {}.refused(0).refused(11 * second).percent == 30
+  expect Slowdown {}.refused(0).refused(11 * second).first_pace() == 30
 }
 
 test "the pace never falls to nothing" {
   var slowdown = Slowdown {}
   for at in 0..20 { slowdown = slowdown.refused(at * second) }
-  expect slowdown.percent == 1
+  expect slowdown.first_pace() == 1
 }
 
 test "after the climb, the pace doubles every tenth of a recovery, twenty times" {
@@ -56,4 +56,15 @@ test "grants are spaced out, but not beyond the next doubling or the end of the 
   expect slowdown.next_after(51 * second, second, recovery) == 51 * second + second / 2
   expect slowdown.next_after(51 * second, 3600 * second, recovery) == 61 * second
   expect slowdown.next_after(251 * second, 3600 * second, recovery) == 251 * second
+}
+
+test "the log's form of a slowdown has its pace, and reads back the same" {
+  for points in 0..=299 {
+    slowdown = Slowdown { paused_until: 5, points, next_grant_at: 7 }
+    expect Slowdown.from_stand_in(slowdown.stand_in()) == slowdown
+  }
+
+  for percent in 1..=100 {
+    expect Slowdown.from_stand_in(Saved { percent })?.first_pace() == percent
+  }
 }

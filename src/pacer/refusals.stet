@@ -31,7 +31,7 @@ pub fn Pacer.slow_down(edit self, names: [Text], pause: Size) -> List<Size> {
         if names.has(other.name) { before.window.span <= other.window.span }
       }
 
-      if names.has(before.name) and is_shortest { @limits[position].slowdown.percent <= 50 }
+      if names.has(before.name) and is_shortest { @limits[position].slowdown.first_pace() <= 50 }
     }
   }
 

@@ -1,7 +1,7 @@
 test "a refusal pauses all of its limits, and slows the shortest" {
   var pacer = pacer_with([("second", 1, second), ("day", 1000, 86_400 * second), ("other", 1, 10)])
   _ = pacer.slow_down(["day", "second"], 5 * second)
-  expect pacer.limits.map(limit => limit.percent()) == [50, 100, 100]
+  expect pacer.limits.map(limit => limit.pace()) == [50, 100, 100]
 
   _ = (pacer.join(flat(1, ["day"])), pacer.join(flat(1, ["other"])))
   expect pacer.run_until(5 * second) == [(1, 0), (0, 5 * second)]
@@ -56,7 +56,7 @@ test "after any refusals, grants speed up gradually, and are free within three r
   pacer.advance(pacer.limits[0].slowdown.paused_until)
 
   // It starts from the pace that it shows.
-  var last = calls * pacer.limits[0].percent() * (recovery / 10) / (100 * span)
+  var last = calls * pacer.limits[0].pace() * (recovery / 10) / (100 * span)
   for _ in 0..30 {
     count = pacer.run_until(pacer.now + recovery / 10).size
     expect count <= 3 * last + 10

@@ -125,7 +125,7 @@ fn Pacer.has_room_for_all(self, position: Size, last: Ticket) -> Bool {
   limit = @limits[position]
   total = @total_before(last + 1, position)
   limit.slowdown.paused_until <= @now
-    and limit.percent() == 100
+    and limit.pace() == 100
     and limit.window.used + limit.window.held + total <= limit.window.capacity
 }
 

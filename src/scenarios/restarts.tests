@@ -1,4 +1,5 @@
 // Stopping and starting: what outlasts a run, whatever happens to the limits or the date.
+import bytes
 import codec
 import sim
 import server/scenarios {
@@ -10,6 +11,7 @@ import ../main {
   Ending, has_status, hours_paused, log_size, on_machine, pacer, restart, run, seconds_to_wait,
   serve_command, spent, start_daemon, time_of, used, with_daemon,
 }
+import ../memory { Entry }
 
 test "a shutdown sends waiting scripts away without permission" with scenarios {
   on_machine(() => {
@@ -102,12 +104,21 @@ const earlier_log = """
   a38fcb956d9884b5186418b91b18dc06d7197094001c0060d71d1460
   """
 
+fn earlier_entries() -> List<List<u8>> {
+  earlier_log.split_text("\n\n").map(entry => {
+    codec.from_hex(entry.replace("\n", "")) else panic("it's hex")
+  })
+}
+
+test "entries are written just as the earlier version wrote them" {
+  for saved in earlier_entries() {
+    expect bytes.try_decode<Entry>(saved) is some(entry) and bytes.encode(entry) == saved
+  }
+}
+
 test "an earlier version's log loads, with its pauses, paces and receipts" with scenarios {
   on_machine(() => {
-    for entry in earlier_log.split_text("\n\n") {
-      append_to_log(codec.from_hex(entry.replace("\n", "")) else panic("it's hex"))
-    }
-
+    for entry in earlier_entries() { append_to_log(entry) }
     start_daemon("second=10/1s day=5000/1d", recovery: "10s")
     expect hours_paused("second") == 1 and hours_paused("day") == 1
     expect has_status("second used=0/10 window=1s waiting=0 pace=50% ")
