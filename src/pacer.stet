@@ -428,7 +428,11 @@ pub fn Pacer.refund(edit self, unspent: Costs, charged_at: Time) {
   }
 
   for edit limit in @limits {
-    if refund_to(limit, unspent, charged_at) is some(use) { limit.window.refund(use) }
+    use = refund_to(limit, unspent, charged_at) else continue
+
+    // Checking that the window has this much use takes one pass through its thousand or so slots.
+    // allow(slow-guard): the refund makes that pass anyway, and a wrong one would free others' use
+    limit.window.refund(use)
   }
 }
 

@@ -88,6 +88,8 @@ pub fn Book.draft(edit self, take costs: Costs) -> Reservation {
 
   number = @next_number
   @next_number += 1
+
+  // allow(slow-guard): it reads the 31 characters or fewer of one receipt, once for each reserve
   Reservation { receipt: "r{number}x{clock.random_id(1 << 48).hex(12)}", number, costs }
 }
 
