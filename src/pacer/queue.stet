@@ -122,22 +122,23 @@ pub spec fn Queue.is_next(self, call: Line) -> Bool {
 pub fn Queue.add(edit self, take call: Line) {
   proved require @is_next(call)
 
-  spec waiter = call.first
+  spec added = call.first
+  Line { limits, ahead, first: waiter, .. } = take call
   @next_ticket += 1
-  for position, edit total in @wanted { total += call.first.costs[position] }
-  if @lines.find_where(line => line.limits == call.limits) is some(position) {
-    @lines[position].rest.push(take call.first)
+  for position, edit total in @wanted { total += waiter.costs[position] }
+  if @lines.find_where(line => line.limits == limits) is some(position) {
+    @lines[position].rest.push(waiter)
   } else {
-    @lines.push(call)
+    @lines.push(Line { limits, ahead, first: waiter })
   }
 
   prove every last: Int, position: Int {
     cost_up_to(@lines, last, position)
-      == cost_up_to(old @lines, last, position) + waiter.cost_up_to(last, position)
+      == cost_up_to(old @lines, last, position) + added.cost_up_to(last, position)
   }
 
   prove every position: Int {
-    cost_up_to(old @lines, waiter.ticket, position) == cost_up_to(old @lines, any_ticket, position)
+    cost_up_to(old @lines, added.ticket, position) == cost_up_to(old @lines, any_ticket, position)
   }
 }
 
