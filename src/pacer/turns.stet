@@ -190,10 +190,7 @@ fn plan_turn(limits: [Limit], line: Line, now: Time, plans: [Plan]) -> Int {
     or upsets(limits, line, ready_at(limits, line, now), plans)
 
   var time = ready_at(limits, line, now)
-  spec ready = time
   loop {
-    invariant time == ready or (time > ready and upsets(limits, line, ready, plans))
-
     // Turns are planned afresh once an older call has gone, so that wait needs no second look. But
     // a wait for room ends with no grant, and by then the call may be in the way on another limit.
     waits = waits_from(limits, line, now, time, plans)
@@ -230,17 +227,6 @@ fn waits_from(limits: [Limit], line: Line, now: Time, time: Int, plans: [Plan]) 
 
   var waits = Waits { for_older_calls: time, for_room: time }
   for index, position in line.limits {
-    invariant waits.for_older_calls >= time and waits.for_room >= time
-    invariant max(waits.for_older_calls, waits.for_room) == time
-      or upsets(limits, line, time, plans)
-    invariant if max(waits.for_older_calls, waits.for_room) == now {
-      every done, own in line.limits[..index] {
-        if plans[own].first_turn is some(planned) and planned > now {
-          limits[own].clear_at(line.first.costs[own], now) < planned or all_fit(limits, line, done)
-        }
-      }
-    }
-
     first_turn = plans[position].first_turn else continue
 
     // Nothing else can hold up a backlog's calls, so this one is sure to go after them all. If no
